@@ -1,0 +1,22 @@
+# Notes
+
+## Open questions
+SPEC.md is a brief, so these were decided here. The owner may want them otherwise.
+
+- **How long does a number stay in the top row?** Until its cart passes the flag, four beats before
+  the tip. The top row is then swept, so a mistake with one cart can't spoil the next.
+- **Does a cart collect several sums, or one?** One: what the tip holds on the beat that the cart is
+  under it.
+- **How does a game end?** At the third cart that isn't filled exactly.
+
+## Rules that must always hold
+1. **The bricks add up.** On every beat, each lower brick becomes exactly the sum of its two parents
+   from the previous beat, and nothing else changes it.
+2. **The middle counts most.** A cart gets the top row as I left it at the flag, counted 1, 4, 6, 4
+   and 1 times, whatever I do afterward.
+3. **No cart asks the impossible.** When a cart appears, I can fill it in time with the numbers that
+   the preview shows, whatever I did before.
+4. **The preview doesn't lie.** Numbers reach the chute in the order shown, and each is used once.
+5. **I'm judged fairly.** A cart is filled if it gets exactly what it asked for, and only a cart that
+   doesn't costs me a life.
+6. **Every filled cart speeds the game up,** and a missed one doesn't.
