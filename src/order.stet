@@ -1,0 +1,64 @@
+// What a cart asks for. A request is never drawn by itself: it's the total of a random way to play
+// the numbers in the preview.
+must only panic explicitly
+
+import random { Rng }
+import ./rain { Preview, preview_size }
+import ./triangle { Column, Digit, weight, width }
+
+pub type Move = drop(Column) | discard
+
+// What to do with each number of the preview, in order.
+pub type Plan = [Move; preview_size]
+
+pub type DropCount = Int where 1 <= it <= preview_size
+
+pub type Order { pub readonly numbers: Preview, pub readonly plan: Plan, pub readonly request: Int }
+  claim @request == top_total_after(@plan, @numbers, preview_size)
+  // Doing nothing never fills a cart.
+  claim @request > 0
+
+// Makes an order whose plan drops `drop_count` of these numbers, each into a brick of its own.
+pub fn Order.new(numbers: Preview, drop_count: DropCount, edit rng: Rng) -> Order {
+  claim result.numbers == numbers
+
+  plan = random_plan(drop_count, edit rng)
+  var top = [0; width]
+  for place, move in plan {
+    invariant every column in 0..width { top[column] == brick_after(plan, numbers, place, column) }
+
+    if move is :drop(column) { top[column] = numbers[place] }
+  }
+
+  var request = 0
+  for column in 0..width { request += weight(column) * top[column] }
+  Order { numbers, plan, request }
+}
+
+fn random_plan(drop_count: DropCount, edit rng: Rng) -> Plan {
+  claim any place in 0..preview_size { result[place] is :drop(_) }
+
+  var places: [Column; preview_size] = [0, 1, 2, 3, 4], columns: [Column; width] = [0, 1, 2, 3, 4]
+  rng.shuffle(edit places)
+  rng.shuffle(edit columns)
+  var plan: Plan = [:discard; preview_size]
+  for turn in 0..drop_count { plan[places[turn]] = :drop(columns[turn]) }
+  plan
+}
+
+// What a top brick that began empty holds after the plan's first `moves` moves.
+pub spec fn brick_after(plan: Plan, numbers: Preview, moves: Int, column: Int) -> Int {
+  claim 0 <= result <= 9
+
+  if not 1 <= moves <= preview_size { return 0 }
+  if plan[moves - 1] is :drop(chosen) and chosen == column { return numbers[moves - 1] }
+  brick_after(plan, numbers, moves - 1, column)
+}
+
+spec fn top_total_after(plan: Plan, numbers: Preview, moves: Int) -> Int {
+  brick_after(plan, numbers, moves, 0)
+    + 4 * brick_after(plan, numbers, moves, 1)
+    + 6 * brick_after(plan, numbers, moves, 2)
+    + 4 * brick_after(plan, numbers, moves, 3)
+    + brick_after(plan, numbers, moves, 4)
+}
