@@ -1,0 +1,147 @@
+// One game: the chute, the carts and the beat that moves everything. It knows nothing of the screen
+// or the clock.
+must only panic explicitly
+
+import random { Rng }
+import ./order { Order }
+import ./rain { Rain }
+import ./triangle { Column, Triangle, adds_up, bound_for_tip, depth, has_same_lower_bricks, width }
+
+// A cart's distance is the number of beats until it's under the tip.
+pub const start_distance = 23
+
+// The flag marks the last moment at which a number can still reach the tip in time.
+pub const flag_distance = depth
+
+// A cart's first number waits longer in the chute, to leave time to think.
+pub const first_hold_beats = 8
+const hold_beats = 4
+
+// `serial` counts the carts before this one.
+pub data Cart { serial: Size, order: Order, distance: Int = start_distance }
+
+// A cart that has passed the flag, and the total that's tumbling toward it.
+pub data Loading { cart: Cart, load: Int }
+
+// A cart that has been under the tip, and what it got there.
+pub data Delivery { cart: Cart, received: Int }
+
+pub fn Delivery.is_exact(self) -> Bool { @received == @cart.order.request }
+
+pub type Game {
+  pub readonly bricks: Triangle,
+  pub readonly rain: Rain,
+  pub readonly chute: Column,
+  // The cart that the top row is for.
+  pub readonly cart: Cart,
+  pub readonly loading: Loading? = none,
+  // The latest delivery.
+  pub readonly delivery: Delivery? = none,
+  pub readonly filled: Size = 0,
+  pub readonly missed: Size = 0,
+  rng: Rng,
+}
+  claim flag_distance <= @cart.distance <= start_distance
+  // A new cart's order was made from the preview, and it finds the top row and the chute empty.
+  claim if @cart.distance == start_distance {
+    @cart.order.numbers == @rain.preview and @bricks.rows[0] == [0; width] and @rain.beats_left == 0
+  }
+  // A load stays exactly as many rows from the tip as its cart is beats away.
+  claim if @loading is some(ahead) {
+    0 < ahead.cart.distance < flag_distance
+      and bound_for_tip(@bricks, depth - ahead.cart.distance) == ahead.load
+      and @cart.distance - ahead.cart.distance == start_distance - flag_distance + 1
+  }
+
+pub fn Game.new(seed: u64) -> Game {
+  claim result.cart.distance == start_distance and result.filled == 0 and result.missed == 0
+
+  var rng = random.new(seed)
+  numbers = Rain.new(rng.next())
+  cart = Cart { serial: 0, order: Order.new(numbers.preview, 1, edit rng) }
+  Game { bricks: Triangle.new(), rain: numbers, chute: width / 2, cart, rng }
+}
+
+pub fn Game.slide_to(edit self, column: Column) {
+  claim identical(self, Game { ..old self, chute: column })
+
+  @chute = column
+}
+
+// Drops the number in the chute, if there is one, into the brick below it.
+pub fn Game.drop_in(edit self) {
+  claim has_same_lower_bricks(@bricks, old @bricks) and has_same_carts(self, old self)
+
+  if @rain.empty_chute() is some(number) { @bricks.place(@chute, number) }
+}
+
+pub fn Game.discard(edit self) {
+  claim @bricks == old @bricks and has_same_carts(self, old self)
+
+  _ = @rain.empty_chute()
+}
+
+pub fn Game.beat(edit self) {
+  claim adds_up(@bricks, old @bricks)
+
+  // The top row stays until its cart passes the flag, and then it becomes that cart's load.
+  claim if old @cart.distance > flag_distance {
+    @bricks.rows[0] == (old @bricks).rows[0] and is_one_beat_on(@cart, old @cart)
+  } else {
+    @cart.distance == start_distance
+      and @loading is some(ahead)
+      and is_one_beat_on(ahead.cart, old @cart)
+      and ahead.load == bound_for_tip(old @bricks, 0)
+  }
+
+  claim if old @loading is some(before) and before.cart.distance > 1 {
+    @loading is some(ahead)
+      and is_one_beat_on(ahead.cart, before.cart)
+      and ahead.load == before.load
+  }
+
+  // A cart is judged once, when it's under the tip, and by nothing but its load.
+  claim if old @loading is some(ahead) and ahead.cart.distance == 1 {
+    @loading is none
+      and @delivery is some(made)
+      and is_one_beat_on(made.cart, ahead.cart)
+      and made.received == ahead.load
+      and made.received == @bricks.rows[depth][0]
+      and @filled == old @filled + (if ahead.load == ahead.cart.order.request { 1 } else { 0 })
+      and @filled + @missed == old @filled + old @missed + 1
+  } else {
+    @filled == old @filled and @missed == old @missed
+  }
+
+  @bricks.beat()
+  @rain.beat(if @cart.distance == start_distance { first_hold_beats } else { hold_beats })
+  @cart.distance -= 1
+  if edit @loading is some(ahead) { ahead.cart.distance -= 1 }
+  if edit @delivery is some(made) { made.cart.distance -= 1 }
+
+  if @loading is some(ahead) and ahead.cart.distance == 0 {
+    made = Delivery { cart: ahead.cart, received: @bricks.tip() }
+    if made.is_exact() { @filled += 1 } else { @missed += 1 }
+    (@delivery, @loading) = (made, none)
+  }
+
+  if @cart.distance < flag_distance {
+    @loading = Loading { cart: @cart, load: @bricks.top_total() }
+    @bricks.sweep_top()
+    _ = @rain.empty_chute()
+    @cart.serial += 1
+    @cart.order = Order.new(@rain.preview, 1, edit @rng)
+    @cart.distance = start_distance
+  }
+}
+
+spec fn is_one_beat_on(now: Cart, before: Cart) -> Bool {
+  now.serial == before.serial and now.order == before.order and now.distance == before.distance - 1
+}
+
+spec fn has_same_carts(now: Game, before: Game) -> Bool {
+  now.cart == before.cart
+    and now.loading == before.loading
+    and now.filled == before.filled
+    and now.missed == before.missed
+}

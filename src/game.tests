@@ -1,0 +1,99 @@
+fn Game.wait(edit self, beats: Int) {
+  for _ in 0..beats { @beat() }
+}
+
+// Plays a new cart's plan, one number on each beat.
+fn Game.follow_plan(edit self) {
+  plan = @cart.order.plan
+  for move in plan {
+    @beat()
+    match move {
+      :drop(column) => {
+        @slide_to(column)
+        @drop_in()
+      }
+      :discard => @discard()
+    }
+  }
+}
+
+fn Game.wait_for_next_cart(edit self) { @wait(@cart.distance - flag_distance + 1) }
+
+test "a cart that gets its total is filled when it's under the tip" (seed: u64) {
+  var game = Game.new(seed)
+  request = game.cart.order.request
+  game.follow_plan()
+  game.wait(game.cart.distance - 1)
+  expect game.filled == 0 and game.delivery is none
+  game.beat()
+  expect game.filled == 1 and game.missed == 0 and game.delivery?.received == request
+}
+
+test "a cart that gets nothing, or too much, is missed" (seed: u64) {
+  var game = Game.new(seed)
+  if each(false, true) {
+    game.follow_plan()
+    game.slide_to(game.bricks.rows[0].find(0) else panic("the top row is full"))
+    game.beat()
+    game.drop_in()
+  }
+
+  game.wait(game.cart.distance)
+  expect game.filled == 0 and game.missed == 1
+}
+
+test "a number that's dropped at the flag counts, and one that's later is for the next cart" {
+  var game = Game.new(1)
+  game.beat()
+  game.discard()  // Left alone, the rain has a gap on the very beat of the flag.
+  game.wait(game.cart.distance - flag_distance)
+  in_time = game.rain.in_chute() else panic("the chute is empty")
+  game.drop_in()
+  game.wait(2)
+  late = game.rain.in_chute() else panic("the chute is empty")
+  game.drop_in()
+  game.wait(2)
+  expect game.delivery?.received == 6 * in_time
+  game.wait(game.cart.distance)
+  expect game.delivery?.received == 6 * late
+}
+
+test "an empty chute has nothing to drop or discard" (seed: u64) {
+  var game = Game.new(seed)
+  shown = game.rain.preview
+  game.drop_in()
+  game.discard()
+  expect game.rain.preview == shown and game.bricks.top_total() == 0
+}
+
+test "a cart's first number waits 8 beats in the chute, and the next waits 4" {
+  var game = Game.new(1), waits = List<Int>()
+  for _ in 0..14 {
+    game.beat()
+    waits.push(game.rain.beats_left)
+  }
+
+  expect waits == [8, 7, 6, 5, 4, 3, 2, 1, 0, 4, 3, 2, 1, 0]
+}
+
+type Step = slide(Column) | drop_in | discard | wait(Column)
+
+fn Game.take_step(edit self, step: Step) {
+  match step {
+    :slide(column) => @slide_to(column)
+    :drop_in => @drop_in()
+    :discard => @discard()
+    :wait(beats) => @wait(beats + 1)
+  }
+}
+
+test "whatever came before, the next cart can be filled" (seed: u64, steps: List<Step>) {
+  var game = Game.new(seed)
+  for step in steps { game.take_step(step) }
+  game.wait_for_next_cart()
+  cart = game.cart
+  expect cart.order.numbers == game.rain.preview
+  game.follow_plan()
+  game.wait(game.cart.distance)
+  expect game.delivery is some(made) and made.cart.serial == cart.serial and made.is_exact()
+}
