@@ -4,6 +4,7 @@ must only panic explicitly
 
 import random { Rng }
 import ./order { Order }
+import ./pace
 import ./rain { Rain }
 import ./triangle { Column, Triangle, adds_up, bound_for_tip, depth, has_same_lower_bricks, width }
 
@@ -17,8 +18,22 @@ pub const flag_distance = depth
 pub const first_hold_beats = 8
 const hold_beats = 4
 
-// `serial` counts the carts before this one.
-pub data Cart { serial: Size, order: Order, distance: Int = start_distance }
+const hurried_beat = 60ms
+const points_per_cart = 10
+
+pub type BeatsSaved = Int where 0 <= it <= start_distance - flag_distance
+
+pub data Cart {
+  // How many carts came before this one.
+  serial: Size,
+  order: Order,
+  distance: Int = start_distance,
+  // How far it was from the flag when the player hurried it, if they did.
+  beats_saved: BeatsSaved? = none,
+}
+
+// What the cart scores if it's filled.
+pub fn Cart.points(self) -> Int { points_per_cart + (@beats_saved else 0) }
 
 // A cart that has passed the flag, and the total that's tumbling toward it.
 pub data Loading { cart: Cart, load: Int }
@@ -39,9 +54,11 @@ pub type Game {
   pub readonly delivery: Delivery? = none,
   pub readonly filled: Size = 0,
   pub readonly missed: Size = 0,
+  pub readonly score: Int = 0,
   rng: Rng,
 }
   claim flag_distance <= @cart.distance <= start_distance
+  claim 0 <= @score <= @filled * (points_per_cart + start_distance - flag_distance)
   // A new cart's order was made from the preview, and it finds the top row and the chute empty.
   claim if @cart.distance == start_distance {
     @cart.order.numbers == @rain.preview and @bricks.rows[0] == [0; width] and @rain.beats_left == 0
@@ -58,7 +75,7 @@ pub fn Game.new(seed: u64) -> Game {
 
   var rng = random.new(seed)
   numbers = Rain.new(rng.next())
-  cart = Cart { serial: 0, order: Order.new(numbers.preview, 1, edit rng) }
+  cart = Cart { serial: 0, order: Order.new(numbers.preview, pace.drop_count(0), edit rng) }
   Game { bricks: Triangle.new(), rain: numbers, chute: width / 2, cart, rng }
 }
 
@@ -79,6 +96,24 @@ pub fn Game.discard(edit self) {
   claim @bricks == old @bricks and has_same_carts(self, old self)
 
   _ = @rain.empty_chute()
+}
+
+// Makes the beats race until this cart has passed the flag. None is skipped, so the sums and the
+// carts stay in step.
+pub fn Game.hurry(edit self) {
+  claim @bricks == old @bricks and @cart.distance == old @cart.distance
+  claim @cart.order == old @cart.order and @filled == old @filled and @missed == old @missed
+
+  if not @is_hurrying() { @cart.beats_saved = @cart.distance - flag_distance }
+}
+
+pub fn Game.is_hurrying(self) -> Bool { @cart.beats_saved is not none }
+
+pub fn Game.beat_length(self) -> Duration {
+  claim if @cart.beats_saved is none { result == pace.beat_length(@filled) }
+
+  usual = pace.beat_length(@filled)
+  if @is_hurrying() { min(hurried_beat, usual) } else { usual }
 }
 
 pub fn Game.beat(edit self) {
@@ -121,7 +156,13 @@ pub fn Game.beat(edit self) {
 
   if @loading is some(ahead) and ahead.cart.distance == 0 {
     made = Delivery { cart: ahead.cart, received: @bricks.tip() }
-    if made.is_exact() { @filled += 1 } else { @missed += 1 }
+    if made.is_exact() {
+      @filled += 1
+      @score += made.cart.points()
+    } else {
+      @missed += 1
+    }
+
     (@delivery, @loading) = (made, none)
   }
 
@@ -130,8 +171,9 @@ pub fn Game.beat(edit self) {
     @bricks.sweep_top()
     _ = @rain.empty_chute()
     @cart.serial += 1
-    @cart.order = Order.new(@rain.preview, 1, edit @rng)
+    @cart.order = Order.new(@rain.preview, pace.drop_count(@filled), edit @rng)
     @cart.distance = start_distance
+    @cart.beats_saved = none
   }
 }
 

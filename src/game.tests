@@ -76,13 +76,51 @@ test "a cart's first number waits 8 beats in the chute, and the next waits 4" {
   expect waits == [8, 7, 6, 5, 4, 3, 2, 1, 0, 4, 3, 2, 1, 0]
 }
 
-type Step = slide(Column) | drop_in | discard | wait(Column)
+test "filled carts speed the game up and bring longer plans, and a missed one doesn't" (seed: u64) {
+  var game = Game.new(seed)
+  for filled in 0..30 {
+    before = game.beat_length()
+    game.follow_plan()
+    game.wait_for_next_cart()
+    expect game.filled == filled
+    expect game.cart.order.plan.count(move => move is :drop(_)) == pace.drop_count(filled)
+    if filled > 0 { expect game.beat_length() < before }
+  }
+
+  game.wait(game.cart.distance - 1)
+  fastest = game.beat_length()
+  game.beat()
+  expect game.missed == 1 and game.beat_length() == fastest and game.score == 300
+}
+
+test "hurrying lasts until the flag, and scores a point for each beat saved" (seed: u64) {
+  var game = Game.new(seed)
+  game.follow_plan()
+  game.hurry()
+  game.beat()
+  game.hurry()
+  expect game.beat_length() == 60ms
+  game.wait_for_next_cart()
+  expect game.beat_length() == pace.beat_length(0)
+  game.wait(3)
+  expect game.score == 10 + 14
+}
+
+test "hurrying a cart that's missed scores nothing" {
+  var game = Game.new(1)
+  game.hurry()
+  game.wait(start_distance)
+  expect game.missed == 1 and game.score == 0
+}
+
+type Step = slide(Column) | drop_in | discard | hurry | wait(Column)
 
 fn Game.take_step(edit self, step: Step) {
   match step {
     :slide(column) => @slide_to(column)
     :drop_in => @drop_in()
     :discard => @discard()
+    :hurry => @hurry()
     :wait(beats) => @wait(beats + 1)
   }
 }
