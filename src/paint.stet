@@ -1,0 +1,28 @@
+// The colors and the drawing helpers that every part of the screen uses.
+import extra/tui { Color, Frame, Style }
+import ./game { Cart }
+
+// The picture's size. It's centered in a larger terminal.
+pub const columns = 80
+pub const rows = 24
+
+// These are middle tones, which can be read on a dark or a light background.
+pub const good: Color = :numbered(71)
+pub const bad: Color = :numbered(167)
+pub const stone: Color = :numbered(240)
+const cart_colors: [Color; 4] = [:numbered(208), :numbered(38), :numbered(170), :numbered(178)]
+
+pub const plain = Style {}
+pub const strong = Style { bold: true }
+pub const faint = Style { color: :numbered(244) }
+
+// A cart shares its color with the sums that are meant for it.
+pub fn color_of(cart: Cart) -> Color { cart_colors[cart.serial % cart_colors.size] }
+
+pub fn ink(color: Color) -> Style { Style { color, bold: true } }
+
+pub fn on(background: Color) -> Style { Style { color: :numbered(16), background, bold: true } }
+
+pub fn centered(edit frame: Frame, middle: Int, row: Int, text: Str, style: Style) {
+  frame.put(middle - text.char_count() / 2, row, text, style)
+}

@@ -1,0 +1,131 @@
+// Draws the rain, the chute, the triangle and the track.
+import extra/tui { Color, Frame, Style }
+import ./game { Cart, Delivery, Game, flag_distance }
+import ./paint { centered, color_of, faint, ink, on, strong }
+import ./triangle { depth, weight, width }
+
+const tip_x = 27
+const brick_pitch = 8
+const cells_per_beat = 2
+
+const down_left = "\u{2571}"
+const down_right = "\u{2572}"
+
+const chute_y = 6
+const top_y = chute_y + 2
+const tip_y = top_y + 2 * depth
+const cart_y = tip_y + 3
+const rail_y = cart_y + 2
+
+pub fn draw(edit frame: Frame, state: Game) {
+  draw_rain(edit frame, state)
+  draw_chute(edit frame, state)
+  for row in 0..width {
+    for column in 0..width - row { draw_brick(edit frame, state, row, column) }
+  }
+
+  draw_track(edit frame, state)
+}
+
+// The middle of a brick.
+fn brick_x(row: Int, column: Int) -> Int {
+  tip_x + brick_pitch * column - brick_pitch / 2 * (depth - row)
+}
+
+// The numbers start out scattered, and close in on the chute as they fall.
+fn draw_rain(edit frame: Frame, state: Game) {
+  chute_x = brick_x(0, state.chute)
+  for place, number in state.rain.preview {
+    height = if state.rain.in_chute() is none { place + 1 } else { place }
+    if height == 0 { continue }
+
+    scattered_x = tip_x + 4 * (number * 4 % 9 - 4)
+    x = chute_x + (scattered_x - chute_x) * (height - 1) / 5
+    frame.put(x, chute_y - height, "{number}", if height == 1 { strong } else { paint.plain })
+    if height < chute_y - 1 { frame.put(x, chute_y - height - 1, "╎", faint) }
+  }
+}
+
+fn draw_chute(edit frame: Frame, state: Game) {
+  x = brick_x(0, state.chute)
+  style = ink(color_of(state.cart))
+  for column in 0..width {
+    centered(edit frame, brick_x(0, column), chute_y + 1, "×{weight(column)}", faint)
+  }
+
+  centered(edit frame, x, chute_y, "▜▖   ▗▛", style)
+  centered(edit frame, x, chute_y + 1, "▐×{weight(state.chute)} ▌", style)
+  if state.rain.in_chute() is some(number) {
+    centered(edit frame, x, chute_y, " {number} ", Style { bold: true, reverse: true })
+
+    // One dot for each beat before the number spills.
+    left = state.rain.beats_left
+    frame.put(x + 5, chute_y, "•".repeat(left), if left == 1 { ink(paint.bad) } else { faint })
+  }
+}
+
+fn draw_brick(edit frame: Frame, state: Game, row: Int, column: Int) {
+  x = brick_x(row, column)
+  y = top_y + 2 * row
+  number = state.bricks.rows[row][column]
+  color = if number == 0 { paint.stone } else { color_of(cart_for_row(state, row)) }
+  draw_block(edit frame, x, y, "▐     ▌", if number == 0 { "" } else { "{number}" }, color)
+
+  if column > 0 { frame.put(x - 2, y + 1, down_left, Style { color }) }
+  if column < width - row - 1 { frame.put(x + 2, y + 1, down_right, Style { color }) }
+}
+
+// The rows from a load downward left the top row before that load's cart passed the flag.
+fn cart_for_row(state: Game, row: Int) -> Cart {
+  if state.loading is some(ahead) and row >= depth - ahead.cart.distance { return ahead.cart }
+  if state.delivery is some(made) and row == depth - made.cart.distance { return made.cart }
+  state.cart
+}
+
+// Draws the outline's two ends, with a labeled bar of color between them.
+fn draw_block(edit frame: Frame, x: Int, y: Int, outline: Str, label: Str, color: Color) {
+  centered(edit frame, x, y, outline, Style { color })
+  centered(edit frame, x, y, " ".repeat(outline.char_count() - 2), on(color))
+  centered(edit frame, x, y, label, on(color))
+}
+
+fn track_x(distance: Int) -> Int { tip_x + cells_per_beat * distance }
+
+fn draw_track(edit frame: Frame, state: Game) {
+  frame.put(0, rail_y, "▀▀▀▔".repeat(paint.columns / 4), Style { color: paint.stone })
+  frame.put(tip_x, tip_y + 1, "▽", faint)
+
+  flag_x = track_x(flag_distance)
+  for y in tip_y + 1..rail_y { frame.put(flag_x, y, "│", faint) }
+  frame.put(flag_x + 1, tip_y + 1, "▶", ink(paint.bad))
+
+  if state.delivery is some(made) { draw_delivery(edit frame, made) }
+  if state.loading is some(ahead) { draw_cart(edit frame, ahead.cart, color_of(ahead.cart)) }
+  draw_cart(edit frame, state.cart, color_of(state.cart))
+}
+
+fn draw_cart(edit frame: Frame, cart: Cart, color: Color) {
+  x = track_x(cart.distance)
+  draw_block(edit frame, x, cart_y, "▜       ▛", "{cart.order.request}", color)
+  wheels = if cart.distance % 2 == 0 { "⊕───⊕" } else { "⊗───⊗" }
+  centered(edit frame, x, cart_y + 1, wheels, paint.plain)
+  if cart.beats_saved is not none and cart.distance >= flag_distance {
+    frame.put(x + 6, cart_y, "≡≡≡", faint)
+  }
+}
+
+fn draw_delivery(edit frame: Frame, made: Delivery) {
+  x = track_x(made.cart.distance)
+  color = if made.is_exact() { paint.good } else { paint.bad }
+  draw_cart(edit frame, made.cart, color)
+  if made.received > 0 {
+    draw_block(edit frame, x, cart_y - 1, "▟     ▙", "{made.received}", color_of(made.cart))
+  }
+
+  verdict = if made.is_exact() { "✓ +{made.cart.points()}" } else { "✗ missed" }
+  if made.cart.distance < 0 {
+    centered(edit frame, x - 2, cart_y - 2, verdict, ink(color))
+  } else if made.received > 0 {
+    centered(edit frame, x, cart_y - 2, "▒█▒", ink(color_of(made.cart)))
+  }
+}
