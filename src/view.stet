@@ -3,6 +3,7 @@ import extra/term_ui as ui
 import extra/tui { Frame, Key }
 import ./app { Action, App }
 import ./paint
+import ./panel
 import ./scene
 
 table action_for(key: Key) -> Action? {
@@ -44,5 +45,8 @@ pub fn show(edit state: App) {
 fn picture(state: App) -> Frame {
   var frame = Frame.new((paint.columns, paint.rows))
   scene.draw(edit frame, state.game)
+  panel.draw_score(edit frame, state)
+  panel.draw_order(edit frame, state.game)
+  if state.game.delivery is some(made) { panel.draw_news(edit frame, made) }
   frame
 }

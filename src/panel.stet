@@ -1,0 +1,106 @@
+// Draws what's written around the scene: the score, the cart's order, and how the last cart did.
+import extra/tui { Frame, Style }
+import ./app { App, lives }
+import ./game { Delivery, Game, flag_distance, start_distance }
+import ./order { Order }
+import ./pace
+import ./paint { color_of, faint, ink, on, plain, strong }
+import ./triangle { Column, weight, width }
+
+pub const left = 52
+const news_y = 22
+
+// The digits 0 to 9, each three cells wide.
+const large_digits = [
+  ["┏━┓", "╺┓ ", "╺━┓", "╺━┓", "╻ ╻", "┏━╸", "┏━╸", "╺━┓", "┏━┓", "┏━┓"],
+  ["┃ ┃", " ┃ ", "┏━┛", " ━┫", "┗━┫", "┗━┓", "┣━┓", "  ┃", "┣━┫", "┗━┫"],
+  ["┗━┛", "╺┻╸", "┗━╸", "╺━┛", "  ╹", "╺━┛", "┗━┛", "  ╹", "┗━┛", "╺━┛"],
+]
+
+pub fn draw_large(edit frame: Frame, y: Int, number: Int, style: Style) {
+  require number >= 0
+
+  for place, digit in "{number}".bytes {
+    for row, glyphs in large_digits {
+      frame.put(left + 4 * place, y + row, glyphs[digit - '0'], style)
+    }
+  }
+}
+
+pub fn draw_score(edit frame: Frame, state: App) {
+  played = state.game
+  frame.put(1, 0, "♥ ".repeat(lives - played.missed) + "♡ ".repeat(played.missed), ink(paint.bad))
+  frame.put(10, 0, "Score {played.score}", strong)
+  frame.put(24, 0, "Carts {played.filled}", plain)
+  frame.put(37, 0, "Best {max(state.best, played.score)}", plain)
+  frame.put(left, 0, "{pace.tempo(played.filled)} beats a minute", plain)
+}
+
+pub fn draw_order(edit frame: Frame, state: Game) {
+  color = color_of(state.cart)
+  wanted = state.cart.order
+  frame.put(left, 2, "THIS CART WANTS", faint)
+  draw_large(edit frame, 3, wanted.request, ink(color))
+  frame.put(left + 13, 4, "can be done", faint)
+  frame.put(left + 13, 5, "in {plan_terms(wanted).size.with_noun("drop", "drops")}", faint)
+
+  frame.put(left, 7, "PREVIEW", faint)
+  for place, number in state.rain.preview {
+    is_in_chute = place == 0 and state.rain.in_chute() is not none
+    frame.put(left + 4 * place, 8, " {number} ", if is_in_chute { on(color) } else { strong })
+  }
+
+  frame.put(left, 10, "TOP ROW", faint)
+  draw_progress(edit frame, 11, state)
+
+  beats = state.cart.distance - flag_distance
+  frame.put(left, 14, "BEATS TO THE FLAG", faint)
+  frame.put(left, 15, "─".repeat(start_distance - flag_distance), faint)
+  frame.put(left, 15, "━".repeat(beats), ink(if beats <= 3 { paint.bad } else { color }))
+  frame.put(left + start_distance - flag_distance + 1, 15, "{beats}", strong)
+}
+
+fn draw_progress(edit frame: Frame, y: Int, state: Game) {
+  var terms = List<Text>()
+  for column in 0..width {
+    number = state.bricks.rows[0][column]
+    if number > 0 { terms.push(term(number, column)) }
+  }
+
+  frame.put(left, y, if terms.is_empty() { "empty" } else { terms.join(" + ") }, plain)
+
+  total = state.bricks.top_total()
+  short = state.cart.order.request - total
+  if short > 0 {
+    frame.put(left, y + 1, "= {total}, {short} to go", strong)
+  } else if short < 0 {
+    frame.put(left, y + 1, "= {total}, {-short} too many", ink(paint.bad))
+  } else {
+    bonus = state.cart.beats_saved else (state.cart.distance - flag_distance)
+    frame.put(left, y + 1, "= {total} ✓ Enter for +{bonus}", ink(paint.good))
+  }
+}
+
+fn term(number: Int, column: Column) -> Text { "{number}×{weight(column)}" }
+
+fn plan_terms(wanted: Order) -> List<Text> {
+  var terms = List<Text>()
+  for place, move in wanted.plan {
+    if move is :drop(column) { terms.push(term(wanted.numbers[place], column)) }
+  }
+
+  terms
+}
+
+// After a miss, this shows a way that the cart could have been filled.
+pub fn draw_news(edit frame: Frame, made: Delivery) {
+  wanted = made.cart.order
+  if made.is_exact() {
+    frame.put(1, news_y, "Exactly {wanted.request}! The beat quickens.", ink(paint.good))
+  } else {
+    numbers = wanted.numbers.map(number => "{number}").join(" ")
+    way = plan_terms(wanted).join(" + ")
+    news = "Wanted {wanted.request}, got {made.received}. From {numbers}, one way was {way}."
+    frame.put(1, news_y, news, ink(paint.bad))
+  }
+}

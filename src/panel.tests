@@ -1,0 +1,57 @@
+import random
+import ./game { Cart }
+import ./rain { Preview }
+
+fn drawn(draw: fn(edit Frame)) -> Text {
+  var frame = Frame.new((paint.columns, paint.rows))
+  draw(edit frame)
+  frame.text()
+}
+
+fn order_text(state: Game) -> Text { drawn((edit frame) => draw_order(edit frame, state)) }
+
+fn Game.drop_next(edit self, column: Column) {
+  @beat()
+  @slide_to(column)
+  @drop_in()
+}
+
+test "the top row is written out as a sum, and compared with the request" {
+  var state = Game.new(3)
+  expect state.cart.order.request == 36 and state.rain.preview == [2, 6, 9, 5, 3]
+  expect order_text(state).contains("= 0, 36 to go") and order_text(state).contains("in 1 drop")
+  state.drop_next(2)
+  expect order_text(state).contains("2×6") and order_text(state).contains("= 12, 24 to go")
+  state.drop_next(1)
+  expect order_text(state).contains("6×4 + 2×6")
+  expect order_text(state).contains("= 36 ✓ Enter for +17")
+  state.drop_next(0)
+  expect order_text(state).contains("= 45, 9 too many")
+}
+
+test "the whole preview is shown" (seed: u64) {
+  state = Game.new(seed)
+  expect order_text(state).contains(state.rain.preview.map(number => "{number}").join("   "))
+}
+
+test "a large number is drawn digit by digit" {
+  text = drawn((edit frame) => draw_large(edit frame, 0, 107, plain))
+  expect text.lines()[..3].map(line => line.trim()) == ["╺┓  ┏━┓ ╺━┓", "┃  ┃ ┃   ┃", "╺┻╸ ┗━┛   ╹"]
+}
+
+test "a miss shows a way that adds up, and it fits on the line" (numbers: Preview, seed: u64) {
+  var rng = random.new(seed)
+  wanted = Order.new(numbers, pace.drop_count(99), edit rng)
+  made = Delivery { cart: Cart { serial: 0, order: wanted }, received: 144 }
+  news = drawn((edit frame) => draw_news(edit frame, made))
+  (_, some(ending)) = news.trim().cut_text("one way was ") else panic("no way is shown")
+  way = ending.strip_suffix(".") else panic("the line is cut off")
+
+  var total = 0
+  for product in way.split_text(" + ") {
+    digits = product.bytes.filter_map(byte => byte.to_digit(10))
+    total += Int(digits[0]) * Int(digits[1])
+  }
+
+  expect total == wanted.request
+}
