@@ -9,8 +9,9 @@ pub const rows = 24
 // These are middle tones, which can be read on a dark or a light background.
 pub const good: Color = :numbered(71)
 pub const bad: Color = :numbered(167)
+pub const accent: Color = :numbered(208)
 pub const stone: Color = :numbered(240)
-const cart_colors: [Color; 4] = [:numbered(208), :numbered(38), :numbered(170), :numbered(178)]
+const cart_colors: [Color; 4] = [accent, :numbered(38), :numbered(170), :numbered(178)]
 
 pub const plain = Style {}
 pub const strong = Style { bold: true }

@@ -2,6 +2,7 @@
 import extra/term_ui as ui
 import extra/tui { Frame, Key }
 import ./app { Action, App }
+import ./banner
 import ./paint
 import ./panel
 import ./scene
@@ -44,9 +45,25 @@ pub fn show(edit state: App) {
 
 fn picture(state: App) -> Frame {
   var frame = Frame.new((paint.columns, paint.rows))
+  match state.phase {
+    :ready => banner.draw_instructions(edit frame, "Press Enter to start.")
+    :paused => banner.draw_instructions(edit frame, "Paused. Press P to go on.")
+    :playing => {
+      draw_game(edit frame, state)
+      panel.draw_order(edit frame, state.game)
+    }
+    :over => {
+      draw_game(edit frame, state)
+      banner.draw_game_over(edit frame, state)
+    }
+  }
+
+  if state.phase is not :over { banner.draw_keys(edit frame) }
+  frame
+}
+
+fn draw_game(edit frame: Frame, state: App) {
   scene.draw(edit frame, state.game)
   panel.draw_score(edit frame, state)
-  panel.draw_order(edit frame, state.game)
   if state.game.delivery is some(made) { panel.draw_news(edit frame, made) }
-  frame
 }

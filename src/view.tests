@@ -146,3 +146,19 @@ test "a screen of any size can be drawn" (columns: u8, rows: u8) {
   player.session.resize((Int(columns), Int(rows)))
   player.wait_beats(2)
 }
+
+test "each phase says what to press next, and a pause hides the numbers" {
+  var player = Player.new(1)
+  expect player.screen.contains("Press Enter to start") and player.screen.contains("Q quit")
+  player.press("\r")
+  expect player.screen.contains("PREVIEW") and player.screen.contains("♥ ♥ ♥")
+  player.press("p")
+  expect player.screen.contains("Paused") and not player.screen.contains("PREVIEW")
+  player.press("p")
+  player.follow_plan()
+  player.wait_beats(18 + 20)
+  expect player.screen.contains("♥ ♥ ♡    Score 10      Carts 1")
+  expect player.screen.contains("74 beats a minute")
+  player.wait_beats(40)
+  expect player.screen.contains("1 cart filled") and player.screen.contains("Press N")
+}

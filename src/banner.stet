@@ -1,0 +1,67 @@
+// Draws the words that guide the player: the instructions, the keys and the end of a game.
+import extra/tui { Frame }
+import ./app { App }
+import ./paint { centered, faint, ink, on, plain, strong }
+import ./panel
+
+const middle = paint.columns / 2
+const keys_y = paint.rows - 1
+
+const instructions = """
+  Numbers rain into your chute. Drop each into a top brick, or discard it.
+  Every brick adds the two above it, one beat late, so the middle counts most.
+
+  Make the top row worth what the cart wants before the cart passes the flag.
+  The row is then swept, and its sums tumble down just in time to meet the cart.
+  Each exact cart speeds up the beat. Three misses end the game.
+  """
+
+// A worked example, with a 5 at the edge and a 3 in the middle.
+const example = [
+  "×1    ×4    ×6    ×4    ×1",
+  "[ 5]  [  ]  [ 3]  [  ]  [  ]",
+  "[ 5]  [ 3]  [ 3]  [  ]",
+  "[ 8]  [ 6]  [ 3]",
+  "[14]  [ 9]",
+  "[23]",
+]
+
+table Control | keys: Str | purpose: Str {
+  slide       | "← →"     | "slide"
+  drop_in     | "↓ Space" | "drop in"
+  discard     | "↑ X"     | "discard"
+  hurry       | "Enter"   | "hurry"
+  pause       | "P"       | "pause"
+  quit        | "Q"       | "quit"
+}
+
+// This takes the whole screen, so a pause gives no extra time to study the numbers.
+pub fn draw_instructions(edit frame: Frame, prompt: Str) {
+  centered(edit frame, middle, 1, "   T H E   A D D I N G   A V A L A N C H E   ", on(paint.accent))
+  for row, line in instructions.lines() { frame.put(1, 3 + row, line, plain) }
+  for row, line in example {
+    centered(edit frame, middle, 10 + row, line, if row == 0 { faint } else { ink(paint.accent) })
+  }
+
+  centered(edit frame, middle, 17, "5×1 + 3×6 = 23", plain)
+  centered(edit frame, middle, 20, prompt, strong)
+}
+
+pub fn draw_keys(edit frame: Frame) {
+  var x = 1
+  for control in Control.all {
+    frame.put(x, keys_y, control.keys, strong)
+    x += control.keys.char_count() + 1
+    frame.put(x, keys_y, control.purpose, faint)
+    x += control.purpose.char_count() + 3
+  }
+}
+
+pub fn draw_game_over(edit frame: Frame, state: App) {
+  played = state.game
+  frame.put(panel.left, 4, "  G A M E   O V E R  ", on(paint.bad))
+  frame.put(panel.left, 6, "{played.filled.with_noun("cart", "carts")} filled. Score:", plain)
+  panel.draw_large(edit frame, 7, played.score, ink(paint.accent))
+  frame.put(panel.left, 11, "Press N for a new game,", strong)
+  frame.put(panel.left, 12, "or Q to quit.", strong)
+}
