@@ -58,9 +58,10 @@ fn draw_chute(edit frame: Frame, state: Game) {
   if state.rain.in_chute() is some(number) {
     centered(edit frame, x, chute_y, " {number} ", Style { bold: true, reverse: true })
 
-    // One dot for each beat before the number spills.
-    left = state.rain.beats_left
-    frame.put(x + 5, chute_y, "•".repeat(left), if left == 1 { ink(paint.bad) } else { faint })
+    // One dot for each beat before the number spills, on the side that has room.
+    beats = state.rain.beats_left
+    dots_x = if x > tip_x { x - 4 - beats } else { x + 5 }
+    frame.put(dots_x, chute_y, "•".repeat(beats), if beats == 1 { ink(paint.bad) } else { faint })
   }
 }
 

@@ -1,3 +1,5 @@
+import ./panel
+
 fn picture(state: Game) -> Frame {
   var frame = Frame.new((paint.columns, paint.rows))
   draw(edit frame, state)
@@ -62,4 +64,12 @@ test "sums have the color of the cart that they're for" {
 
     state.beat()
   }
+}
+
+test "the chute's dots stay clear of the panel" {
+  var state = Game.new(1)
+  state.slide_to(each(0..width))
+  state.beat()
+  expect line(state, chute_y).count("•") == 8
+  expect line(state, chute_y).trim_end().char_count() < panel.left
 }
