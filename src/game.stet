@@ -5,7 +5,7 @@ must only panic explicitly
 import random { Rng }
 import ./order { Order }
 import ./pace
-import ./rain { Rain }
+import ./rain { Rain, has_moved_up }
 import ./triangle { Column, Triangle, adds_up, bound_for_tip, depth, has_same_lower_bricks, width }
 
 // A cart's distance is the number of beats until it's under the tip.
@@ -88,12 +88,22 @@ pub fn Game.slide_to(edit self, column: Column) {
 // Drops the number in the chute, if there is one, into the brick below it.
 pub fn Game.drop_in(edit self) {
   claim has_same_lower_bricks(@bricks, old @bricks) and has_same_carts(self, old self)
+  claim has_emptied_chute(@rain, old @rain)
+  claim every column in 0..width {
+    @bricks.rows[0][column]
+      == if column == @chute and old @rain.beats_left > 0 {
+        (old @rain).preview[0]
+      } else {
+        (old @bricks).rows[0][column]
+      }
+  }
 
   if @rain.empty_chute() is some(number) { @bricks.place(@chute, number) }
 }
 
 pub fn Game.discard(edit self) {
   claim @bricks == old @bricks and has_same_carts(self, old self)
+  claim has_emptied_chute(@rain, old @rain)
 
   _ = @rain.empty_chute()
 }
@@ -118,6 +128,13 @@ pub fn Game.beat_length(self) -> Duration {
 
 pub fn Game.beat(edit self) {
   claim adds_up(@bricks, old @bricks)
+
+  // No number leaves the preview without a turn in the chute.
+  claim if @rain.beats_left == 0 {
+    has_emptied_chute(@rain, old @rain)
+  } else {
+    @rain.preview == (old @rain).preview
+  }
 
   // The top row stays until its cart passes the flag, and then it becomes that cart's load.
   claim if old @cart.distance > flag_distance {
@@ -149,7 +166,13 @@ pub fn Game.beat(edit self) {
   }
 
   @bricks.beat()
-  @rain.beat(if @cart.distance == start_distance { first_hold_beats } else { hold_beats })
+  match @cart.distance {
+    // The chute is cleared for the next cart, whose order is made from what's left.
+    game.flag_distance => _ = @rain.empty_chute()
+    game.start_distance => @rain.beat(first_hold_beats)
+    else => @rain.beat(hold_beats)
+  }
+
   @cart.distance -= 1
   if edit @loading is some(ahead) { ahead.cart.distance -= 1 }
   if edit @delivery is some(made) { made.cart.distance -= 1 }
@@ -169,7 +192,6 @@ pub fn Game.beat(edit self) {
   if @cart.distance < flag_distance {
     @loading = Loading { cart: @cart, load: @bricks.top_total() }
     @bricks.sweep_top()
-    _ = @rain.empty_chute()
     @cart.serial += 1
     @cart.order = Order.new(@rain.preview, pace.drop_count(@filled), edit @rng)
     @cart.distance = start_distance
@@ -179,6 +201,16 @@ pub fn Game.beat(edit self) {
 
 spec fn is_one_beat_on(now: Cart, before: Cart) -> Bool {
   now.serial == before.serial and now.order == before.order and now.distance == before.distance - 1
+}
+
+// The number that was in the chute has gone, if there was one, and the others are still in line.
+spec fn has_emptied_chute(now: Rain, before: Rain) -> Bool {
+  now.beats_left == 0
+    and if before.beats_left > 0 {
+      has_moved_up(now.preview, before.preview)
+    } else {
+      now.preview == before.preview
+    }
 }
 
 spec fn has_same_carts(now: Game, before: Game) -> Bool {

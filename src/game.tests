@@ -58,6 +58,15 @@ test "a number that's dropped at the flag counts, and one that's later is for th
   expect game.delivery?.received == 6 * late
 }
 
+test "no number is lost if the chute is empty at the flag" {
+  var game = Game.new(1)
+  game.wait(game.cart.distance - flag_distance)
+  expect game.rain.in_chute() is none
+  shown = game.rain.preview
+  game.beat()
+  expect game.rain.preview == shown and game.cart.order.numbers == shown
+}
+
 test "an empty chute has nothing to drop or discard" (seed: u64) {
   var game = Game.new(seed)
   shown = game.rain.preview
