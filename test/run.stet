@@ -1,18 +1,54 @@
-// Types into the built program, PROGRAM, on a terminal of its own, and checks what it draws.
-//
-// Keep this to starting, a key or two and quitting. Test whole screens with a ui.Session.
+// Plays the built program, PROGRAM, on a terminal of its own. It fills one cart from nothing but
+// what the screen shows, misses the next, and quits.
 import exec
 import net
 import settings
 import tasks
 import extra/tui
 
-// Plays the program's output on `screen`, which is a terminal emulator, until that shows `text`.
-fn wait_for(terminal: net.Conn, edit screen: tui.Pane, text: Str) {
-  while not screen.frame(0).text().contains(text) {
+const weights = [1, 4, 6, 4, 1]
+
+// Plays the program's output on `screen`, which is a terminal emulator, until its text is ready.
+fn wait_until(terminal: net.Conn, edit screen: tui.Pane, is_ready: fn(Str) -> Bool) -> Text {
+  while not is_ready(screen.frame(0).text()) {
     output = tasks.limit_waits(10s, () => terminal.next()) catch _ { none }
-    _ = screen.push(output else panic("it didn't show {text}, but {screen.frame(0).text()}"))
+    _ = screen.push(output else panic("it stopped at {screen.frame(0).text()}"))
   }
+
+  screen.frame(0).text()
+}
+
+// The numbers in one row of the panel, which begins at column 52.
+fn panel_numbers(shown: Str, row: Int) -> List<Int> {
+  var panel = ""
+  for column, char in shown.lines()[row].char_list() {
+    if column >= 52 { panel.push_char(char) }
+  }
+
+  panel.words().filter_map(word => word.to_int())
+}
+
+fn preview(shown: Str) -> List<Int> { panel_numbers(shown, 8) }
+
+// The first cart can always be filled with one drop.
+fn fill_first_cart(terminal: net.Conn, edit screen: tui.Pane) {
+  first =
+    wait_until(terminal, edit screen, shown => shown.contains("•") and shown.contains("to go"))
+  request = panel_numbers(first, 12).last() else panic("no request is shown")
+  numbers = preview(first)
+  for place, number in numbers {
+    _ = wait_until(terminal, edit screen, shown => {
+      shown.contains("•") and preview(shown).first_items(numbers.size - place) == numbers[place..]
+    })
+
+    if weights.find_where(weight => weight * number == request) is some(column) {
+      return terminal.add("aa{"d".repeat(column)} ".bytes)
+    }
+
+    terminal.add("x".bytes)
+  }
+
+  panic("{request} can't be made from {numbers}")
 }
 
 fn main() {
@@ -28,10 +64,13 @@ fn main() {
   :started(child) = exec.start(program, options) else panic("it didn't start")
   terminal = Exec.stream(child, :input) else panic("it has no terminal")
   var screen = tui.Pane.new(80, 24, 0)
-  wait_for(terminal, edit screen, "×6")
-  terminal.add("\r\r".bytes)
-  wait_for(terminal, edit screen, "missed")
-  terminal.add("q".bytes)
+  _ = wait_until(terminal, edit screen, shown => shown.contains("Press Enter to start"))
+  terminal.add("\r".bytes)
+  fill_first_cart(terminal, edit screen)
+  for (awaited, keys) in [("✓ Enter", "\r"), ("Exactly", "\r"), ("one way was", "q")] {
+    _ = wait_until(terminal, edit screen, shown => shown.contains(awaited))
+    terminal.add(keys.bytes)
+  }
 
   // Read to the end, since it can't end while the terminal's buffer is full.
   while tasks.limit_waits(10s, () => terminal.next()) is not none {}
