@@ -20,3 +20,16 @@ SPEC.md is a brief, so these were decided here. The owner may want them otherwis
 5. **I'm judged fairly.** A cart is filled if it gets exactly what it asked for, and only a cart that
    doesn't costs me a life.
 6. **Every filled cart speeds the game up,** and a missed one doesn't.
+
+## Other rules
+- A cart has 20 beats from when it appears until it passes the flag.
+- The chute takes at most one number on each beat. A cart's first number waits there for 8 beats, and
+  later ones for 4. After a spill the chute is empty for a beat.
+- A number that's still in the chute when a cart passes the flag is swept away with the top row.
+- The rain is endless, so numbers that weren't in the preview at first may be used too.
+- The tempo starts at 70 beats a minute, and each filled cart adds 4, with no ceiling.
+- A new cart's request is made from 1 drop at first, from 2 once 3 carts are filled, from 3 at 12 and
+  from 4 at 24. A shorter way may exist, and any way counts.
+- A hurry can't be undone, and its bonus is only paid if the cart is filled.
+- The game waits while the terminal is too small. After that or a pause, the current beat starts over.
+- The best score lasts until the program ends. Nothing is saved.
