@@ -25,7 +25,6 @@ fn play_plan(edit state: Game) {
 
   cart = state.cart
   for place, move in cart.order.plan {
-    invariant state.cart.serial == cart.serial and state.cart.order == cart.order
     invariant state.cart.distance == start_distance - place and state.rain.beats_left == 0
     invariant every later in place..preview_size {
       state.rain.preview[later - place] == cart.order.numbers[later]
@@ -52,13 +51,7 @@ fn wait_for_tip(edit state: Game) {
     and made.cart.serial == old state.cart.serial
     and made.received == bound_for_tip(old state.bricks, 0)
 
-  spec serial = state.cart.serial
-  spec load = bound_for_tip(state.bricks, 0)
-  while state.cart.distance > depth {
-    invariant state.cart.serial == serial and bound_for_tip(state.bricks, 0) == load
-
-    state.beat()
-  }
+  while state.cart.distance > depth { state.beat() }
 
   state.beat()
   state.beat()
