@@ -111,8 +111,8 @@ pub fn Game.discard(edit self) {
 // Makes the beats race until this cart has passed the flag. None is skipped, so the sums and the
 // carts stay in step.
 pub fn Game.hurry(edit self) {
-  claim @bricks == old @bricks and @cart.distance == old @cart.distance
-  claim @cart.order == old @cart.order and @filled == old @filled and @missed == old @missed
+  claim identical(self, Game { ..old self, cart: @cart })
+  claim @cart == Cart { ..old @cart, beats_saved: @cart.beats_saved }
 
   if not @is_hurrying() { @cart.beats_saved = @cart.distance - flag_distance }
 }
