@@ -14,6 +14,9 @@ pub const start_distance = 23
 // The flag marks the last moment at which a number can still reach the tip in time.
 pub const flag_distance = depth
 
+// A cart has 20 beats from when it appears until it passes the flag.
+expect start_distance - flag_distance + 1 == 20
+
 // A cart's first number waits longer in the chute, to leave time to think.
 pub const first_hold_beats = 8
 const hold_beats = 4
@@ -72,6 +75,7 @@ pub type Game {
 
 pub fn Game.new(seed: u64) -> Game {
   claim result.cart.distance == start_distance and result.filled == 0 and result.missed == 0
+  claim result.loading is none and result.delivery is none
 
   var rng = random.new(seed)
   numbers = Rain.new(rng.next())
@@ -87,8 +91,8 @@ pub fn Game.slide_to(edit self, column: Column) {
 
 // Drops the number in the chute, if there is one, into the brick below it.
 pub fn Game.drop_in(edit self) {
-  claim has_same_lower_bricks(@bricks, old @bricks) and has_same_carts(self, old self)
-  claim has_emptied_chute(@rain, old @rain)
+  claim identical(self, Game { ..old self, bricks: @bricks, rain: @rain })
+  claim has_same_lower_bricks(@bricks, old @bricks) and has_emptied_chute(@rain, old @rain)
   claim every column in 0..width {
     @bricks.rows[0][column]
       == if column == @chute and old @rain.beats_left > 0 {
@@ -102,7 +106,7 @@ pub fn Game.drop_in(edit self) {
 }
 
 pub fn Game.discard(edit self) {
-  claim @bricks == old @bricks and has_same_carts(self, old self)
+  claim identical(self, Game { ..old self, rain: @rain })
   claim has_emptied_chute(@rain, old @rain)
 
   _ = @rain.empty_chute()
@@ -129,6 +133,12 @@ pub fn Game.beat_length(self) -> Duration {
 pub fn Game.beat(edit self) {
   claim adds_up(@bricks, old @bricks)
 
+  // Only the player moves the chute.
+  claim @chute == old @chute
+
+  // A number stays in the chute for its whole turn, unless its cart passes the flag.
+  claim @rain.beats_left == beats_left_after_beat(old self)
+
   // No number leaves the preview without a turn in the chute.
   claim if @rain.beats_left == 0 {
     has_emptied_chute(@rain, old @rain)
@@ -141,6 +151,7 @@ pub fn Game.beat(edit self) {
     @bricks.rows[0] == (old @bricks).rows[0] and is_one_beat_on(@cart, old @cart)
   } else {
     @cart.distance == start_distance
+      and @cart.serial == old @cart.serial + 1
       and @loading is some(ahead)
       and is_one_beat_on(ahead.cart, old @cart)
       and ahead.load == bound_for_tip(old @bricks, 0)
@@ -213,9 +224,9 @@ spec fn has_emptied_chute(now: Rain, before: Rain) -> Bool {
     }
 }
 
-spec fn has_same_carts(now: Game, before: Game) -> Bool {
-  now.cart == before.cart
-    and now.loading == before.loading
-    and now.filled == before.filled
-    and now.missed == before.missed
+// The waits come from NOTES.md and not from the constants, so that a slip there is noticed.
+spec fn beats_left_after_beat(before: Game) -> Int {
+  if before.cart.distance == flag_distance { return 0 }
+  if before.rain.beats_left > 0 { return before.rain.beats_left - 1 }
+  if before.cart.distance == start_distance { 8 } else { 4 }
 }
