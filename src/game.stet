@@ -36,7 +36,11 @@ pub data Cart {
 }
 
 // What the cart scores if it's filled.
-pub fn Cart.points(self) -> Int { points_per_cart + (@beats_saved else 0) }
+pub fn Cart.points(self) -> Int {
+  claim result == 10 + (@beats_saved else 0)
+
+  points_per_cart + (@beats_saved else 0)
+}
 
 // A cart that has passed the flag, and the total that's tumbling toward it.
 pub data Loading { cart: Cart, load: Int }
@@ -76,6 +80,7 @@ pub type Game {
 pub fn Game.new(seed: u64) -> Game {
   claim result.cart.distance == start_distance and result.filled == 0 and result.missed == 0
   claim result.loading is none and result.delivery is none
+  claim result.score == 0 and result.cart.beats_saved is none
 
   var rng = random.new(seed)
   numbers = Rain.new(rng.next())
@@ -118,16 +123,30 @@ pub fn Game.hurry(edit self) {
   claim identical(self, Game { ..old self, cart: @cart })
   claim @cart == Cart { ..old @cart, beats_saved: @cart.beats_saved }
 
+  // Only the first hurry counts.
+  claim @cart.beats_saved == ((old @cart.beats_saved) else (@cart.distance - flag_distance))
+
   if not @is_hurrying() { @cart.beats_saved = @cart.distance - flag_distance }
 }
 
 pub fn Game.is_hurrying(self) -> Bool { @cart.beats_saved is not none }
 
 pub fn Game.beat_length(self) -> Duration {
-  claim if @cart.beats_saved is none { result == pace.beat_length(@filled) }
+  claim if @cart.beats_saved is none { result == pace.beat_length(@filled) } else { result <= 60ms }
+
+  // A hurry never slows the game down.
+  claim result <= pace.beat_length(@filled)
 
   usual = pace.beat_length(@filled)
   if @is_hurrying() { min(hurried_beat, usual) } else { usual }
+}
+
+// A filled cart never makes a beat longer, even in a hurry or past the thousandth cart.
+pub proof fn filling_never_slows_the_beat(before: Game, after: Game) {
+  require before.filled <= after.filled
+  require (before.cart.beats_saved is none) == (after.cart.beats_saved is none)
+
+  claim after.beat_length() <= before.beat_length()
 }
 
 pub fn Game.beat(edit self) {
@@ -152,6 +171,7 @@ pub fn Game.beat(edit self) {
   } else {
     @cart.distance == start_distance
       and @cart.serial == old @cart.serial + 1
+      and @cart.beats_saved is none
       and @loading is some(ahead)
       and is_one_beat_on(ahead.cart, old @cart)
       and ahead.load == bound_for_tip(old @bricks, 0)
@@ -173,7 +193,14 @@ pub fn Game.beat(edit self) {
       and @filled == old @filled + (if ahead.load == ahead.cart.order.request { 1 } else { 0 })
       and @filled + @missed == old @filled + old @missed + 1
   } else {
-    @filled == old @filled and @missed == old @missed
+    @filled == old @filled and @missed == old @missed and is_same_delivery(@delivery, old @delivery)
+  }
+
+  // Only a filled cart scores.
+  claim if @filled > old @filled {
+    @delivery is some(made) and @score == old @score + made.cart.points()
+  } else {
+    @score == old @score
   }
 
   @bricks.beat()
@@ -211,7 +238,15 @@ pub fn Game.beat(edit self) {
 }
 
 spec fn is_one_beat_on(now: Cart, before: Cart) -> Bool {
-  now.serial == before.serial and now.order == before.order and now.distance == before.distance - 1
+  now == Cart { ..before, distance: now.distance } and now.distance == before.distance - 1
+}
+
+// The cart has rolled on, with what it got.
+spec fn is_same_delivery(now: Delivery?, before: Delivery?) -> Bool {
+  earlier = before else return now is none
+  now is some(made)
+    and is_one_beat_on(made.cart, earlier.cart)
+    and made.received == earlier.received
 }
 
 // The number that was in the chute has gone, if there was one, and the others are still in line.
