@@ -1,6 +1,6 @@
 // A sitting of one game after another: starting, pausing, losing and the best score.
 import ./game { Game }
-import ./triangle { Column, adds_up, has_same_lower_bricks }
+import ./triangle { Column, adds_up, has_same_lower_bricks, width }
 
 pub const lives = 3
 
@@ -14,9 +14,14 @@ pub type App {
   pub readonly best: Int = 0,
   seed: u64,
 }
-  claim @game.missed <= lives and (@phase is :over) == (@game.missed == lives)
+  claim @game.missed <= 3 and (@phase is :over) == (@game.missed == 3)
 
-pub fn App.new(seed: u64) -> App { App { game: Game.new(seed), seed } }
+pub fn App.new(seed: u64) -> App {
+  claim result.phase is :ready and result.best == 0
+  claim result.seed == seed and identical(result.game, Game.new(seed))
+
+  App { game: Game.new(seed), seed }
+}
 
 pub fn App.act(edit self, action: Action) {
   // No key changes a lower brick, judges a cart or ends a game.
@@ -25,6 +30,22 @@ pub fn App.act(edit self, action: Action) {
       and @game.filled == (old @game).filled
       and @game.missed == (old @game).missed
   }
+
+  // A key makes its one move and nothing else, so all that's claimed of Game holds for the player.
+  claim if old @phase is :playing {
+    identical(@game, after_action(old @game, action)) and @seed == old @seed
+  } else if old @phase is :over and action is :new_game {
+    identical(@game, Game.new(@seed)) and @seed == old @seed +% 1
+  } else {
+    identical(@game, old @game) and @seed == old @seed
+  }
+
+  // No key but a drop or a discard costs the player a number, in the chute or in the top row.
+  claim if old @phase is not :over and action is not :drop_in | :discard {
+    identical(@game.rain, (old @game).rain) and @game.bricks == (old @game).bricks
+  }
+
+  claim @phase == phase_after(old @phase, action) and @best == old @best
 
   match @phase {
     :ready => if action is :hurry | :drop_in { @phase = :playing }
@@ -50,6 +71,10 @@ pub fn App.act(edit self, action: Action) {
 pub fn App.beat(edit self) {
   claim if old @phase is :playing {
     adds_up(@game.bricks, (old @game).bricks)
+      and identical(@game, after_beat(old @game))
+      and @phase is :playing | :over
+      and @best == (if @phase is :over { max(old @best, @game.score) } else { old @best })
+      and @seed == old @seed
   } else {
     identical(self, old self)
   }
@@ -60,4 +85,31 @@ pub fn App.beat(edit self) {
     @phase = :over
     @best = max(@best, @game.score)
   }
+}
+
+spec fn phase_after(phase: Phase, action: Action) -> Phase {
+  match (phase, action) {
+    (:ready, :hurry | :drop_in) | (:paused, :pause | :hurry) | (:over, :new_game) => :playing
+    (:playing, :pause) => :paused
+    else => phase
+  }
+}
+
+// A claim can't make a call that edits, so these two make it on a copy. Only claims may use them.
+fn after_action(take game: Game, action: Action) -> Game {
+  match action {
+    :left => game.slide_to(max(game.chute - 1, 0))
+    :right => game.slide_to(min(game.chute + 1, width - 1))
+    :drop_in => game.drop_in()
+    :discard => game.discard()
+    :hurry => game.hurry()
+    :pause | :new_game => {}
+  }
+
+  game
+}
+
+fn after_beat(take game: Game) -> Game {
+  game.beat()
+  game
 }
