@@ -1,60 +1,111 @@
-// The proof that no cart asks the impossible. It plays a cart's plan with the calls that the keys
-// make, from any state in which a cart can appear. The program never runs it.
+// The proof that no cart asks the impossible. It plays a cart's plan with nothing but the player's
+// actions and the beat, from any state in which a cart can appear. The program never runs it.
+import ./app { App, lives }
 import ./game { Game, start_distance }
 import ./order { brick_after }
 import ./rain { preview_size }
-import ./triangle { bound_for_tip, depth, width }
+import ./triangle { Column, bound_for_tip, depth, width }
 
-pub fn plan_fills_cart(edit state: Game) -> Bool {
-  require state.cart.distance == start_distance
+pub fn plan_fills_cart(edit state: App) -> Bool {
+  require can_go_on(state) and state.game.cart.distance == start_distance
   claim result
+  claim terminates
 
-  cart = state.cart
+  cart = state.game.cart
+  misses = certain_misses(state.game)
   play_plan(edit state)
   wait_for_tip(edit state)
-  state.delivery is some(made)
+  state.game.delivery is some(made)
     and made.cart.serial == cart.serial
     and made.received == cart.order.request
+    and state.game.missed == misses
+}
+
+// The cart ahead isn't about to end the game.
+fn can_go_on(state: App) -> Bool {
+  state.phase is :playing and certain_misses(state.game) < lives
+}
+
+// This includes a cart that has passed the flag with the wrong load, and is yet to be judged.
+fn certain_misses(state: Game) -> Int {
+  is_lost = state.loading is some(ahead) and ahead.load != ahead.cart.order.request
+  state.missed + if is_lost { 1 } else { 0 }
 }
 
 // Plays one number on each beat.
-fn play_plan(edit state: Game) {
-  require state.cart.distance == start_distance
-  claim state.cart.serial == old state.cart.serial and state.cart.order == old state.cart.order
-  claim bound_for_tip(state.bricks, 0) == state.cart.order.request
+fn play_plan(edit state: App) {
+  require can_go_on(state) and state.game.cart.distance == start_distance
+  claim is_same_turn(state, old state)
+  claim bound_for_tip(state.game.bricks, 0) == state.game.cart.order.request
 
-  cart = state.cart
+  cart = state.game.cart
   for place, move in cart.order.plan {
-    invariant state.cart.distance == start_distance - place and state.rain.beats_left == 0
+    invariant is_same_turn(state, old state)
+    invariant state.game.cart.distance == start_distance - place and state.game.rain.beats_left == 0
     invariant every later in place..preview_size {
-      state.rain.preview[later - place] == cart.order.numbers[later]
+      state.game.rain.preview[later - place] == cart.order.numbers[later]
     }
 
     invariant every column in 0..width {
-      state.bricks.rows[0][column]
+      state.game.bricks.rows[0][column]
         == brick_after(cart.order.plan, cart.order.numbers, place, column)
     }
 
     state.beat()
     match move {
       :drop(column) => {
-        state.slide_to(column)
-        state.drop_in()
+        slide_to(edit state, column)
+        state.act(:drop_in)
       }
-      :discard => state.discard()
+      :discard => state.act(:discard)
     }
   }
 }
 
-fn wait_for_tip(edit state: Game) {
-  claim state.delivery is some(made)
-    and made.cart.serial == old state.cart.serial
-    and made.received == bound_for_tip(old state.bricks, 0)
+fn slide_to(edit state: App, column: Column) {
+  require state.phase is :playing
+  claim state.game.chute == column and has_only_slid(state, old state)
 
-  while state.cart.distance > depth { state.beat() }
+  while state.game.chute != column {
+    invariant has_only_slid(state, old state)
+    decreases (state.game.chute - column).abs()
+
+    state.act(if state.game.chute < column { :right } else { :left })
+  }
+}
+
+fn wait_for_tip(edit state: App) {
+  require can_go_on(state) and state.game.bricks.top_total() == state.game.cart.order.request
+  claim state.game.missed == certain_misses(old state.game)
+  claim state.game.delivery is some(made)
+    and made.cart.serial == old state.game.cart.serial
+    and made.received == bound_for_tip(old state.game.bricks, 0)
+
+  while state.game.cart.distance > depth {
+    invariant is_same_turn(state, old state)
+    invariant state.game.bricks.rows[0] == (old state).game.bricks.rows[0]
+    decreases state.game.cart.distance
+
+    state.beat()
+  }
 
   state.beat()
   state.beat()
   state.beat()
   state.beat()
+}
+
+// The same cart is still being played, and no more lives are forfeit.
+spec fn is_same_turn(now: App, before: App) -> Bool {
+  now.phase is :playing
+    and now.game.cart.serial == before.game.cart.serial
+    and now.game.cart.order == before.game.cart.order
+    and certain_misses(now.game) == certain_misses(before.game)
+}
+
+spec fn has_only_slid(now: App, before: App) -> Bool {
+  is_same_turn(now, before)
+    and now.game.cart == before.game.cart
+    and now.game.bricks == before.game.bricks
+    and identical(now.game.rain, before.game.rain)
 }
