@@ -20,6 +20,10 @@ table action_for(key: Key) -> Action? {
 
 // This runs again after every key or timer, so the state changes only inside a handler.
 pub fn show(edit state: App) {
+  // Only the timer brings a beat, and only a key makes a move.
+  claim never uses App.beat except [keep_time]
+  claim before App.act(_, action) { last action_for returned pressed and pressed == action }
+
   ui.intercept_keys(event => {
     :key(typed, :plain) = event else return false
     key: Key = if typed is :char(letter) { :char(letter.lower_ascii()) } else { typed }
@@ -33,14 +37,23 @@ pub fn show(edit state: App) {
       return ui.text("Enlarge the terminal to {paint.columns} by {paint.rows}, or press Q to quit.")
     }
 
-    // A hurry has its own timer, so that the beat after it gets its full length.
-    timer = if state.game.is_hurrying() { "hurried beat" } else { "beat" }
-    if state.phase is :playing and ui.every(timer, state.game.beat_length()) { state.beat() }
+    if state.phase is :playing { keep_time(edit state) }
 
     ui.canvas((edit frame) => {
       frame.put_frame((columns - paint.columns) / 2, (rows - paint.rows) / 2, picture(state))
     })
   })
+}
+
+fn keep_time(edit state: App) {
+  // The timer runs at the game's pace, and brings one beat each time that it fires.
+  claim ui.every.calls.size == 1
+  claim before ui.every(_, period) { period == (old state).game.beat_length() }
+  claim if ui.every returned true { App.beat.calls.size == 1 } else { identical(state, old state) }
+
+  // A hurry has its own timer, so that the beat after it gets its full length.
+  timer = if state.game.is_hurrying() { "hurried beat" } else { "beat" }
+  if ui.every(timer, state.game.beat_length()) { state.beat() }
 }
 
 fn picture(state: App) -> Frame {

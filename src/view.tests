@@ -1,5 +1,6 @@
 // A Session runs the view with no terminal.
-import ./game { start_distance }
+import ./game { flag_distance, start_distance }
+import ./order { Move }
 
 const left = "\x1b[D"
 const right = "\x1b[C"
@@ -8,8 +9,10 @@ const down = "\x1b[B"
 
 type Player { state: App, session: ui.Session, screen: Text = "" }
 
-fn Player.new(seed: u64) -> Player {
-  var player = Player { state: App.new(seed), session: ui.Session.new((80, 24)) }
+fn Player.new(seed: u64) -> Player { Player.at(App.new(seed)) }
+
+fn Player.at(state: App) -> Player {
+  var player = Player { state, session: ui.Session.new((80, 24)) }
   player.look()
   player
 }
@@ -34,11 +37,25 @@ fn Player.wait_beats(edit self, beats: Int) {
   for _ in 0..beats { @wait(@state.game.beat_length()) }
 }
 
+// Expects the next beat to come after exactly this long, and to move the cart once.
+fn Player.expect_beat_after(edit self, length: Duration) {
+  before = @state.game.cart.distance
+  @wait(length - 1us)
+  expect @state.game.cart.distance == before
+  @wait(1us)
+  expect @state.game.cart.distance
+    == if before == flag_distance { start_distance } else { before - 1 }
+}
+
+fn keys_for(move: Move) -> Text {
+  if move is :drop(column) { "aaaa{"d".repeat(column)} " } else { "x" }
+}
+
 fn Player.follow_plan(edit self) {
   plan = @state.game.cart.order.plan
   for move in plan {
     @wait_beats(1)
-    @press(if move is :drop(column) { "aaaa{"d".repeat(column)} " } else { "x" })
+    @press(keys_for(move))
   }
 }
 
@@ -111,6 +128,59 @@ test "the beat after a hurry is a whole one, and a filled cart shortens the next
   expect player.state.game.filled == 1
   player.wait(815ms)
   expect player.state.game.cart.distance == start_distance - 4
+}
+
+// Fills carts with no screen, which is much quicker, and stops as a new cart appears.
+fn after_filling(carts: Int) -> Player {
+  var state = App.new(1)
+  state.act(:hurry)
+  while state.game.filled < carts {
+    cart = state.game.cart
+    for move in cart.order.plan {
+      state.beat()
+      for letter in keys_for(move).chars {
+        state.act(action_for(:char(letter)) else panic("{letter} does nothing"))
+      }
+    }
+
+    while state.game.cart.serial == cart.serial { state.beat() }
+  }
+
+  Player.at(state)
+}
+
+// From 233 carts on, an ordinary beat is shorter than the 60 ms of a hurry.
+test "each beat takes its exact time, at every tempo, hurried or not" {
+  var player = after_filling(each(0, 7, 30, 100, 231, 1000))
+  is_hurried = each(false, true)
+  for is_played in [true, false, true] {
+    plan = player.state.game.cart.order.plan
+    if is_hurried { player.press("\r") }
+    for beat in 0..20 {
+      usual = 1m / (70 + 4 * player.state.game.filled)
+      player.expect_beat_after(if is_hurried { min(usual, 60ms) } else { usual })
+      if is_played and plan.get(beat) is some(move) { player.press(keys_for(move)) }
+    }
+  }
+
+  expect player.state.game.missed == 1
+}
+
+test "a move doesn't delay the beat" {
+  var player = started(1)
+  player.wait_beats(1)
+  player.wait(500ms)
+  player.press(each("a", "d", " ", "x", "n"))
+  player.expect_beat_after(1m / 70 - 500ms)
+}
+
+test "the beat starts over after a pause" {
+  var player = started(1)
+  player.wait(500ms)
+  player.press("p")
+  player.wait(each(1ms, 1h))
+  player.press(each("p", "\r"))
+  player.expect_beat_after(1m / 70)
 }
 
 test "the third miss ends the game, and only N starts another" {
