@@ -1,41 +1,10 @@
-// A Session runs the view with no terminal.
 import ./game { flag_distance, start_distance }
-import ./order { Move }
+import ./player { Player, after_filling, keys_for, started }
 
 const left = "\x1b[D"
 const right = "\x1b[C"
 const up = "\x1b[A"
 const down = "\x1b[B"
-
-type Player { state: App, session: ui.Session, screen: Text = "" }
-
-fn Player.new(seed: u64) -> Player { Player.at(App.new(seed)) }
-
-fn Player.at(state: App) -> Player {
-  var player = Player { state, session: ui.Session.new((80, 24)) }
-  player.look()
-  player
-}
-
-fn Player.look(edit self) {
-  edit state = @state
-  frame = @session.render((edit provider) => with ui.View = edit provider { show(edit state) })
-  @screen = frame.text()
-}
-
-fn Player.press(edit self, keys: Str) {
-  @session.send_keys(keys)
-  @look()
-}
-
-fn Player.wait(edit self, time: Duration) {
-  @session.advance(time)
-  @look()
-}
-
-fn Player.wait_beats(edit self, beats: Int) {
-  for _ in 0..beats { @wait(@state.game.beat_length()) }
-}
 
 // Expects the next beat to come after exactly this long, and to move the cart once.
 fn Player.expect_beat_after(edit self, length: Duration) {
@@ -45,24 +14,6 @@ fn Player.expect_beat_after(edit self, length: Duration) {
   @wait(1us)
   expect @state.game.cart.distance
     == if before == flag_distance { start_distance } else { before - 1 }
-}
-
-fn keys_for(move: Move) -> Text {
-  if move is :drop(column) { "aaaa{"d".repeat(column)} " } else { "x" }
-}
-
-fn Player.follow_plan(edit self) {
-  plan = @state.game.cart.order.plan
-  for move in plan {
-    @wait_beats(1)
-    @press(keys_for(move))
-  }
-}
-
-fn started(seed: u64) -> Player {
-  var player = Player.new(seed)
-  player.press("\r")
-  player
 }
 
 test "nothing moves until the game is started, or while it's paused" {
@@ -130,28 +81,9 @@ test "the beat after a hurry is a whole one, and a filled cart shortens the next
   expect player.state.game.cart.distance == start_distance - 4
 }
 
-// Fills carts with no screen, which is much quicker, and stops as a new cart appears.
-fn after_filling(carts: Int) -> Player {
-  var state = App.new(1)
-  state.act(:hurry)
-  while state.game.filled < carts {
-    cart = state.game.cart
-    for move in cart.order.plan {
-      state.beat()
-      for letter in keys_for(move).chars {
-        state.act(action_for(:char(letter)) else panic("{letter} does nothing"))
-      }
-    }
-
-    while state.game.cart.serial == cart.serial { state.beat() }
-  }
-
-  Player.at(state)
-}
-
 // From 233 carts on, an ordinary beat is shorter than the 60 ms of a hurry.
 test "each beat takes its exact time, at every tempo, hurried or not" {
-  var player = after_filling(each(0, 7, 30, 100, 231, 1000))
+  var player = after_filling(each(0, 7, 30, 100, 232, 1000))
   is_hurried = each(false, true)
   for is_played in [true, false, true] {
     plan = player.state.game.cart.order.plan

@@ -1,0 +1,76 @@
+// A player for tests, at a Session, which runs the view with no terminal.
+import extra/term_ui as ui
+import ./app { App }
+import ./order { Move }
+import ./view { show }
+
+pub data Player { state: App, session: ui.Session, screen: Text = "" }
+
+pub fn Player.new(seed: u64) -> Player { Player.at(App.new(seed)) }
+
+pub fn Player.at(state: App) -> Player {
+  var player = Player { state, session: ui.Session.new((80, 24)) }
+  player.look()
+  player
+}
+
+pub fn Player.look(edit self) {
+  edit state = @state
+  frame = @session.render((edit provider) => with ui.View = edit provider { show(edit state) })
+  @screen = frame.text()
+}
+
+pub fn Player.press(edit self, keys: Str) {
+  @session.send_keys(keys)
+  @look()
+}
+
+pub fn Player.wait(edit self, time: Duration) {
+  @session.advance(time)
+  @look()
+}
+
+pub fn Player.wait_beats(edit self, beats: Int) {
+  for _ in 0..beats { @wait(@state.game.beat_length()) }
+}
+
+pub fn keys_for(move: Move) -> Text {
+  if move is :drop(column) { "aaaa{"d".repeat(column)} " } else { "x" }
+}
+
+pub fn Player.follow_plan(edit self) {
+  plan = @state.game.cart.order.plan
+  for move in plan {
+    @wait_beats(1)
+    @press(keys_for(move))
+  }
+}
+
+pub fn started(seed: u64) -> Player {
+  var player = Player.new(seed)
+  player.press("\r")
+  player
+}
+
+// Fills carts with no screen, which is much quicker. The last has just passed the flag.
+pub fn after_filling(carts: Int) -> Player {
+  var state = App.new(1)
+  state.act(:hurry)
+  for _ in 0..carts {
+    plan = state.game.cart.order.plan
+    for move in plan {
+      state.beat()
+      if move is :drop(column) {
+        for _ in 0..4 { state.act(:left) }
+        for _ in 0..column { state.act(:right) }
+      }
+
+      state.act(if move is :discard { :discard } else { :drop_in })
+    }
+
+    for _ in plan.size..20 { state.beat() }
+  }
+
+  expect state.game.cart.serial == carts and state.game.missed == 0
+  Player.at(state)
+}
