@@ -1,24 +1,26 @@
 // A player for tests, at a Session, which runs the view with no terminal.
 import extra/term_ui as ui
+import extra/tui { Frame }
 import ./app { App }
 import ./order { Move }
 import ./view { show }
 
-pub data Player { state: App, session: ui.Session, screen: Text = "" }
+pub data Player { state: App, session: ui.Session, frame: Frame }
 
 pub fn Player.new(seed: u64) -> Player { Player.at(App.new(seed)) }
 
 pub fn Player.at(state: App) -> Player {
-  var player = Player { state, session: ui.Session.new((80, 24)) }
+  var player = Player { state, session: ui.Session.new((80, 24)), frame: Frame.new((0, 0)) }
   player.look()
   player
 }
 
 pub fn Player.look(edit self) {
   edit state = @state
-  frame = @session.render((edit provider) => with ui.View = edit provider { show(edit state) })
-  @screen = frame.text()
+  @frame = @session.render((edit provider) => with ui.View = edit provider { show(edit state) })
 }
+
+pub fn Player.screen(self) -> Text { @frame.text() }
 
 pub fn Player.press(edit self, keys: Str) {
   @session.send_keys(keys)

@@ -1,5 +1,6 @@
 // Reads a screen as a player does: by its labels, and by what lines up with what. It shares nothing
 // with the code that draws, so that a slip there can't be in both.
+import extra/tui { Color, Frame }
 
 // The digits 0 to 9, each from its top row down.
 const large_digits = [
@@ -15,11 +16,31 @@ const large_digits = [
   "┏━┓|┗━┫|╺━┛",
 ]
 
-pub type Screen { rows: List<List<Char>> }
+pub type Screen { rows: List<List<Char>>, backgrounds: List<List<Color>> }
 
-pub fn Screen.new(text: Str) -> Screen {
-  Screen { rows: text.lines().map(line => line.char_list()) }
+pub fn Screen.new(frame: Frame) -> Screen {
+  rows = frame.text().lines().map(line => line.char_list())
+  backgrounds = frame.runs().map(runs => {
+    runs.flat_map(run => List.filled(run.text.char_count(), run.style.background))
+  })
+
+  Screen { rows, backgrounds }
 }
+
+pub fn Screen.background(self, x: Int, y: Int) -> Color { @backgrounds[y][x] }
+
+// The middle of each brick in a row of the screen.
+pub fn Screen.brick_middles(self, y: Int) -> List<Int> {
+  var middles = List<Int>()
+  for x, char in @rows[y] {
+    if char == '▐' and @rows[y].get(x + 6) == '▌' { middles.push(x + 3) }
+  }
+
+  middles
+}
+
+// What's written on the brick or the cart that has its middle here.
+pub fn Screen.label_at(self, x: Int, y: Int) -> Text { "{@text_at(x - 2, y, 5).trim()}" }
 
 // Where the first copy of this text begins, as a column and a row.
 pub fn Screen.find(self, text: Str) -> (Int, Int) {

@@ -1,17 +1,27 @@
 // Plays through the view, and after each step compares what a player would read with the state.
 import ./app { App }
-import ./game { Delivery, Game, start_distance }
+import ./game { Cart, Delivery, Game, start_distance }
 import ./order { Move }
 import ./player { Player, after_filling, keys_for, started }
 import ./reader { Screen }
 
 const weights = [1, 4, 6, 4, 1]
 
+// The rows of the top bricks, the tip and the carts, and the columns to the left of the panel.
+const top_y = 8
+const tip_y = 16
+const cart_y = 19
+const scene_columns = 52
+
 fn expect_true_screen(player: Player) {
   state = player.state
   if state.phase is :ready | :paused { return }
 
-  screen = Screen.new(player.screen)
+  screen = Screen.new(player.frame)
+  expect_bricks(screen, state.game)
+  expect_chute(screen, state.game)
+  expect_rain(screen, state.game)
+  expect_carts(screen, state.game)
   expect_score(screen, state)
   expect_news(screen, state.game.delivery)
   if state.phase is :over {
@@ -19,6 +29,79 @@ fn expect_true_screen(player: Player) {
   } else {
     expect_order(screen, state.game)
     expect_top_row(screen, state.game)
+  }
+}
+
+fn expect_bricks(screen: Screen, state: Game) {
+  for row, numbers in state.bricks.rows {
+    y = top_y + 2 * row
+    expect screen.brick_middles(y).map(x => screen.label_at(x, y))
+      == numbers[..5 - row].map(number => if number == 0 { "" } else { "{number}" })
+  }
+
+  expect screen.brick_middles(top_y).map(x => screen.text_at(x - 1, top_y - 1, 2))
+    == weights.map(weight => "×{weight}")
+}
+
+fn expect_chute(screen: Screen, state: Game) {
+  x = screen.brick_middles(top_y)[state.chute]
+  held = if state.rain.beats_left > 0 { "{state.rain.preview[0]}" } else { " " }
+  expect screen.text_at(x - 3, top_y - 2, 7) == "▜▖ {held} ▗▛"
+  expect screen.text_at(x - 2, top_y - 1, 5) == "▐×{weights[state.chute]} ▌"
+
+  row = screen.text_at(0, top_y - 2, scene_columns)
+  expect row.count("▜") == 1 and row.count("•") == state.rain.beats_left
+}
+
+// Read upward from the chute, the rain is the rest of the preview.
+fn expect_rain(screen: Screen, state: Game) {
+  var falling = List<Int>()
+  for y in reverse 1..top_y - 2 {
+    row = screen.text_at(0, y, scene_columns)
+    falling.append(row.replace("╎", " ").words().filter_map(word => word.to_int()))
+  }
+
+  first = if state.rain.beats_left > 0 { 1 } else { 0 }
+  expect falling == state.rain.preview[first..].map(number => Int(number))
+}
+
+fn expect_carts(screen: Screen, state: Game) {
+  expect screen.find("│▶").0 == cart_x(screen, state.cart) - 2 * beats_to_flag(state)
+  expect_cart(screen, state.cart, row: 0)
+  if state.loading is some(ahead) {
+    expect_cart(screen, ahead.cart, row: 4 - ahead.cart.distance)
+    expect screen.background(cart_x(screen, ahead.cart), cart_y)
+      != screen.background(cart_x(screen, state.cart), cart_y)
+  }
+
+  if state.delivery is some(made) { expect_delivery(screen, made) }
+}
+
+// A cart rolls two cells on each beat, and is judged under the tip.
+fn cart_x(screen: Screen, cart: Cart) -> Int { screen.brick_middles(tip_y)[0] + 2 * cart.distance }
+
+// The cart shows its request, and has the color of the row of bricks that's bound for it.
+fn expect_cart(screen: Screen, cart: Cart, row: Int) {
+  x = cart_x(screen, cart)
+  expect screen.label_at(x, cart_y) == "{cart.order.request}"
+
+  y = top_y + 2 * row
+  for brick_x in screen.brick_middles(y) {
+    is_empty = screen.label_at(brick_x, y).is_empty()
+    expect (screen.background(brick_x, y) != screen.background(x, cart_y)) == is_empty
+  }
+}
+
+fn expect_delivery(screen: Screen, made: Delivery) {
+  x = cart_x(screen, made.cart)
+  if x < 6 { return }  // It's rolling off the screen.
+
+  expect screen.label_at(x, cart_y) == "{made.cart.order.request}"
+  expect screen.label_at(x, cart_y - 1) == if made.received == 0 { "" } else { "{made.received}" }
+  if made.cart.distance < 0 {
+    is_filled = made.received == made.cart.order.request
+    expect screen.text_at(x - 6, cart_y - 2, 8).trim()
+      == if is_filled { "✓ +{10 + (made.cart.beats_saved else 0)}" } else { "✗ missed" }
   }
 }
 
@@ -54,6 +137,13 @@ fn expect_order(screen: Screen, state: Game) {
   expect screen.large_number_below("THIS CART WANTS") == wanted.request
   expect screen.below("can be done") == "in {drops.with_noun("drop", "drops")}"
   expect screen.below("PREVIEW") == state.rain.preview.map(number => "{number}").join("   ")
+
+  // The number in the chute is highlighted, and no other.
+  (x, y) = screen.find("PREVIEW")
+  for place in 0..5 {
+    is_highlighted = screen.background(x + 4 * place + 1, y + 1) is not :usual
+    expect is_highlighted == (place == 0 and state.rain.beats_left > 0)
+  }
 
   beats = beats_to_flag(state)
   expect screen.below("BEATS TO THE FLAG") == "{"━".repeat(beats)}{"─".repeat(19 - beats)} {beats}"

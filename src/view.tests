@@ -134,11 +134,11 @@ test "the game waits while the terminal is too small" {
   player.session.resize(each((79, 24), (80, 23)))
   player.look()
   player.wait_beats(3)
-  expect player.screen.contains("Enlarge") and player.state.game.cart.distance == start_distance
+  expect player.screen().contains("Enlarge") and player.state.game.cart.distance == start_distance
   player.session.resize((120, 40))
   player.look()
   player.wait_beats(1)
-  expect player.screen.contains("×6") and player.state.game.cart.distance == start_distance - 1
+  expect player.screen().contains("×6") and player.state.game.cart.distance == start_distance - 1
   player.press("q")
   expect player.session.has_quit()
 }
@@ -151,16 +151,16 @@ test "a screen of any size can be drawn" (columns: u8, rows: u8) {
 
 test "each phase says what to press next, and a pause hides the numbers" {
   var player = Player.new(1)
-  expect player.screen.contains("Press Enter to start") and player.screen.contains("Q quit")
+  expect player.screen().contains("Press Enter to start") and player.screen().contains("Q quit")
   player.press("\r")
-  expect player.screen.contains("PREVIEW") and player.screen.contains("♥ ♥ ♥")
+  expect player.screen().contains("PREVIEW") and player.screen().contains("♥ ♥ ♥")
   player.press("p")
-  expect player.screen.contains("Paused") and not player.screen.contains("PREVIEW")
+  expect player.screen().contains("Paused") and not player.screen().contains("PREVIEW")
   player.press("p")
   player.follow_plan()
   player.wait_beats(18 + 20)
-  expect player.screen.contains("♥ ♥ ♡    Score 10      Carts 1")
-  expect player.screen.contains("74 beats a minute")
+  expect player.screen().contains("♥ ♥ ♡    Score 10      Carts 1")
+  expect player.screen().contains("74 beats a minute")
   player.wait_beats(40)
-  expect player.screen.contains("1 cart filled") and player.screen.contains("Press N")
+  expect player.screen().contains("1 cart filled") and player.screen().contains("Press N")
 }
