@@ -43,3 +43,22 @@ test "--seed chooses the game" with Env = FakeEnv { arguments: ["--seed", "3"] }
   Stdin.after(2s, "q")
   expect main() == 0 and Stdout.out.contains("= 0, 36 to go")
 }
+
+// Starts a game and quits, and returns all that was drawn.
+fn drawn_by_short_run() -> List<u8> {
+  start = Stdout.out.size
+  Stdin.after(1s, "\r")
+  Stdin.after(2s, "q")
+  expect main() == 0
+  copy Stdout.out[start..]
+}
+
+test "with no --seed, each run is a different game" {
+  run_as_written()
+  expect drawn_by_short_run() != drawn_by_short_run()
+}
+
+test "with a --seed, each run is the same" with Env = FakeEnv { arguments: ["--seed", "3"] } {
+  run_as_written()
+  expect drawn_by_short_run() == drawn_by_short_run()
+}

@@ -1,5 +1,6 @@
 import ./game { flag_distance, start_distance }
 import ./player { Player, after_filling, keys_for, started }
+import ./rain { Preview }
 
 const left = "\x1b[D"
 const right = "\x1b[C"
@@ -127,6 +128,29 @@ test "the third miss ends the game, and only N starts another" {
   expect player.state.phase is :playing and player.state.game.score == 0
   player.wait_beats(start_distance + 2 * 20)
   expect player.state.phase is :over and player.state.best == 10
+}
+
+// Lets three carts go by, and returns the preview that each appeared with.
+fn Player.lose(edit self) -> List<Preview> {
+  var previews = List<Preview>()
+  for _ in 0..3 {
+    previews.push(@state.game.rain.preview)
+    @wait_beats(20)
+  }
+
+  @wait_beats(3)
+  expect @state.phase is :over
+  previews
+}
+
+test "N deals a game that hasn't been played yet" (seed: u64) {
+  var player = started(seed), dealt = List<List<Preview>>()
+  for _ in 0..4 {
+    previews = player.lose()
+    expect not dealt.has(previews)
+    dealt.push(previews)
+    player.press("n")
+  }
 }
 
 test "the game waits while the terminal is too small" {
