@@ -31,5 +31,6 @@ SPEC.md is a brief, so these were decided here. The owner may want them otherwis
 - A new cart's request is made from 1 drop at first, from 2 once 3 carts are filled, from 3 at 12 and
   from 4 at 24. A shorter way may exist, and any way counts.
 - A hurry can't be undone, and its bonus is only paid if the cart is filled.
-- The game waits while the terminal is too small. After that or a pause, the current beat starts over.
+- The game waits while the terminal is too small, and no key makes a move. After that or a pause, the
+  current beat starts over.
 - The best score lasts until the program ends. Nothing is saved.

@@ -24,16 +24,11 @@ pub fn show(edit state: App) {
   claim never uses App.beat except [keep_time]
   claim before App.act(_, action) { last action_for returned pressed and pressed == action }
 
-  ui.intercept_keys(event => {
-    :key(typed, :plain) = event else return false
-    key: Key = if typed is :char(letter) { :char(letter.lower_ascii()) } else { typed }
-    if key is :char('q') { ui.quit() } else { state.act(action_for(key) else return false) }
-    true
-  })
-
   ui.with_size((columns, rows) => {
     // The game waits while it can't be seen.
-    if columns < paint.columns or rows < paint.rows {
+    is_visible = columns >= paint.columns and rows >= paint.rows
+    take_keys(edit state, is_visible)
+    if not is_visible {
       return ui.text("Enlarge the terminal to {paint.columns} by {paint.rows}, or press Q to quit.")
     }
 
@@ -42,6 +37,20 @@ pub fn show(edit state: App) {
     ui.canvas((edit frame) => {
       frame.put_frame((columns - paint.columns) / 2, (rows - paint.rows) / 2, picture(state))
     })
+  })
+}
+
+fn take_keys(edit state: App, is_visible: Bool) {
+  ui.intercept_keys(event => {
+    :key(typed, :plain) = event else return false
+    key: Key = if typed is :char(letter) { :char(letter.lower_ascii()) } else { typed }
+    if key is :char('q') {
+      ui.quit()
+    } else if is_visible {
+      state.act(action_for(key) else return false)
+    }
+
+    true
   })
 }
 

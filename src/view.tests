@@ -167,6 +167,18 @@ test "the game waits while the terminal is too small" {
   expect player.session.has_quit()
 }
 
+test "no key makes a move while the terminal is too small" {
+  var player = started(1)
+  player.wait_beats(1)
+  before = player.screen()
+  player.session.resize((79, 24))
+  player.look()
+  player.press(each("a", " ", "x", "\r"))
+  player.session.resize((80, 24))
+  player.look()
+  expect player.screen() == before
+}
+
 test "a screen of any size can be drawn" (columns: u8, rows: u8) {
   var player = started(1)
   player.session.resize((Int(columns), Int(rows)))
