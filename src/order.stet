@@ -17,10 +17,12 @@ pub type Order { pub readonly numbers: Preview, pub readonly plan: Plan, pub rea
   claim @request == top_total_after(@plan, @numbers, preview_size)
   // Doing nothing never fills a cart.
   claim @request > 0
+  claim has_no_wasted_drop(@plan)
 
 // Makes an order whose plan drops `drop_count` of these numbers, each into a brick of its own.
 pub fn Order.new(numbers: Preview, drop_count: DropCount, edit rng: Rng) -> Order {
   claim result.numbers == numbers
+  claim result.plan.count(move => move is :drop(_)) == drop_count
 
   plan = random_plan(drop_count, edit rng)
   var top = [0; width]
@@ -37,13 +39,37 @@ pub fn Order.new(numbers: Preview, drop_count: DropCount, edit rng: Rng) -> Orde
 
 fn random_plan(drop_count: DropCount, edit rng: Rng) -> Plan {
   claim any place in 0..preview_size { result[place] is :drop(_) }
+  claim result.count(move => move is :drop(_)) == drop_count and has_no_wasted_drop(result)
 
-  var places: [Column; preview_size] = [0, 1, 2, 3, 4], columns: [Column; width] = [0, 1, 2, 3, 4]
-  rng.shuffle(edit places)
-  rng.shuffle(edit columns)
+  places = shuffled_indexes(edit rng)
+  columns = shuffled_indexes(edit rng)
   var plan: Plan = [:discard; preview_size]
-  for turn in 0..drop_count { plan[places[turn]] = :drop(columns[turn]) }
+  for turn in 0..drop_count {
+    invariant plan.count(move => move is :drop(_)) == turn
+    invariant every done in 0..turn { plan[places[done]] == :drop(columns[done]) }
+    invariant every later in turn..preview_size { plan[places[later]] is :discard }
+
+    plan[places[turn]] = :drop(columns[turn])
+  }
+
   plan
+}
+
+fn shuffled_indexes(edit rng: Rng) -> [Column; width] {
+  claim result.all_distinct(index => index)
+
+  var indexes: [Column; width] = [0, 1, 2, 3, 4]
+  spec in_order = indexes
+  rng.shuffle(edit indexes)
+  proof permutation_distinct(indexes, in_order, index => index)
+  indexes
+}
+
+// No drop replaces an earlier one.
+spec fn has_no_wasted_drop(plan: Plan) -> Bool {
+  every later in 0..preview_size {
+    every earlier in 0..later { plan[earlier] is :discard or plan[earlier] != plan[later] }
+  }
 }
 
 // What a top brick that began empty holds after the plan's first `moves` moves.

@@ -24,6 +24,9 @@ pub fn Rain.new(seed: u64) -> Rain {
 fn random_digit(edit rng: Rng) -> Digit { 1 + rng.below(9) }
 
 pub fn Rain.in_chute(self) -> Digit? {
+  claim (result is none) == (@beats_left == 0)
+  claim if result is some(number) { number == @preview[0] }
+
   if @beats_left > 0 { @preview[0] } else { none }
 }
 
