@@ -172,6 +172,7 @@ pub fn Game.beat(edit self) {
     @cart.distance == start_distance
       and @cart.serial == old @cart.serial + 1
       and @cart.beats_saved is none
+      and @cart.order.plan.count(move => move is :drop(_)) == pace.drop_count(@filled)
       and @loading is some(ahead)
       and is_one_beat_on(ahead.cart, old @cart)
       and ahead.load == bound_for_tip(old @bricks, 0)

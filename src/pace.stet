@@ -33,6 +33,8 @@ expect beat_length(0).ms() == 857 and beat_length(20) == 400ms
 test drop_count {
   2  => 1
   3  => 2
+  11 => 2
   12 => 3
+  23 => 3
   24 => 4
 }
