@@ -2,6 +2,7 @@
 import ./app { App }
 import ./game { Cart, Delivery, Game, start_distance }
 import ./order { Move }
+import ./paint
 import ./player { Player, after_filling, keys_for, started }
 import ./reader { Screen }
 
@@ -98,8 +99,10 @@ fn expect_delivery(screen: Screen, made: Delivery) {
 
   expect screen.label_at(x, cart_y) == "{made.cart.order.request}"
   expect screen.label_at(x, cart_y - 1) == if made.received == 0 { "" } else { "{made.received}" }
+
+  is_filled = made.received == made.cart.order.request
+  expect screen.background(x, cart_y) == if is_filled { paint.good } else { paint.bad }
   if made.cart.distance < 0 {
-    is_filled = made.received == made.cart.order.request
     expect screen.text_at(x - 6, cart_y - 2, 8).trim()
       == if is_filled { "✓ +{10 + (made.cart.beats_saved else 0)}" } else { "✗ missed" }
   }

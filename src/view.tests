@@ -1,3 +1,4 @@
+import ./app { Phase }
 import ./game { flag_distance, start_distance }
 import ./player { Player, after_filling, keys_for, started }
 import ./rain { Preview }
@@ -6,6 +7,7 @@ const left = "\x1b[D"
 const right = "\x1b[C"
 const up = "\x1b[A"
 const down = "\x1b[B"
+const escape = "\x1b"
 
 // Expects the next beat to come after exactly this long, and to move the cart once.
 fn Player.expect_beat_after(edit self, length: Duration) {
@@ -33,6 +35,30 @@ test "nothing moves until the game is started, or while it's paused" {
   player.press("p")
   player.wait_beats(1)
   expect player.state.game.cart.distance == start_distance - 2
+}
+
+test "the game comes back from a pause just as it was" {
+  var player = started(1)
+  player.follow_plan()
+  player.wait_beats(1)
+  before = player.screen()
+  player.press(each("p", escape))
+  expect player.screen().contains("Paused")
+  player.press("ad xn")
+  player.wait(1h)
+  player.press(each("p", escape, "\r"))
+  expect player.screen() == before
+}
+
+test "Q quits in every phase" {
+  var player = Player.new(1)
+  phase = each(Phase.all)
+  if phase is not :ready { player.press("\r") }
+  if phase is :paused { player.press("p") }
+  if phase is :over { _ = player.lose() }
+  expect player.state.phase == phase and not player.session.has_quit()
+  player.press(each("q", "Q"))
+  expect player.session.has_quit()
 }
 
 test "the chute slides, and stops at each end" {
@@ -177,6 +203,14 @@ test "no key makes a move while the terminal is too small" {
   player.session.resize((80, 24))
   player.look()
   expect player.screen() == before
+}
+
+test "a larger terminal has the whole picture in its middle" {
+  var player = started(1), expected = Frame.new((120, 40))
+  expected.put_frame(20, 8, player.frame)
+  player.session.resize((120, 40))
+  player.look()
+  expect player.screen() == expected.text()
 }
 
 test "a screen of any size can be drawn" (columns: u8, rows: u8) {

@@ -1,0 +1,21 @@
+import ./triangle { Triangle, depth, width }
+
+test "the worked example is what real bricks would hold" {
+  var bricks = Triangle.new()
+  bricks.place(0, 5)
+  bricks.place(2, 3)
+  for _ in 0..depth { bricks.beat() }
+
+  expect example[0].words().list() == ["×1", "×4", "×6", "×4", "×1"]
+  for row, numbers in bricks.rows {
+    labels = numbers[..width - row].map(number => if number == 0 { "" } else { "{number}" })
+    expect example[row + 1] == labels.map(label => "[{label.pad_start(2)}]").join("  ")
+  }
+}
+
+test "the line of keys names the ones in README.md" {
+  var frame = Frame.new((paint.columns, paint.rows))
+  draw_keys(edit frame)
+  expect frame.text().trim()
+    == "← → slide   ↓ Space drop in   ↑ X discard   Enter hurry   P pause   Q quit"
+}
