@@ -23,6 +23,7 @@ pub fn show(edit state: App) {
   // Only the timer brings a beat, and only a key makes a move.
   claim never uses App.beat except [keep_time]
   claim before App.act(_, action) { last action_for returned pressed and pressed == action }
+  claim App.act called or App.beat called or identical(state, old state)
 
   ui.with_size((columns, rows) => {
     // The game waits while it can't be seen.
