@@ -25,20 +25,48 @@ Make the top row worth what the cart wants before the cart passes the flag. For 
 down to meet this one. An exact cart scores 10 and speeds up the beat. Three misses end the game.
 
 ## What's proved
+These hold for the player's actions and the beats, in any order. Each action makes its one move and
+nothing else, and starting or pausing leaves the game just as it was (src/app.stet).
+
 - On every beat, each lower brick becomes the sum of its two parents from the beat before. Sliding,
   dropping, discarding and hurrying change no lower brick.
 - A cart gets what the tip holds when it arrives, and that's the top row as it stood at the flag,
   counted 1, 4, 6, 4 and 1 times.
-- Each request is the total of a way to play the numbers in the preview when its cart appears.
-  Playing that way, one number on each beat, fills the cart, whatever happened before
-  (src/solvable.stet). The cart before it can still end the game first.
+- Each request is the total of a way to play the numbers in the preview when its cart appears, with
+  each drop in a brick of its own. Playing that way, one number on each beat, fills the cart, whatever
+  happened before (src/solvable.stet). That leaves out a cart that appears just before the third
+  miss, and doesn't say that anyone's fingers are fast enough.
 - The preview keeps its order and loses only the number in the chute, and a drop puts that number in
-  the brick under the chute.
+  the brick under the chute. Left alone, a cart's first number waits there for 8 beats and a later
+  one for 4, unless the cart passes the flag first.
+- During a game, only a slide moves the chute, by one brick, and it stops at each end.
 - Each cart is counted once: as filled if it got exactly its request, and otherwise as missed. The
   game is over at the third miss and no sooner.
+- Only a filled cart scores: 10, and 1 for each beat that it was from the flag when it was first
+  hurried. The best score is the highest that a game has ended with.
 - Each filled cart raises the tempo, and a missed one doesn't. An unhurried beat's length is rounded,
-  so that it gets shorter each time is proved for the first 1,000 carts.
+  so that it gets shorter each time is proved for the first 1,000 carts, and after that just that it
+  gets no longer. A hurried beat is never longer than an ordinary one, or than 60 ms.
+- The game's timer is set to the current beat's length, and brings one beat each time that it fires.
+  Nothing else in the view brings one.
+- A new game starts from scratch, with the next seed.
 
 ## What's only tested
-The keys, the timer that brings the beats, the score, how many drops a cart takes, and everything
-that's drawn. One test plays the built program on a terminal, using only what the screen shows.
+The proofs stop at the terminal: they don't cover reading a key, keeping time or drawing.
+
+- **Keys:** which action each one stands for, and that it's taken once.
+- **Time:** that the timer runs just while a game is being played and can be seen, and that a cart has
+  20 beats. Beats are timed to the microsecond on a simulated clock, at tempos from 0 to 1,000 filled
+  carts. They aren't timed on a real one.
+- **The screen:** src/screen.tests plays generated and long games. After each step it reads the
+  bricks, their labels, the chute, the rain, the carts, the panel and the final score off the screen,
+  and compares them with the game. Of the colors, it checks those of the carts, of the sums that are
+  bound for them and of the preview's highlight.
+- **Chance and difficulty:** that different seeds deal different games, and the counts of filled
+  carts at which requests take more drops.
+- **The built program:** test/run.stet plays it on a terminal, using only what the screen shows.
+
+## What's checked at run time
+The proofs are about calls that return. Counts, such as the number of carts, and the drawing's
+indexes and arithmetic are checked as the program runs. If such a check failed, that key or beat
+would be undone, and the last row would say so.

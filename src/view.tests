@@ -109,7 +109,7 @@ test "the beat after a hurry is a whole one, and a filled cart shortens the next
 }
 
 // From 233 carts on, an ordinary beat is shorter than the 60 ms of a hurry.
-test "each beat takes its exact time, at every tempo, hurried or not" {
+test "each beat takes its exact time, at slow and fast tempos, hurried or not" {
   var player = after_filling(each(0, 7, 30, 100, 232, 1000))
   is_hurried = each(false, true)
   for is_played in [true, false, true] {
