@@ -133,6 +133,14 @@ test "a move doesn't delay the beat" {
   player.expect_beat_after(1m / 70 - 500ms)
 }
 
+test "a hurry late in a beat doesn't delay it" {
+  var player = after_filling(each(0, 1000))
+  player.wait(player.state.game.beat_length() - 2ms)
+  player.press("\r")
+  player.wait(2ms)
+  expect player.state.game.cart.distance == start_distance - 1
+}
+
 test "the beat starts over after a pause" {
   var player = started(1)
   player.wait(500ms)
