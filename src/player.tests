@@ -5,6 +5,16 @@ import ./app { App }
 import ./order { Move }
 import ./view { show }
 
+pub table Stroke | keys: Str {
+  left           | "a"
+  right          | "d"
+  drop_in        | " "
+  discard        | "x"
+  hurry          | "\r"
+  pause          | "p"
+  new_game       | "n"
+}
+
 pub data Player { state: App, session: ui.Session, frame: Frame }
 
 pub fn Player.new(seed: u64) -> Player { Player.at(App.new(seed)) }

@@ -3,7 +3,7 @@ import ./app { App }
 import ./game { Cart, Delivery, Game, start_distance }
 import ./order { Move }
 import ./paint
-import ./player { Player, after_filling, keys_for, started }
+import ./player { Player, Stroke, after_filling, keys_for, started }
 import ./reader { Screen }
 
 const weights = [1, 4, 6, 4, 1]
@@ -178,16 +178,6 @@ fn expect_top_row(screen: Screen, state: Game) {
     1 => "= {total}, {total - request} too many"
     else => "= {total} ✓ Enter for +{state.cart.beats_saved else beats_to_flag(state)}"
   }
-}
-
-table Stroke | keys: Str {
-  left       | "a"
-  right      | "d"
-  drop_in    | " "
-  discard    | "x"
-  hurry      | "\r"
-  pause      | "p"
-  new_game   | "n"
 }
 
 type Beats = Int where 1 <= it <= 20

@@ -1,6 +1,6 @@
 import ./app { Phase }
 import ./game { flag_distance, start_distance }
-import ./player { Player, after_filling, keys_for, started }
+import ./player { Player, Stroke, after_filling, keys_for, started }
 import ./rain { Preview }
 
 const left = "\x1b[D"
@@ -148,6 +148,50 @@ test "the beat starts over after a pause" {
   player.wait(each(1ms, 1h))
   player.press(each("p", "\r"))
   player.expect_beat_after(1m / 70)
+}
+
+type Percent = Int where 0 <= it < 100
+type Beats = Int where 1 <= it <= 20
+
+// `wait` lets that share of what's left of the beat go by.
+type Step = press(Stroke) | wait(Percent) | finish(Beats)
+
+fn Player.whole_beat(self) -> Duration {
+  usual = 1m / (70 + 4 * @state.game.filled)
+  if @state.game.cart.beats_saved is none { usual } else { min(usual, 60ms) }
+}
+
+// Takes the steps, and expects each beat to end just when its time is up.
+fn Player.time_beats(edit self, steps: [Step]) {
+  var time_left = @whole_beat()
+  for step in steps {
+    match step {
+      :press(stroke) => {
+        @press(stroke.keys)
+        time_left = if @state.phase is :paused {
+          @whole_beat()
+        } else {
+          min(time_left, @whole_beat())
+        }
+      }
+      :wait(percent) => {
+        time = time_left * percent / 100
+        @wait(time)
+        if @state.phase is :playing { time_left -= time }
+      }
+      :finish(beats) => for _ in 0..beats {
+        if @state.phase is :paused { @press("p") }
+        @expect_beat_after(time_left)
+        if @state.phase is :over { @press("n") }
+        time_left = @whole_beat()
+      }
+    }
+  }
+}
+
+test "whatever is pressed, a beat ends on time, or sooner if it's hurried" (steps: List<Step>) {
+  var player = after_filling(each(0, 240))
+  player.time_beats(steps + [:finish(2)])
 }
 
 test "the third miss ends the game, and only N starts another" {
