@@ -129,7 +129,7 @@ pub fn Game.hurry(edit self) {
   if not @is_hurrying() { @cart.beats_saved = @cart.distance - flag_distance }
 }
 
-pub fn Game.is_hurrying(self) -> Bool { @cart.beats_saved is not none }
+fn Game.is_hurrying(self) -> Bool { @cart.beats_saved is not none }
 
 pub fn Game.beat_length(self) -> Duration {
   claim if @cart.beats_saved is none { result == pace.beat_length(@filled) } else { result <= 60ms }

@@ -61,9 +61,9 @@ fn keep_time(edit state: App) {
   claim before ui.every(_, period) { period == (old state).game.beat_length() }
   claim if ui.every returned true { App.beat.calls.size == 1 } else { identical(state, old state) }
 
-  // A hurry has its own timer, so that the beat after it gets its full length.
-  timer = if state.game.is_hurrying() { "hurried beat" } else { "beat" }
-  if ui.every(timer, state.game.beat_length()) { state.beat() }
+  // A new period never delays a timer. Each cart has its own, so that the beat after a hurry gets
+  // its full length.
+  if ui.every("cart {state.game.cart.serial}", state.game.beat_length()) { state.beat() }
 }
 
 fn picture(state: App) -> Frame {
