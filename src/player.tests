@@ -37,6 +37,11 @@ pub fn Player.press(edit self, keys: Str) {
   @look()
 }
 
+pub fn Player.resize(edit self, size: (Int, Int)) {
+  @session.resize(size)
+  @look()
+}
+
 pub fn Player.wait(edit self, time: Duration) {
   @session.advance(time)
   @look()

@@ -141,6 +141,23 @@ test "a hurry late in a beat doesn't delay it" {
   expect player.state.game.cart.distance == start_distance - 1
 }
 
+test "tapping P, or shrinking the terminal, doesn't stall the game" {
+  var player = started(1)
+  is_tapping = each(true, false)
+  for _ in 0..18 {
+    player.wait(500ms)
+    if is_tapping {
+      player.press("pp")
+    } else {
+      player.resize((79, 24))
+      player.resize((80, 24))
+    }
+  }
+
+  // Nine seconds are ten and a half beats.
+  expect player.state.game.cart.distance == start_distance - 10
+}
+
 test "the beat starts over after a pause" {
   var player = started(1)
   player.wait(500ms)
@@ -233,12 +250,10 @@ test "N deals a game that hasn't been played yet" (seed: u64) {
 
 test "the game waits while the terminal is too small" {
   var player = started(1)
-  player.session.resize(each((79, 24), (80, 23)))
-  player.look()
+  player.resize(each((79, 24), (80, 23)))
   player.wait_beats(3)
   expect player.screen().contains("Enlarge") and player.state.game.cart.distance == start_distance
-  player.session.resize((120, 40))
-  player.look()
+  player.resize((120, 40))
   player.wait_beats(1)
   expect player.screen().contains("×6") and player.state.game.cart.distance == start_distance - 1
   player.press("q")
@@ -249,19 +264,16 @@ test "no key makes a move while the terminal is too small" {
   var player = started(1)
   player.wait_beats(1)
   before = player.screen()
-  player.session.resize((79, 24))
-  player.look()
+  player.resize((79, 24))
   player.press(each("a", " ", "x", "\r"))
-  player.session.resize((80, 24))
-  player.look()
+  player.resize((80, 24))
   expect player.screen() == before
 }
 
 test "a larger terminal has the whole picture in its middle" {
   var player = started(1), expected = Frame.new((120, 40))
   expected.put_frame(20, 8, player.frame)
-  player.session.resize((120, 40))
-  player.look()
+  player.resize((120, 40))
   expect player.screen() == expected.text()
 }
 
