@@ -158,43 +158,55 @@ test "tapping P, or shrinking the terminal, doesn't stall the game" {
   expect player.state.game.cart.distance == start_distance - 10
 }
 
-test "the beat starts over after a pause" {
+test "the beat goes on from where it was after a pause" {
   var player = started(1)
   player.wait(500ms)
   player.press("p")
   player.wait(each(1ms, 1h))
   player.press(each("p", "\r"))
+  player.expect_beat_after(1m / 70 - 500ms)
+}
+
+test "a new game's first beat is a whole one, however fast the last game was" {
+  var player = after_filling(240)
+  _ = player.lose()
+  player.wait(each(0s, 1h))
+  player.press("n")
   player.expect_beat_after(1m / 70)
 }
 
 type Percent = Int where 0 <= it < 100
 type Beats = Int where 1 <= it <= 20
 
-// `wait` lets that share of what's left of the beat go by.
-type Step = press(Stroke) | wait(Percent) | finish(Beats)
+type Step =
+  | press(Stroke)
+  | wait(Percent)  // for that share of what's left of the beat
+  | hide(Percent)  // in a terminal that's too small, for that share of two seconds
+  | finish(Beats)
 
 fn Player.whole_beat(self) -> Duration {
   usual = 1m / (70 + 4 * @state.game.filled)
   if @state.game.cart.beats_saved is none { usual } else { min(usual, 60ms) }
 }
 
-// Takes the steps, and expects each beat to end just when its time is up.
+// Takes the steps, and expects each beat to end just when it has been in play for its length.
 fn Player.time_beats(edit self, steps: [Step]) {
   var time_left = @whole_beat()
   for step in steps {
     match step {
       :press(stroke) => {
         @press(stroke.keys)
-        time_left = if @state.phase is :paused {
-          @whole_beat()
-        } else {
-          min(time_left, @whole_beat())
-        }
+        time_left = min(time_left, @whole_beat())
       }
       :wait(percent) => {
         time = time_left * percent / 100
         @wait(time)
         if @state.phase is :playing { time_left -= time }
+      }
+      :hide(percent) => {
+        @resize((79, 24))
+        @wait(2s * percent / 100)
+        @resize((80, 24))
       }
       :finish(beats) => for _ in 0..beats {
         if @state.phase is :paused { @press("p") }
