@@ -8,9 +8,9 @@ SPEC.md is a brief, so these were decided here. The owner may want them otherwis
 - **Does a cart collect several sums, or one?** One: what the tip holds on the beat that the cart is
   under it.
 - **How does a game end?** At the third cart that isn't filled exactly.
-- **May a player stall by tapping P?** Yes, since the current beat starts over after a pause. That
-  makes a high tempo easier than it's meant to be. Resuming partway through the beat would stop it,
-  but could leave no time to look at the numbers again.
+- **Does a player get extra time after a pause?** No: the beat goes on from where it was, which may
+  leave little time to look at the numbers again. Starting it over would let a player stall by
+  tapping P. A count-in with the numbers hidden would be another way.
 
 ## Rules that must always hold
 1. **The bricks add up.** On every beat, each lower brick becomes exactly the sum of its two parents
@@ -22,8 +22,8 @@ SPEC.md is a brief, so these were decided here. The owner may want them otherwis
 4. **The preview doesn't lie.** Numbers reach the chute in the order shown, and each is used once.
 5. **I'm judged fairly.** A cart is filled if it gets exactly what it asked for, and only a cart that
    doesn't costs me a life.
-6. **Every filled cart speeds the game up,** and a missed one doesn't. A hurried beat is never longer
-   than an ordinary one.
+6. **Every filled cart speeds the game up,** and a missed one doesn't. No key makes a beat last longer:
+   a hurry can only shorten it, and a pause only puts it off.
 7. **The screen is true.** Each number that it shows is the game's own, and the chute is drawn over
    the brick that a drop would go into.
 8. **Nothing plays for me.** During a game only I move the chute, and a pause costs me nothing.
@@ -38,7 +38,8 @@ SPEC.md is a brief, so these were decided here. The owner may want them otherwis
 - A new cart's request is made from 1 drop at first, from 2 once 3 carts are filled, from 3 at 12 and
   from 4 at 24. A shorter way may exist, and any way counts.
 - A hurry can't be undone, and its bonus is only paid if the cart is filled.
-- The game waits while the terminal is too small, and no key makes a move. After that or a pause, the
-  current beat starts over.
+- The game waits while the terminal is too small, and no key makes a move. After that, a pause or
+  Ctrl-Z, the current beat goes on from where it was.
+- If the machine falls behind by a whole beat or more, one beat comes and the rest are skipped.
 - N deals a different game: the one with the next seed.
 - The best score lasts until the program ends. Nothing is saved.

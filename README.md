@@ -46,18 +46,19 @@ nothing else, and starting or pausing leaves the game just as it was (src/app.st
   hurried. The best score is the highest that a game has ended with.
 - Each filled cart raises the tempo, and a missed one doesn't. An unhurried beat's length is rounded,
   so that it gets shorter each time is proved for the first 1,000 carts, and after that just that it
-  gets no longer. A hurried beat is never longer than an ordinary one, or than 60 ms.
-- The game's timer is set to the current beat's length, and brings one beat each time that it fires.
-  Nothing else in the view brings one.
+  gets no longer. A hurried beat's length is at most an ordinary one's, and at most 60 ms.
+- The game's timer is set from a countdown, which is cut to the current beat's length, and has a whole
+  beat on it after one that came on time. The timer brings one beat each time that it fires, and
+  nothing else in the view brings one. That the countdown keeps time is only tested.
 - A new game starts from scratch, with the next seed.
 
 ## What's only tested
 The proofs stop at the terminal: they don't cover reading a key, keeping time or drawing.
 
 - **Keys:** which action each one stands for, and that it's taken once.
-- **Time:** that the timer runs just while a game is being played and can be seen, and that a cart has
-  20 beats. Beats are timed to the microsecond on a simulated clock, at tempos from 0 to 1,000 filled
-  carts. They aren't timed on a real one.
+- **Time:** that the countdown runs just while a game is being played and can be seen, that no key or
+  resize makes a beat last longer, and that a cart has 20 beats. Beats are timed to the microsecond
+  on a simulated clock, at tempos from 0 to 1,000 filled carts. No test times them on a real one.
 - **The screen:** src/screen.tests plays generated and long games. After each step it reads the
   bricks, their labels, the chute, the rain, the carts, the panel and the final score off the screen,
   and compares them with the game. Of the colors, it checks those of the carts, of the sums that are

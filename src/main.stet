@@ -5,6 +5,7 @@ import screen_io { ScreenIo }
 import terminal
 import extra/term_ui as ui
 import ./app { App }
+import ./countdown { Countdown }
 import ./view
 
 // Catch falling numbers along the top of a brick triangle, so that its sums fill the carts below.
@@ -15,12 +16,15 @@ data Options is cli.Cli {
 // How long the program has to finish after a signal such as SIGTERM.
 const time_to_stop = 5s
 
+// All that the view keeps from one event to the next.
+type ViewState { app: App, countdown: Countdown }
+
 // Takes over the terminal, runs the view until it ends, and then puts the terminal back.
-fn run_on_screen(edit app: App) -> ui.Ending {
+fn run_on_screen(edit state: ViewState) -> ui.Ending {
   (ending, received) = terminal.full_screen(time_to_stop, screen => with ScreenIo = screen.io() {
     options = ui.Options { uses_mouse: false, uses_alt: false }
-    ui.run(edit app, options, (edit draft, edit provider) => with ui.View = edit provider {
-      view.show(edit draft)
+    ui.run(edit state, options, (edit draft, edit provider) => with ui.View = edit provider {
+      view.show(edit draft.app, edit draft.countdown)
     })
   })
 
@@ -31,8 +35,9 @@ fn run_on_screen(edit app: App) -> ui.Ending {
 
 fn main() -> u8 {
   options = cli.read<Options>("avalanche") catch e { return cli.report(e) }
-  var app = App.new(options.seed else Random.bytes(8).load_le64(0))
-  ending = run_on_screen(edit app) catch e {
+  seed = options.seed else Random.bytes(8).load_le64(0)
+  var state = ViewState { app: App.new(seed), countdown: Countdown.new() }
+  ending = run_on_screen(edit state) catch e {
     return io.report(1, "avalanche: can't use the terminal: {e}")
   }
 

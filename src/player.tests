@@ -2,6 +2,7 @@
 import extra/term_ui as ui
 import extra/tui { Frame }
 import ./app { App }
+import ./countdown { Countdown }
 import ./order { Move }
 import ./view { show }
 
@@ -15,19 +16,28 @@ pub table Stroke | keys: Str {
   new_game       | "n"
 }
 
-pub data Player { state: App, session: ui.Session, frame: Frame }
+pub data Player { state: App, countdown: Countdown, session: ui.Session, frame: Frame }
 
 pub fn Player.new(seed: u64) -> Player { Player.at(App.new(seed)) }
 
 pub fn Player.at(state: App) -> Player {
-  var player = Player { state, session: ui.Session.new((80, 24)), frame: Frame.new((0, 0)) }
+  var player = Player {
+    state,
+    countdown: Countdown.new(),
+    session: ui.Session.new((80, 24)),
+    frame: Frame.new((0, 0)),
+  }
+
   player.look()
   player
 }
 
 pub fn Player.look(edit self) {
   edit state = @state
-  @frame = @session.render((edit provider) => with ui.View = edit provider { show(edit state) })
+  edit countdown = @countdown
+  @frame = @session.render((edit provider) => with ui.View = edit provider {
+    show(edit state, edit countdown)
+  })
 }
 
 pub fn Player.screen(self) -> Text { @frame.text() }

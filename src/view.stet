@@ -3,6 +3,7 @@ import extra/term_ui as ui
 import extra/tui { Frame, Key }
 import ./app { Action, App }
 import ./banner
+import ./countdown { Countdown }
 import ./paint
 import ./panel
 import ./scene
@@ -18,22 +19,29 @@ table action_for(key: Key) -> Action? {
   else                              => none
 }
 
-// This runs again after every key or timer, so the state changes only inside a handler.
-pub fn show(edit state: App) {
+// This runs again after every key or timer, so `state` changes only inside a handler.
+pub fn show(edit state: App, edit countdown: Countdown) {
   // Only the timer brings a beat, and only a key makes a move.
   claim never uses App.beat except [keep_time]
   claim before App.act(_, action) { last action_for returned pressed and pressed == action }
   claim App.act called or App.beat called or identical(state, old state)
 
+  // Nothing of a beat is carried into the next game.
+  if state.phase is :over { countdown = Countdown.new() }
+
   ui.with_size((columns, rows) => {
     // The game waits while it can't be seen.
     is_visible = columns >= paint.columns and rows >= paint.rows
     take_keys(edit state, is_visible)
+    if is_visible and state.phase is :playing {
+      keep_time(edit state, edit countdown, ui.elapsed())
+    } else {
+      countdown.stop(ui.elapsed())
+    }
+
     if not is_visible {
       return ui.text("Enlarge the terminal to {paint.columns} by {paint.rows}, or press Q to quit.")
     }
-
-    if state.phase is :playing { keep_time(edit state) }
 
     ui.canvas((edit frame) => {
       frame.put_frame((columns - paint.columns) / 2, (rows - paint.rows) / 2, picture(state))
@@ -55,15 +63,29 @@ fn take_keys(edit state: App, is_visible: Bool) {
   })
 }
 
-fn keep_time(edit state: App) {
-  // The timer runs at the game's pace, and brings one beat each time that it fires.
-  claim ui.every.calls.size == 1
-  claim before ui.every(_, period) { period == (old state).game.beat_length() }
-  claim if ui.every returned true { App.beat.calls.size == 1 } else { identical(state, old state) }
+fn keep_time(edit state: App, edit countdown: Countdown, now: Duration) {
+  // There's one timer, which brings one beat each time that it fires.
+  claim ui.after.calls.size == 1
+  claim if ui.after returned true { App.beat.calls.size == 1 } else { identical(state, old state) }
 
-  // A new period never delays a timer. Each cart has its own, so that the beat after a hurry gets
-  // its full length.
-  if ui.every("cart {state.game.cart.serial}", state.game.beat_length()) { state.beat() }
+  // Only a beat puts time back on the countdown. After one that's on time, that's a whole beat.
+  claim App.beat called
+    or countdown.left_at(now) == min((old countdown).left_at(now), state.game.beat_length())
+  claim if App.beat called and (old countdown).left_at(now) == 0s {
+    countdown.left_at(now) == state.game.beat_length()
+  }
+
+  // The timer is set to what the countdown had left when it started.
+  claim App.beat called or ui.after(delay: max(countdown.left, 0s)) called
+
+  // The cart may just have been hurried.
+  countdown.run(now, limit: state.game.beat_length())
+
+  // A new name or delay is a new timer, so both change only when the countdown starts again.
+  if ui.after("beat from {countdown.started_at else now}", max(countdown.left, 0s)) {
+    state.beat()
+    countdown.start_next(now, state.game.beat_length())
+  }
 }
 
 fn picture(state: App) -> Frame {
