@@ -81,6 +81,7 @@ pub fn Game.new(seed: u64) -> Game {
   claim result.cart.distance == start_distance and result.filled == 0 and result.missed == 0
   claim result.loading is none and result.delivery is none
   claim result.score == 0 and result.cart.beats_saved is none
+  claim result.bricks.rows == [[0; width]; width]
 
   var rng = random.new(seed)
   numbers = Rain.new(rng.next())
