@@ -102,6 +102,18 @@ test "filled carts speed the game up and bring longer plans, and a missed one do
   expect game.missed == 1 and game.beat_length() == fastest and game.score == 300
 }
 
+test "plans differ from cart to cart, and from game to game" {
+  var game = Game.new(1), in_one_game = Set<Text>(), in_first_carts = Set<Text>()
+  for seed in 0..500 {
+    in_one_game.add("{game.cart.order.plan}")
+    in_first_carts.add("{Game.new(u64(seed)).cart.order.plan}")
+    game.wait_for_next_cart()
+  }
+
+  // One drop can be any of five numbers, in any of five bricks.
+  expect in_one_game.size == 25 and in_first_carts.size == 25
+}
+
 test "hurrying lasts until the flag, and scores a point for each beat saved" (seed: u64) {
   var game = Game.new(seed)
   game.follow_plan()

@@ -25,6 +25,14 @@ test "Ctrl-C isn't a success" {
   expect main() == 130
 }
 
+test "Esc and a quick second key are two keys" {
+  run_as_written()
+  Stdin.after(1s, "\r")
+  Stdin.after(2s, "\x1bx")
+  Stdin.after(3s, "q")
+  expect main() == 0 and Stdout.out.contains("Paused")
+}
+
 test "the terminal is put back after SIGTERM" {
   run_as_written()  // If the signal were lost, the program would rightly keep running.
   Signals.after(1s, :term)

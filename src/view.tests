@@ -81,6 +81,16 @@ test "one key drops a number in, and another discards it" {
   expect player.state.game.bricks.rows[0] == [0, 0, shown[1], 0, 0]
 }
 
+test "a letter with Ctrl makes no move" {
+  var player = started(1)
+  player.wait_beats(1)
+  before = player.screen()
+
+  // A, D, P, Q, S, W and X
+  player.press(each("\x01", "\x04", "\x10", "\x11", "\x13", "\x17", "\x18"))
+  expect player.screen() == before and not player.session.has_quit()
+}
+
 test "the keys can fill cart after cart" (seed: u64) {
   var player = started(seed)
   for _ in 0..5 {
