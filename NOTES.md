@@ -11,6 +11,13 @@ SPEC.md is a brief, so these were decided here. The owner may want them otherwis
 - **Does a player get extra time after a pause?** No: the beat goes on from where it was, which may
   leave little time to look at the numbers again. Starting it over would let a player stall by
   tapping P. A count-in with the numbers hidden would be another way.
+- **Should a stray Enter be able to cost a life?** It can. Enter starts, resumes and hurries, so a
+  double tap hurries a cart that has nothing yet, and holding it down loses a game in 4 seconds. The
+  alternative is to allow a hurry only once the top row is exact, but then a cart that's beyond
+  saving couldn't be skipped.
+- **Should "can be done in 2 drops" follow the play?** It doesn't. It describes the cart as it
+  appeared, and stays up even when the numbers for it have gone. It could be hidden after the first
+  number leaves the chute, or be worked out again after each move.
 
 ## Rules that must always hold
 1. **The bricks add up.** On every beat, each lower brick becomes exactly the sum of its two parents
@@ -18,7 +25,7 @@ SPEC.md is a brief, so these were decided here. The owner may want them otherwis
 2. **The middle counts most.** A cart gets the top row as I left it at the flag, counted 1, 4, 6, 4
    and 1 times, whatever I do afterward.
 3. **No cart asks the impossible.** When a cart appears, I can fill it in time with the numbers that
-   the preview shows, whatever I did before.
+   the preview shows, whatever I did before, unless the cart ahead of it ends the game.
 4. **The preview doesn't lie.** Numbers reach the chute in the order shown, and each is used once.
 5. **I'm judged fairly.** A cart is filled if it gets exactly what it asked for, and only a cart that
    doesn't costs me a life.
@@ -41,5 +48,6 @@ SPEC.md is a brief, so these were decided here. The owner may want them otherwis
 - The game waits while the terminal is too small, and no key makes a move. After that, a pause or
   Ctrl-Z, the current beat goes on from where it was.
 - If the machine falls behind by a whole beat or more, one beat comes and the rest are skipped.
+- Space, S and ↓ also start the first game, and Enter also ends a pause.
 - N deals a different game: the one with the next seed.
 - The best score lasts until the program ends. Nothing is saved.

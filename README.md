@@ -6,7 +6,7 @@ and 1 times. Carts roll underneath, each asking for an exact total.
 
     stet build
     tmp/main
-    tmp/main --seed 3    # the same numbers and carts each time
+    tmp/main --seed 3    # the same play gives the same numbers and carts
 
 It needs a UTF-8 terminal of at least 80 by 24.
 
@@ -63,8 +63,8 @@ The proofs stop at the terminal: they don't cover reading a key, keeping time or
   bricks, their labels, the chute, the rain, the carts, the panel and the final score off the screen,
   and compares them with the game. Of the colors, it checks those of the carts, of the sums that are
   bound for them and of the preview's highlight.
-- **Chance and difficulty:** that different seeds deal different games, and the counts of filled
-  carts at which requests take more drops.
+- **Chance and difficulty:** that different seeds deal different games, that plans vary from cart to
+  cart, and the counts of filled carts at which requests take more drops.
 - **The built program:** test/run.stet plays it on a terminal, using only what the screen shows.
 
 ## What's checked at run time
