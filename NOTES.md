@@ -3,14 +3,6 @@
 ## Open questions
 SPEC.md is a brief, so these were decided here. The owner may want them otherwise.
 
-- **How long does a number stay in the top row?** Until its cart passes the flag, four beats before
-  the tip. The top row is then swept, so a mistake with one cart can't spoil the next.
-- **Does a cart collect several sums, or one?** One: what the tip holds on the beat that the cart is
-  under it.
-- **How does a game end?** At the third cart that isn't filled exactly.
-- **Does a player get extra time after a pause?** No: the beat goes on from where it was, which may
-  leave little time to look at the numbers again. Starting it over would let a player stall by
-  tapping P. A count-in with the numbers hidden would be another way.
 - **Should a stray Enter be able to cost a life?** It can. Enter starts, resumes and hurries, so a
   double tap hurries a cart that has nothing yet, and holding it down loses a game in 4 seconds. The
   alternative is to allow a hurry only once the top row is exact, but then a cart that's beyond
@@ -37,6 +29,9 @@ SPEC.md is a brief, so these were decided here. The owner may want them otherwis
 
 ## Other rules
 - A cart has 20 beats from when it appears until it passes the flag.
+- The top row is swept when its cart passes the flag, four beats before the tip.
+- A cart takes one sum: what the tip holds on the beat that the cart is under it.
+- The game ends at the third cart that isn't filled exactly.
 - The chute takes at most one number on each beat. A cart's first number waits there for 8 beats, and
   later ones for 4. After a spill the chute is empty for a beat.
 - A number that's still in the chute when a cart passes the flag is swept away with the top row.
@@ -46,7 +41,7 @@ SPEC.md is a brief, so these were decided here. The owner may want them otherwis
   from 4 at 24. A shorter way may exist, and any way counts.
 - A hurry can't be undone, and its bonus is only paid if the cart is filled.
 - The game waits while the terminal is too small, and no key makes a move. After that, a pause or
-  Ctrl-Z, the current beat goes on from where it was.
+  Ctrl-Z, the current beat goes on from where it was, with no count-in.
 - If the machine falls behind by a whole beat or more, one beat comes and the rest are skipped.
 - Space, S and ↓ also start the first game, and Enter also ends a pause.
 - N deals a different game: the one with the next seed.
