@@ -3,6 +3,7 @@ import extra/term_ui as ui
 import extra/tui { Frame }
 import ./app { App }
 import ./countdown { Countdown }
+import ./game { flag_distance, start_distance }
 import ./order { Move }
 import ./view { show }
 
@@ -59,6 +60,16 @@ pub fn Player.wait(edit self, time: Duration) {
 
 pub fn Player.wait_beats(edit self, beats: Int) {
   for _ in 0..beats { @wait(@state.game.beat_length()) }
+}
+
+// Expects the next beat to come after exactly this long, and to move the cart once.
+pub fn Player.expect_beat_after(edit self, length: Duration) {
+  before = @state.game.cart.distance
+  @wait(length - 1us)
+  expect @state.game.cart.distance == before
+  @wait(1us)
+  expect @state.game.cart.distance
+    == if before == flag_distance { start_distance } else { before - 1 }
 }
 
 pub fn keys_for(move: Move) -> Text {

@@ -1,5 +1,5 @@
 import ./app { Phase }
-import ./game { flag_distance, start_distance }
+import ./game { start_distance }
 import ./player { Player, Stroke, after_filling, keys_for, started }
 import ./rain { Preview }
 
@@ -8,16 +8,6 @@ const right = "\x1b[C"
 const up = "\x1b[A"
 const down = "\x1b[B"
 const escape = "\x1b"
-
-// Expects the next beat to come after exactly this long, and to move the cart once.
-fn Player.expect_beat_after(edit self, length: Duration) {
-  before = @state.game.cart.distance
-  @wait(length - 1us)
-  expect @state.game.cart.distance == before
-  @wait(1us)
-  expect @state.game.cart.distance
-    == if before == flag_distance { start_distance } else { before - 1 }
-}
 
 test "nothing moves until the game is started, or while it's paused" {
   var player = Player.new(1)

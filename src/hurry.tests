@@ -1,0 +1,91 @@
+// What Enter does, as a player sees it. Seed 3 begins with 2 6 9 5 3 and a cart for 36.
+import ./game { flag_distance, start_distance }
+import ./player { Player, started }
+
+const ordinary_beat = 1m / 70
+
+// Discards the 2, presses `keys_between`, and drops the 6 in the middle on the next beat.
+fn with_exact_row(keys_between: Str = "") -> Player {
+  var player = started(3)
+  player.wait(ordinary_beat)
+  player.press("x{keys_between}")
+  player.expect_beat_after(ordinary_beat)
+  player.press(" ")
+  expect player.screen().contains("= 36 ✓ Enter for +17")
+  player
+}
+
+fn Player.expect_filled(edit self, score: Int) {
+  while @state.game.delivery is none { @wait_beats(1) }
+  expect @screen().contains("Exactly 36!") and @screen().contains("♥ ♥ ♥    Score {score} ")
+}
+
+test "holding Enter down from the start hurries nothing, and costs no life" {
+  var player = started(3)
+  for _ in 0..200 {
+    player.wait(25ms)
+    player.press("\r")
+  }
+
+  expect player.screen().contains("♥ ♥ ♥")
+  expect player.state.game.cart.serial == 0
+    and player.state.game.cart.distance == start_distance - 5
+}
+
+test "an early Enter isn't remembered, and one on an exact row hurries the cart" {
+  var player = with_exact_row(keys_between: "\r")
+  player.wait(ordinary_beat - 1ms)
+  expect player.screen().contains("= 36 ✓ Enter for +17") and not player.screen().contains("≡")
+  player.press("\r")
+  player.expect_filled(score: 27)
+}
+
+test "Space can't spoil a hurried row, and leaves the number in the chute" {
+  var player = with_exact_row()
+  player.press("\r")
+  while player.state.game.cart.distance > flag_distance {
+    player.expect_beat_after(60ms)
+    before = player.screen()
+    player.press(" ")
+    expect player.state.game.bricks.rows[0] == [0, 0, 6, 0, 0] and player.screen() == before
+  }
+
+  player.expect_filled(score: 27)
+}
+
+test "Enter doesn't hurry a row that was exact and now has too much" {
+  var player = with_exact_row()
+  player.wait_beats(1)
+  player.press("a \r")
+  expect player.screen().contains("= 72, 36 too many")
+  player.expect_beat_after(ordinary_beat)
+}
+
+test "the Enter that ends a pause doesn't hurry, and the next one does" {
+  var player = with_exact_row()
+  player.press("p\r")
+  player.expect_beat_after(ordinary_beat)
+  player.press("\r")
+  player.expect_beat_after(60ms)
+  player.expect_filled(score: 26)
+}
+
+test "sliding, discarding, spilling and pausing work in a hurry, and dropping does after it" {
+  var player = with_exact_row()
+  player.press("\r")
+  player.wait_beats(1)
+  player.press("ax")
+  expect player.state.game.chute == 1 and player.state.game.rain.preview[0] == 5
+  player.wait_beats(5)
+  expect player.state.game.rain.preview[0] == 3
+  player.press("p")
+  player.wait(1h)
+  player.press("p")
+  player.expect_beat_after(60ms)
+
+  while player.state.game.loading is none { player.wait_beats(1) }
+  player.wait_beats(1)
+  number = player.state.game.rain.preview[0]
+  player.press(" ")
+  expect player.state.game.bricks.rows[0] == [0, number, 0, 0, 0]
+}
