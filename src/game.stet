@@ -76,6 +76,11 @@ pub type Game {
       and bound_for_tip(@bricks, depth - ahead.cart.distance) == ahead.load
       and @cart.distance - ahead.cart.distance == start_distance - flag_distance + 1
   }
+  // A hurried cart is bound to be filled, both before the flag and after it.
+  claim if @cart.beats_saved is not none { bound_for_tip(@bricks, 0) == @cart.order.request }
+  claim if @loading is some(ahead) and ahead.cart.beats_saved is not none {
+    ahead.load == ahead.cart.order.request
+  }
 
 pub fn Game.new(seed: u64) -> Game {
   claim result.cart.distance == start_distance and result.filled == 0 and result.missed == 0
@@ -197,6 +202,9 @@ pub fn Game.beat(edit self) {
   } else {
     @filled == old @filled and @missed == old @missed and is_same_delivery(@delivery, old @delivery)
   }
+
+  // A hurried cart never costs a life.
+  claim if @missed > old @missed { @delivery is some(made) and made.cart.beats_saved is none }
 
   // Only a filled cart scores.
   claim if @filled > old @filled {
