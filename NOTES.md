@@ -3,10 +3,6 @@
 ## Open questions
 SPEC.md is a brief, so these were decided here. The owner may want them otherwise.
 
-- **Should a stray Enter be able to cost a life?** It can. Enter starts, resumes and hurries, so a
-  double tap hurries a cart that has nothing yet, and holding it down loses a game in 4 seconds. The
-  alternative is to allow a hurry only once the top row is exact, but then a cart that's beyond
-  saving couldn't be skipped.
 - **Should "can be done in 2 drops" follow the play?** It doesn't. It describes the cart as it
   appeared, and stays up even when the numbers for it have gone. It could be hidden after the first
   number leaves the chute, or be worked out again after each move.
@@ -26,6 +22,8 @@ SPEC.md is a brief, so these were decided here. The owner may want them otherwis
 7. **The screen is true.** Each number that it shows is the game's own, and the chute is drawn over
    the brick that a drop would go into.
 8. **Nothing plays for me.** During a game only I move the chute, and a pause costs me nothing.
+9. **Enter never costs me a life.** A cart that I hurry is filled, whatever I press afterward, unless
+   the cart ahead of it ends the game.
 
 ## Other rules
 - A cart has 20 beats from when it appears until it passes the flag.
@@ -39,10 +37,14 @@ SPEC.md is a brief, so these were decided here. The owner may want them otherwis
 - The tempo starts at 70 beats a minute, and each filled cart adds 4, with no ceiling.
 - A new cart's request is made from 1 drop at first, from 2 once 3 carts are filled, from 3 at 12 and
   from 4 at 24. A shorter way may exist, and any way counts.
-- A hurry can't be undone, and its bonus is only paid if the cart is filled.
+- Enter on a row that isn't exact does nothing, and isn't remembered. There's no way to give up on a
+  cart.
+- A hurry can't be undone, and its bonus is paid when the cart is filled. Until the flag, a drop
+  leaves its number in the chute. Sliding, discarding, spilling and pausing work as usual.
 - The game waits while the terminal is too small, and no key makes a move. After that, a pause or
   Ctrl-Z, the current beat goes on from where it was, with no count-in.
 - If the machine falls behind by a whole beat or more, one beat comes and the rest are skipped.
-- Space, S and ↓ also start the first game, and Enter also ends a pause.
+- Space, S and ↓ also start the first game, and Enter also ends a pause. An Enter that starts or
+  resumes never hurries too.
 - N deals a different game: the one with the next seed.
 - The best score lasts until the program ends. Nothing is saved.

@@ -15,7 +15,7 @@ It needs a UTF-8 terminal of at least 80 by 24.
 | ← → or A D | Slides the chute |
 | ↓, Space or S | Drops the chute's number into the brick below, replacing any that's there |
 | ↑, X or W | Discards it. If you do neither, it spills when its dots run out |
-| Enter | Starts, and then hurries the cart to the flag, for a point for each beat saved |
+| Enter | Starts, and then hurries the cart to the flag, for a point for each beat saved. Only an exact row can be hurried, and it then takes no more drops |
 | P or Esc | Pauses, and shows the instructions |
 | N | Starts a new game when one is over |
 | Q | Quits |
@@ -37,8 +37,11 @@ nothing else, and starting or pausing leaves the game just as it was (src/app.st
   happened before (src/solvable.stet). That leaves out a cart that appears just before the third
   miss, and doesn't say that anyone's fingers are fast enough.
 - The preview keeps its order and loses only the number in the chute, and a drop puts that number in
-  the brick under the chute. Left alone, a cart's first number waits there for 8 beats and a later
-  one for 4, unless the cart passes the flag first.
+  the brick under the chute, except in a hurry. Left alone, a cart's first number waits there for 8
+  beats and a later one for 4, unless the cart passes the flag first.
+- A cart can be hurried just when the top row is exact. Otherwise trying changes nothing, and nor
+  does a drop between a hurry and the flag. A hurried cart never costs a life, whatever is done
+  afterward: it's filled, unless the cart ahead of it ends the game.
 - During a game, only a slide moves the chute, by one brick, and it stops at each end.
 - Each cart is counted once: as filled if it got exactly its request, and otherwise as missed. The
   game is over at the third miss and no sooner.

@@ -13,6 +13,7 @@ const instructions = """
 
   Make the top row worth what the cart wants before the cart passes the flag.
   The row is then swept, and its sums tumble down just in time to meet the cart.
+  Only an exact row can be hurried with Enter. It then takes no more drops.
   Each exact cart speeds up the beat. Three misses end the game.
   """
 
@@ -40,10 +41,10 @@ pub fn draw_instructions(edit frame: Frame, prompt: Str) {
   centered(edit frame, middle, 1, "   T H E   A D D I N G   A V A L A N C H E   ", on(paint.accent))
   for row, line in instructions.lines() { frame.put(1, 3 + row, line, plain) }
   for row, line in example {
-    centered(edit frame, middle, 10 + row, line, if row == 0 { faint } else { ink(paint.accent) })
+    centered(edit frame, middle, 11 + row, line, if row == 0 { faint } else { ink(paint.accent) })
   }
 
-  centered(edit frame, middle, 17, "5×1 + 3×6 = 23", plain)
+  centered(edit frame, middle, 18, "5×1 + 3×6 = 23", plain)
   centered(edit frame, middle, 20, prompt, strong)
 }
 

@@ -19,3 +19,11 @@ test "the line of keys names the ones in README.md" {
   expect frame.text().trim()
     == "← → slide   ↓ Space drop in   ↑ X discard   Enter hurry   P pause   Q quit"
 }
+
+test "the instructions say that only an exact row can be hurried, and no line is cut or covered" {
+  var frame = Frame.new((paint.columns, paint.rows))
+  draw_instructions(edit frame, "Press Enter to start.")
+  expect frame.text().contains("Only an exact row can be hurried")
+  for line in instructions.lines() { expect frame.text().contains(line) }
+  for line in example { expect frame.text().contains(line) }
+}

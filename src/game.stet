@@ -100,19 +100,27 @@ pub fn Game.slide_to(edit self, column: Column) {
   @chute = column
 }
 
-// Drops the number in the chute, if there is one, into the brick below it.
+// Drops the number in the chute, if there is one, into the brick below it. A hurried row takes no
+// more drops, since there would be no time to mend it.
 pub fn Game.drop_in(edit self) {
   claim identical(self, Game { ..old self, bricks: @bricks, rain: @rain })
-  claim has_same_lower_bricks(@bricks, old @bricks) and has_emptied_chute(@rain, old @rain)
+  claim has_same_lower_bricks(@bricks, old @bricks)
+  claim if @cart.beats_saved is none {
+    has_emptied_chute(@rain, old @rain)
+  } else {
+    identical(self, old self)
+  }
+
   claim every column in 0..width {
     @bricks.rows[0][column]
-      == if column == @chute and old @rain.beats_left > 0 {
+      == if column == @chute and old @rain.beats_left > 0 and @cart.beats_saved is none {
         (old @rain).preview[0]
       } else {
         (old @bricks).rows[0][column]
       }
   }
 
+  if @is_hurrying() { return }
   if @rain.empty_chute() is some(number) { @bricks.place(@chute, number) }
 }
 
@@ -123,16 +131,22 @@ pub fn Game.discard(edit self) {
   _ = @rain.empty_chute()
 }
 
-// Makes the beats race until this cart has passed the flag. None is skipped, so the sums and the
-// carts stay in step.
+// If the top row is exact, makes the beats race until this cart has passed the flag. None is
+// skipped, so the sums and the carts stay in step.
 pub fn Game.hurry(edit self) {
   claim identical(self, Game { ..old self, cart: @cart })
   claim @cart == Cart { ..old @cart, beats_saved: @cart.beats_saved }
 
-  // Only the first hurry counts.
-  claim @cart.beats_saved == ((old @cart.beats_saved) else (@cart.distance - flag_distance))
+  // Only an exact row can be hurried, and only its first hurry counts.
+  claim if bound_for_tip(@bricks, 0) == @cart.order.request {
+    @cart.beats_saved == ((old @cart.beats_saved) else (@cart.distance - flag_distance))
+  } else {
+    identical(self, old self)
+  }
 
-  if not @is_hurrying() { @cart.beats_saved = @cart.distance - flag_distance }
+  if not @is_hurrying() and @bricks.top_total() == @cart.order.request {
+    @cart.beats_saved = @cart.distance - flag_distance
+  }
 }
 
 fn Game.is_hurrying(self) -> Bool { @cart.beats_saved is not none }

@@ -127,9 +127,10 @@ test "hurrying lasts until the flag, and scores a point for each beat saved" (se
   expect game.score == 10 + 14
 }
 
-test "hurrying a cart that's missed scores nothing" {
+test "a cart with an empty row can't be hurried, and scores nothing" {
   var game = Game.new(1)
   game.hurry()
+  expect game.beat_length() == pace.beat_length(0)
   game.wait(start_distance)
   expect game.missed == 1 and game.score == 0
 }
@@ -148,6 +149,7 @@ fn Game.take_step(edit self, step: Step) {
 
 test "whatever came before, the next cart can be filled" (seed: u64, steps: List<Step>) {
   var game = Game.new(seed)
+  if each(false, true) { game.follow_plan() }  // Random steps seldom make a row exact.
   for step in steps { game.take_step(step) }
   game.wait_for_next_cart()
   cart = game.cart

@@ -1,6 +1,6 @@
 // What Enter does, as a player sees it. Seed 3 begins with 2 6 9 5 3 and a cart for 36.
 import ./game { flag_distance, start_distance }
-import ./player { Player, started }
+import ./player { Player, Stroke, started }
 
 const ordinary_beat = 1m / 70
 
@@ -88,4 +88,18 @@ test "sliding, discarding, spilling and pausing work in a hurry, and dropping do
   number = player.state.game.rain.preview[0]
   player.press(" ")
   expect player.state.game.bricks.rows[0] == [0, number, 0, 0, 0]
+}
+
+// There are two strokes for each beat from the hurry to the tip.
+test "a hurried cart is filled, whatever is pressed" (seed: u64, strokes: [[Stroke; 2]; 18]) {
+  var player = started(seed)
+  player.follow_plan()
+  player.press("\r")
+  for in_one_beat in strokes {
+    for stroke in in_one_beat { player.press(stroke.keys) }
+    if player.state.phase is :paused { player.press("\r") }
+    player.wait_beats(1)
+  }
+
+  expect player.screen().contains("♥ ♥ ♥    Score 24 ")
 }

@@ -210,6 +210,7 @@ fn Player.watch_losing(edit self) {
 
 test "the screen is true whatever the player does" (seed: u64, steps: List<Step>) {
   var player = started(seed)
+  if each(false, true) { player.follow_plan() }  // Random steps seldom make a row exact.
   for step in steps { player.take_step(step) }
 }
 

@@ -40,7 +40,7 @@ fn play_plan(edit state: App) {
 
   cart = state.game.cart
   for place, move in cart.order.plan {
-    invariant is_same_turn(state, old state)
+    invariant is_same_turn(state, old state) and state.game.cart.beats_saved is none
     invariant state.game.cart.distance == start_distance - place and state.game.rain.beats_left == 0
     invariant every later in place..preview_size {
       state.game.rain.preview[later - place] == cart.order.numbers[later]

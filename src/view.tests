@@ -114,10 +114,11 @@ test "each beat takes its exact time, at slow and fast tempos, hurried or not" {
   is_hurried = each(false, true)
   for is_played in [true, false, true] {
     plan = player.state.game.cart.order.plan
-    if is_hurried { player.press("\r") }
     for beat in 0..20 {
+      if is_hurried and beat == plan.size { player.press("\r") }
+      is_racing = is_hurried and is_played and beat >= plan.size
       usual = 1m / (70 + 4 * player.state.game.filled)
-      player.expect_beat_after(if is_hurried { min(usual, 60ms) } else { usual })
+      player.expect_beat_after(if is_racing { min(usual, 60ms) } else { usual })
       if is_played and plan.get(beat) is some(move) { player.press(keys_for(move)) }
     }
   }
@@ -135,10 +136,12 @@ test "a move doesn't delay the beat" {
 
 test "a hurry late in a beat doesn't delay it" {
   var player = after_filling(each(0, 1000))
+  player.follow_plan()
   player.wait(player.state.game.beat_length() - 2ms)
   player.press("\r")
   player.wait(2ms)
-  expect player.state.game.cart.distance == start_distance - 1
+  expect player.state.game.cart.beats_saved == 14
+  expect player.state.game.cart.distance == start_distance - 6
 }
 
 test "tapping P, or shrinking the terminal, doesn't stall the game" {
@@ -220,6 +223,7 @@ fn Player.time_beats(edit self, steps: [Step]) {
 
 test "whatever is pressed, a beat ends on time, or sooner if it's hurried" (steps: List<Step>) {
   var player = after_filling(each(0, 240))
+  if each(false, true) { player.follow_plan() }  // Random steps seldom make a row exact.
   player.time_beats(steps + [:finish(2)])
 }
 

@@ -67,6 +67,8 @@ fn main() {
   _ = wait_until(terminal, edit screen, shown => shown.contains("Press Enter to start"))
   terminal.add("\r".bytes)
   fill_first_cart(terminal, edit screen)
+
+  // The second Enter finds the row empty, so that cart rolls by at the usual pace.
   for (awaited, keys) in [("✓ Enter", "\r"), ("Exactly", "\r"), ("one way was", "q")] {
     _ = wait_until(terminal, edit screen, shown => shown.contains(awaited))
     terminal.add(keys.bytes)
