@@ -1,3 +1,8 @@
+import extra/tui { Frame }
+import ./order { DropCount }
+import ./panel
+import ./reader { Screen }
+
 fn Game.wait(edit self, beats: Int) {
   for _ in 0..beats { @beat() }
 }
@@ -157,4 +162,22 @@ test "whatever came before, the next cart can be filled" (seed: u64, steps: List
   game.follow_plan()
   game.wait(game.cart.distance)
   expect game.delivery is some(made) and made.cart.serial == cart.serial and made.is_exact()
+}
+
+// The panel's hint for a cart that appears with this rain, and was made from that many drops.
+fn hint_for(numbers: Rain, request: Int, made_from: DropCount) -> Text? {
+  var rng = random.new(1), frame = Frame.new((80, 24))
+  var wanted = Order.new(numbers.preview, made_from, edit rng)
+  while wanted.request != request { wanted = Order.new(numbers.preview, made_from, edit rng) }
+
+  cart = Cart { ..Game.new(1).cart, order: wanted }
+  panel.draw_order(edit frame, Game { ..Game.new(1), rain: numbers, cart })
+  Screen.new(frame).hint()
+}
+
+test "the hint has the fewest drops, even if the cart was made from more" {
+  (low, high) = (Rain.new(53775), Rain.new(49112))
+  expect low.preview == [3, 2, 6, 1, 1] and high.preview == [9, 8, 7, 5, 2]
+  expect hint_for(low, 24, made_from: 2) == "in 1 drop"
+  expect hint_for(high, 73, made_from: 4) == "in 3 drops"
 }

@@ -67,6 +67,13 @@ pub fn Screen.below(self, label: Str, rows: Int = 1) -> Text {
   "{@text_at(x, y + rows, @rows[y + rows].size - x).trim()}"
 }
 
+// The words after "can be done", or none if all is blank beside the cart's request.
+pub fn Screen.hint(self) -> Text? {
+  (x, y) = @find("THIS CART WANTS")
+  if [1, 2, 3].all(row => @text_at(x + 12, y + row, 16).is_blank()) { return none }
+  @below("can be done")
+}
+
 pub fn Screen.large_number_below(self, label: Str) -> Int {
   (left, y) = @find(label)
   var digits = ""
