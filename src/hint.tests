@@ -1,5 +1,6 @@
-// When the hint shows. Seed 3 begins with 2 6 9 5 3 and a cart for 36.
-import ./player { Player, started }
+// When the hint shows. screen.tests checks what it says.
+// Seed 3 begins with 2 6 9 5 3 and a cart for 36.
+import ./player { Player, Stroke, started }
 import ./reader { Screen }
 
 fn Player.hint(self) -> Text? { Screen.new(@frame).hint() }
@@ -38,4 +39,26 @@ test "the hint goes at a discard, even if the preview then looks the same" {
   expect player.state.game.rain.preview == [7; 5] and player.hint() == "in 1 drop"
   player.press("x")
   expect player.state.game.rain.preview == [7; 5] and player.hint() is none
+}
+
+// There may be a stroke on each beat of three carts.
+test "the hint shows from a cart's arrival until a number leaves" (
+  seed: u64,
+  strokes: [Stroke?; 60],
+) {
+  var player = started(seed), has_number_come = false, has_number_left = false
+  for beat, stroke in strokes {
+    if beat % 20 == 0 { (has_number_come, has_number_left) = (false, false) }
+    for keys in ["", stroke?.keys else ""] {
+      player.press(keys)
+      if player.state.phase is :paused { player.press("p") }
+
+      is_chute_full = player.screen().contains("•")
+      if is_chute_full { has_number_come = true }
+      if has_number_come and not is_chute_full { has_number_left = true }
+      expect (player.hint() is none) == has_number_left
+    }
+
+    player.wait_beats(1)
+  }
 }

@@ -5,6 +5,7 @@ import ./order { Move }
 import ./paint
 import ./player { Player, Stroke, after_filling, keys_for, started }
 import ./reader { Screen }
+import ./triangle { Digit }
 
 const weights = [1, 4, 6, 4, 1]
 
@@ -29,6 +30,7 @@ fn expect_true_screen(player: Player) {
     expect_game_over(screen, state.game)
   } else {
     expect_order(screen, state.game)
+    expect_hint(screen, state.game)
     expect_top_row(screen, state.game)
   }
 }
@@ -135,10 +137,7 @@ fn expect_game_over(screen: Screen, state: Game) {
 }
 
 fn expect_order(screen: Screen, state: Game) {
-  wanted = state.cart.order
-  drops = wanted.plan.count(move => move is :drop(_))
-  expect screen.large_number_below("THIS CART WANTS") == wanted.request
-  expect screen.below("can be done") == "in {drops.with_noun("drop", "drops")}"
+  expect screen.large_number_below("THIS CART WANTS") == state.cart.order.request
   expect screen.below("PREVIEW") == state.rain.preview.map(number => "{number}").join("   ")
 
   // The number in the chute is highlighted, and no other.
@@ -150,6 +149,29 @@ fn expect_order(screen: Screen, state: Game) {
 
   beats = beats_to_flag(state)
   expect screen.below("BEATS TO THE FLAG") == "{"━".repeat(beats)}{"─".repeat(19 - beats)} {beats}"
+}
+
+// Whenever the hint shows, it's true of the preview and the top row as they are now.
+fn expect_hint(screen: Screen, state: Game) {
+  hint = screen.hint() else return
+  var drops = 0
+  while drops <= 5 and not can_make(state.cart.order.request, drops, state.rain.preview, weights) {
+    drops += 1
+  }
+
+  expect state.bricks.rows[0] == [0; 5] and hint == "in {drops.with_noun("drop", "drops")}"
+}
+
+// Tries every way to put that many of the numbers in bricks that have these weights.
+fn can_make(total: Int, drops: Int, numbers: [Digit], bricks: [Int]) -> Bool {
+  if drops == 0 { return total == 0 }
+  number = numbers.first() else return false
+  for at, weight in bricks {
+    others = bricks[..at] + bricks[at + 1..]
+    if can_make(total - number * weight, drops - 1, numbers[1..], others) { return true }
+  }
+
+  can_make(total, drops, numbers[1..], bricks)
 }
 
 // Counts the beats that leave the top row to this cart, by letting them pass.
