@@ -1,11 +1,7 @@
 # Notes
 
 ## Open questions
-SPEC.md is a brief, so these were decided here. The owner may want them otherwise.
-
-- **Should "can be done in 2 drops" follow the play?** It doesn't. It describes the cart as it
-  appeared, and stays up even when the numbers for it have gone. It could be hidden after the first
-  number leaves the chute, or be worked out again after each move.
+None.
 
 ## Rules that must always hold
 1. **The bricks add up.** On every beat, each lower brick becomes exactly the sum of its two parents
@@ -37,6 +33,8 @@ SPEC.md is a brief, so these were decided here. The owner may want them otherwis
 - The tempo starts at 70 beats a minute, and each filled cart adds 4, with no ceiling.
 - A new cart's request is made from 1 drop at first, from 2 once 3 carts are filled, from 3 at 12 and
   from 4 at 24. A shorter way may exist, and any way counts.
+- The hint shows from when a cart appears until a number leaves the chute, by a drop, a discard or a
+  spill. It's then blank until the next cart appears.
 - Enter on a row that isn't exact does nothing, and isn't remembered. There's no way to give up on a
   cart.
 - A hurry can't be undone, and its bonus is paid when the cart is filled. Until the flag, a drop

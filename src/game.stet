@@ -66,9 +66,11 @@ pub type Game {
 }
   claim flag_distance <= @cart.distance <= start_distance
   claim 0 <= @score <= @filled * (points_per_cart + start_distance - flag_distance)
-  // A new cart's order was made from the preview, and it finds the top row and the chute empty.
-  claim if @cart.distance == start_distance {
-    @cart.order.numbers == @rain.preview and @bricks.rows[0] == [0; width] and @rain.beats_left == 0
+  // A new cart finds the rain fresh and the chute empty.
+  claim if @cart.distance == start_distance { @rain.is_fresh and @rain.beats_left == 0 }
+  // Until a number leaves, the preview is what the order was made from, and the top row is empty.
+  claim if @rain.is_fresh {
+    @cart.order.numbers == @rain.preview and @bricks.rows[0] == [0; width]
   }
   // A load stays exactly as many rows from the tip as its cart is beats away.
   claim if @loading is some(ahead) {
@@ -107,6 +109,7 @@ pub fn Game.drop_in(edit self) {
   claim has_same_lower_bricks(@bricks, old @bricks)
   claim if @cart.beats_saved is none {
     has_emptied_chute(@rain, old @rain)
+      and @rain.is_fresh == (old @rain.is_fresh and old @rain.beats_left == 0)
   } else {
     identical(self, old self)
   }
@@ -127,6 +130,7 @@ pub fn Game.drop_in(edit self) {
 pub fn Game.discard(edit self) {
   claim identical(self, Game { ..old self, rain: @rain })
   claim has_emptied_chute(@rain, old @rain)
+  claim @rain.is_fresh == (old @rain.is_fresh and old @rain.beats_left == 0)
 
   _ = @rain.empty_chute()
 }
@@ -184,6 +188,10 @@ pub fn Game.beat(edit self) {
   } else {
     @rain.preview == (old @rain).preview
   }
+
+  // A new cart makes the rain fresh, and a spill ends that.
+  claim @rain.is_fresh
+    == (@cart.distance == start_distance or (old @rain.is_fresh and old @rain.beats_left != 1))
 
   // The top row stays until its cart passes the flag, and then it becomes that cart's load.
   claim if old @cart.distance > flag_distance {
@@ -254,6 +262,7 @@ pub fn Game.beat(edit self) {
   if @cart.distance < flag_distance {
     @loading = Loading { cart: @cart, load: @bricks.top_total() }
     @bricks.sweep_top()
+    @rain.mark_fresh()
     @cart.serial += 1
     @cart.order = Order.new(@rain.preview, pace.drop_count(@filled), edit @rng)
     @cart.distance = start_distance

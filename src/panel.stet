@@ -41,8 +41,10 @@ pub fn draw_order(edit frame: Frame, state: Game) {
   wanted = state.cart.order
   frame.put(left, 2, "THIS CART WANTS", faint)
   draw_large(edit frame, 3, wanted.request, ink(color))
-  frame.put(left + 13, 4, "can be done", faint)
-  frame.put(left + 13, 5, "in {plan_terms(wanted).size.with_noun("drop", "drops")}", faint)
+  if state.rain.is_fresh {
+    frame.put(left + 13, 4, "can be done", faint)
+    frame.put(left + 13, 5, "in {plan_terms(wanted).size.with_noun("drop", "drops")}", faint)
+  }
 
   frame.put(left, 7, "PREVIEW", faint)
   for place, number in state.rain.preview {
