@@ -20,6 +20,8 @@ None.
 8. **Nothing plays for me.** During a game only I move the chute, and a pause costs me nothing.
 9. **Enter never costs me a life.** A cart that I hurry is filled, whatever I press afterward, unless
    the cart ahead of it ends the game.
+10. **The hint is true.** Whenever it shows, that many drops of the numbers in the preview can make
+    the row exact, and fewer can't.
 
 ## Other rules
 - A cart has 20 beats from when it appears until it passes the flag.

@@ -24,6 +24,9 @@ Make the top row worth what the cart wants before the cart passes the flag. For 
 3 in the middle and a 5 at the edge. The row is then swept for the next cart, while its sums tumble
 down to meet this one. An exact cart scores 10 and speeds up the beat. Three misses end the game.
 
+A hint gives the fewest drops that fill a new cart from the five numbers in the preview. It goes when
+the first of them leaves the chute.
+
 ## What's proved
 These hold for the player's actions and the beats, in any order. Each action makes its one move and
 nothing else, and starting or pausing leaves the game just as it was (src/app.stet).

@@ -25,6 +25,15 @@ pub fn Order.new(numbers: Preview, drop_count: DropCount, edit rng: Rng) -> Orde
   claim result.plan.count(move => move is :drop(_)) == drop_count
 
   plan = random_plan(drop_count, edit rng)
+  Order { numbers, plan, request: total_of(plan, numbers) }
+}
+
+pub fn drops_in(plan: Plan) -> Int { plan.count(move => move is :drop(_)) }
+
+// What a top row that began empty is worth after the plan.
+pub fn total_of(plan: Plan, numbers: Preview) -> Int {
+  claim result == top_total_after(plan, numbers, preview_size)
+
   var top = [0; width]
   for place, move in plan {
     invariant every column in 0..width { top[column] == brick_after(plan, numbers, place, column) }
@@ -32,9 +41,9 @@ pub fn Order.new(numbers: Preview, drop_count: DropCount, edit rng: Rng) -> Orde
     if move is :drop(column) { top[column] = numbers[place] }
   }
 
-  var request = 0
-  for column in 0..width { request += weight(column) * top[column] }
-  Order { numbers, plan, request }
+  var total = 0
+  for column in 0..width { total += weight(column) * top[column] }
+  total
 }
 
 fn random_plan(drop_count: DropCount, edit rng: Rng) -> Plan {

@@ -2,9 +2,10 @@
 import extra/tui { Frame, Style }
 import ./app { App, lives }
 import ./game { Delivery, Game, flag_distance, start_distance }
-import ./order { Order }
+import ./order { Order, drops_in }
 import ./pace
 import ./paint { color_of, faint, ink, on, plain, strong }
+import ./shortest { shortest_plan }
 import ./triangle { Column, weight, width }
 
 pub const left = 52
@@ -42,8 +43,9 @@ pub fn draw_order(edit frame: Frame, state: Game) {
   frame.put(left, 2, "THIS CART WANTS", faint)
   draw_large(edit frame, 3, wanted.request, ink(color))
   if state.rain.is_fresh {
+    drops = drops_in(shortest_plan(wanted))
     frame.put(left + 13, 4, "can be done", faint)
-    frame.put(left + 13, 5, "in {plan_terms(wanted).size.with_noun("drop", "drops")}", faint)
+    frame.put(left + 13, 5, "in {drops.with_noun("drop", "drops")}", faint)
   }
 
   frame.put(left, 7, "PREVIEW", faint)
