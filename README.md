@@ -39,6 +39,10 @@ nothing else, and starting or pausing leaves the game just as it was (src/app.st
   each drop in a brick of its own. Playing that way, one number on each beat, fills the cart, whatever
   happened before (src/solvable.stet). That leaves out a cart that appears just before the third
   miss, and doesn't say that anyone's fingers are fast enough.
+- The hint's count is that of a way to make the request from the numbers in the preview, and no way
+  has fewer drops (src/shortest.stet). The hint is due from when a cart appears until a number leaves
+  the chute. All that time the top row is empty, and there's time to play that way before the flag,
+  unless the cart ahead ends the game. That the panel shows that count, just then, is only tested.
 - The preview keeps its order and loses only the number in the chute, and a drop puts that number in
   the brick under the chute, except in a hurry. Left alone, a cart's first number waits there for 8
   beats and a later one for 4, unless the cart passes the flag first.
@@ -67,8 +71,8 @@ The proofs stop at the terminal: they don't cover reading a key, keeping time or
   on a simulated clock, at tempos from 0 to 1,000 filled carts. No test times them on a real one.
 - **The screen:** src/screen.tests plays generated and long games. After each step it reads the
   bricks, their labels, the chute, the rain, the carts, the panel and the final score off the screen,
-  and compares them with the game. Of the colors, it checks those of the carts, of the sums that are
-  bound for them and of the preview's highlight.
+  and compares them with the game, and the hint with a search of its own. Of the colors, it checks
+  those of the carts, of the sums that are bound for them and of the preview's highlight.
 - **Chance and difficulty:** that different seeds deal different games, that plans vary from cart to
   cart, and the counts of filled carts at which requests take more drops.
 - **The built program:** test/run.stet plays it on a terminal, using only what the screen shows.

@@ -72,6 +72,11 @@ pub type Game {
   claim if @rain.is_fresh {
     @cart.order.numbers == @rain.preview and @bricks.rows[0] == [0; width]
   }
+  // Until then, too, the only beats that have passed are those that the first number has waited.
+  claim if @rain.is_fresh and @cart.distance < start_distance {
+    @rain.beats_left > 0
+      and start_distance - @cart.distance == first_hold_beats + 1 - @rain.beats_left
+  }
   // A load stays exactly as many rows from the tip as its cart is beats away.
   claim if @loading is some(ahead) {
     0 < ahead.cart.distance < flag_distance

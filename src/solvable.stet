@@ -1,9 +1,10 @@
-// The proof that no cart asks the impossible. It plays a cart's plan with nothing but the player's
-// actions and the beat, from any state in which a cart can appear. The program never runs it.
+// The proofs that no cart asks the impossible, and that the hint can be followed. They play a plan
+// with nothing but the player's actions and the beat. The program never runs them.
 import ./app { App, lives }
 import ./game { Game, start_distance }
-import ./order { brick_after }
+import ./order { Plan, brick_after, total_of }
 import ./rain { preview_size }
+import ./shortest { shortest_plan }
 import ./triangle { Column, bound_for_tip, depth, width }
 
 pub fn plan_fills_cart(edit state: App) -> Bool {
@@ -13,12 +14,23 @@ pub fn plan_fills_cart(edit state: App) -> Bool {
 
   cart = state.game.cart
   misses = certain_misses(state.game)
-  play_plan(edit state)
+  play_plan(edit state, cart.order.plan)
   wait_for_tip(edit state)
   state.game.delivery is some(made)
     and made.cart.serial == cart.serial
     and made.received == cart.order.request
     and state.game.missed == misses
+}
+
+// However long the hint has been showing, there's still time to make the row exact in that many
+// drops.
+pub fn hint_makes_row_exact(edit state: App) -> Bool {
+  require can_go_on(state) and state.game.rain.is_fresh
+  claim result
+
+  cart = state.game.cart
+  play_plan(edit state, shortest_plan(cart.order))
+  state.game.cart.serial == cart.serial and state.game.bricks.top_total() == cart.order.request
 }
 
 // The cart ahead isn't about to end the game.
@@ -33,25 +45,25 @@ fn certain_misses(state: Game) -> Int {
 }
 
 // Plays one number on each beat.
-fn play_plan(edit state: App) {
-  require can_go_on(state) and state.game.cart.distance == start_distance
+fn play_plan(edit state: App, plan: Plan) {
+  proved require can_go_on(state) and state.game.rain.is_fresh
+  proved require total_of(plan, state.game.rain.preview) == state.game.cart.order.request
   claim is_same_turn(state, old state)
   claim bound_for_tip(state.game.bricks, 0) == state.game.cart.order.request
 
-  cart = state.game.cart
-  for place, move in cart.order.plan {
+  spec cart = state.game.cart
+  for place, move in plan {
     invariant is_same_turn(state, old state) and state.game.cart.beats_saved is none
-    invariant state.game.cart.distance == start_distance - place and state.game.rain.beats_left == 0
+    invariant state.game.cart.distance >= cart.distance - place
     invariant every later in place..preview_size {
       state.game.rain.preview[later - place] == cart.order.numbers[later]
     }
 
     invariant every column in 0..width {
-      state.game.bricks.rows[0][column]
-        == brick_after(cart.order.plan, cart.order.numbers, place, column)
+      state.game.bricks.rows[0][column] == brick_after(plan, cart.order.numbers, place, column)
     }
 
-    state.beat()
+    if state.game.rain.in_chute() is none { state.beat() }
     match move {
       :drop(column) => {
         slide_to(edit state, column)
