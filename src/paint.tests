@@ -1,0 +1,31 @@
+import colors { ColorSupport }
+import extra/tui { Pane, format_runs }
+import ./player { started }
+import ./reader { Screen }
+
+// What a terminal with this palette makes of a frame.
+fn shown(frame: Frame, palette: ColorSupport) -> Screen {
+  var pane = Pane.new(columns, rows, 0)
+  _ = pane.push(frame.runs().map(runs => format_runs(runs, palette)).join("\r\n").bytes)
+  Screen.new(pane.frame(0))
+}
+
+// Of the 16 colors, in the dark and the bright shade.
+fn is_red_or_green(color: Color) -> Bool { color is :red | :green | :numbered(1 | 2 | 9 | 10) }
+
+test "in 16 colors, each of the first six carts differs from the last, and isn't red or green" {
+  var player = started(3), seen = List<Color>()
+  for _ in 0..6 {
+    // A cart appears with its middle in this cell.
+    screen = shown(player.frame, :ansi16)
+    expect screen.label_at(73, 19) == "{player.state.game.cart.order.request}"
+    color = screen.background(73, 19)
+    expect seen.last() != color and not is_red_or_green(color)
+    seen.push(color)
+    player.follow_plan()
+    player.wait_beats(15)
+  }
+
+  player.wait_beats(3)
+  expect player.state.game.filled == 6
+}
