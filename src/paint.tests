@@ -1,5 +1,6 @@
 import colors { ColorSupport }
 import extra/tui { Pane, format_runs }
+import ./game { Game }
 import ./player { started }
 import ./reader { Screen }
 
@@ -28,4 +29,19 @@ test "in 16 colors, each of the first six carts differs from the last, and isn't
 
   player.wait_beats(3)
   expect player.state.game.filled == 6
+}
+
+fn shade(color: Color, palette: ColorSupport) -> Color {
+  var frame = Frame.new((1, 1))
+  frame.put(0, 0, "x", on(color))
+  shown(frame, palette).background(0, 0)
+}
+
+fn cart_color(serial: Size) -> Color { color_of(Cart { ..Game.new(1).cart, serial }) }
+
+test "in any palette, no cart looks like the next, a verdict or an empty brick" (serial: u32) {
+  palette = each(ColorSupport.ansi16, :ansi256, :true_color)
+  color = shade(cart_color(serial), palette)
+  expect not is_red_or_green(color)
+  for other in [cart_color(serial + 1), good, bad, stone] { expect color != shade(other, palette) }
 }
