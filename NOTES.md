@@ -22,6 +22,8 @@ None.
    the cart ahead of it ends the game.
 10. **The hint is true.** Whenever it shows, that many drops of the numbers in the preview can make
     the row exact, and fewer can't.
+11. **I can tell the carts apart.** On a terminal of 16 colors or more, a cart never has the color of
+    the one before it.
 
 ## Other rules
 - A cart has 20 beats from when it appears until it passes the flag.
@@ -41,6 +43,7 @@ None.
   cart.
 - A hurry can't be undone, and its bonus is paid when the cart is filled. Until the flag, a drop
   leaves its number in the chute. Sliding, discarding, spilling and pausing work as usual.
+- A cart is green or red only once it has been filled or missed. Each game starts the colors over.
 - The game waits while the terminal is too small, and no key makes a move. After that, a pause or
   Ctrl-Z, the current beat goes on from where it was, with no count-in.
 - If the machine falls behind by a whole beat or more, one beat comes and the rest are skipped.

@@ -73,6 +73,8 @@ The proofs stop at the terminal: they don't cover reading a key, keeping time or
   bricks, their labels, the chute, the rain, the carts, the panel and the final score off the screen,
   and compares them with the game, and the hint with a search of its own. Of the colors, it checks
   those of the carts, of the sums that are bound for them and of the preview's highlight.
+- **The carts' colors:** that in 16 colors, 256 or more, each differs from the one before it, and from
+  the green and the red that mean filled and missed.
 - **Chance and difficulty:** that different seeds deal different games, that plans vary from cart to
   cart, and the counts of filled carts at which requests take more drops.
 - **The built program:** test/run.stet plays it on a terminal, using only what the screen shows.

@@ -11,7 +11,10 @@ pub const good: Color = :numbered(71)
 pub const bad: Color = :numbered(167)
 pub const accent: Color = :numbered(208)
 pub const stone: Color = :numbered(240)
-const cart_colors: [Color; 4] = [accent, :numbered(38), :numbered(170), :numbered(178)]
+
+// Orange, cyan, violet and blue. In 16 colors they're yellow, cyan, magenta and cyan again, so
+// neighbors still differ. A deeper blue would be too dark there for the numbers that are on it.
+const cart_colors: [Color; 4] = [accent, :numbered(38), :numbered(170), :numbered(33)]
 
 pub const plain = Style {}
 pub const strong = Style { bold: true }
