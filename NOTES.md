@@ -38,7 +38,8 @@ None.
 - A new cart's request is made from 1 drop at first, from 2 once 3 carts are filled, from 3 at 12 and
   from 4 at 24. A shorter way may exist, and any way counts.
 - The hint shows from when a cart appears until a number leaves the chute, by a drop, a discard or a
-  spill. It's then blank until the next cart appears.
+  spill. It's then blank until the next cart appears. A cart that appears just before the third miss
+  has a hint too, though the game may end before it can be followed.
 - Enter on a row that isn't exact does nothing, and isn't remembered. There's no way to give up on a
   cart.
 - A hurry can't be undone, and its bonus is paid when the cart is filled. Until the flag, a drop

@@ -28,7 +28,11 @@ pub fn Order.new(numbers: Preview, drop_count: DropCount, edit rng: Rng) -> Orde
   Order { numbers, plan, request: total_of(plan, numbers) }
 }
 
-pub fn drops_in(plan: Plan) -> Int { plan.count(move => move is :drop(_)) }
+pub fn drops_in(plan: Plan) -> Int {
+  claim result + plan.count(move => move is :discard) == preview_size
+
+  plan.count(move => move is :drop(_))
+}
 
 // What a top row that began empty is worth after the plan.
 pub fn total_of(plan: Plan, numbers: Preview) -> Int {
