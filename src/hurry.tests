@@ -40,6 +40,17 @@ test "an early Enter isn't remembered, and one on an exact row hurries the cart"
   player.expect_filled(score: 27)
 }
 
+test "during a hurry the panel shows the bonus, and doesn't offer Enter" {
+  var player = with_exact_row()
+  player.press("\r")
+  for _ in 0..18 {
+    expect player.screen().contains("= 36 ✓ +17") and not player.screen().contains("Enter for")
+    player.wait_beats(1)
+  }
+
+  player.expect_filled(score: 27)
+}
+
 test "Space can't spoil a hurried row, and leaves the number in the chute" {
   var player = with_exact_row()
   player.press("\r")

@@ -79,8 +79,10 @@ fn draw_progress(edit frame: Frame, y: Int, state: Game) {
     frame.put(left, y + 1, "= {total}, {short} to go", strong)
   } else if short < 0 {
     frame.put(left, y + 1, "= {total}, {-short} too many", ink(paint.bad))
+  } else if state.cart.beats_saved is some(bonus) {
+    frame.put(left, y + 1, "= {total} ✓ +{bonus}", ink(paint.good))
   } else {
-    bonus = state.cart.beats_saved else (state.cart.distance - flag_distance)
+    bonus = state.cart.distance - flag_distance
     frame.put(left, y + 1, "= {total} ✓ Enter for +{bonus}", ink(paint.good))
   }
 }

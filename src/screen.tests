@@ -198,7 +198,8 @@ fn expect_top_row(screen: Screen, state: Game) {
   expect screen.below("TOP ROW", 2) == match (total - request).sign() {
     -1 => "= {total}, {request - total} to go"
     1 => "= {total}, {total - request} too many"
-    else => "= {total} ✓ Enter for +{state.cart.beats_saved else beats_to_flag(state)}"
+    0 if state.cart.beats_saved is some(bonus) => "= {total} ✓ +{bonus}"
+    else => "= {total} ✓ Enter for +{beats_to_flag(state)}"
   }
 }
 
