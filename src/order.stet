@@ -4,7 +4,7 @@ must only panic explicitly
 
 import random { Rng }
 import ./rain { Preview, preview_size }
-import ./triangle { Column, Digit, weight, width }
+import ./triangle { Column, Digit, Row, weight, width }
 
 pub type Move = drop(Column) | discard
 
@@ -34,9 +34,11 @@ pub fn drops_in(plan: Plan) -> Int {
   plan.count(move => move is :drop(_))
 }
 
-// What a top row that began empty is worth after the plan.
-pub fn total_of(plan: Plan, numbers: Preview) -> Int {
-  claim result == top_total_after(plan, numbers, preview_size)
+// What a top row that began empty holds after the plan.
+pub fn row_after(plan: Plan, numbers: Preview) -> Row {
+  claim every column in 0..width {
+    result[column] == brick_after(plan, numbers, preview_size, column)
+  }
 
   var top = [0; width]
   for place, move in plan {
@@ -45,6 +47,14 @@ pub fn total_of(plan: Plan, numbers: Preview) -> Int {
     if move is :drop(column) { top[column] = numbers[place] }
   }
 
+  top
+}
+
+// What a top row that began empty is worth after the plan.
+pub fn total_of(plan: Plan, numbers: Preview) -> Int {
+  claim result == top_total_after(plan, numbers, preview_size)
+
+  top = row_after(plan, numbers)
   var total = 0
   for column in 0..width { total += weight(column) * top[column] }
   total

@@ -2,11 +2,11 @@
 import extra/tui { Frame, Style }
 import ./app { App, lives }
 import ./game { Delivery, Game, flag_distance, start_distance }
-import ./order { Order, drops_in }
+import ./order { drops_in, row_after }
 import ./pace
 import ./paint { color_of, faint, ink, on, plain, strong }
 import ./shortest { shortest_plan }
-import ./triangle { Column, weight, width }
+import ./triangle { Row, weight, width }
 
 pub const left = 52
 const news_y = 22
@@ -65,15 +65,9 @@ pub fn draw_order(edit frame: Frame, state: Game) {
 }
 
 fn draw_progress(edit frame: Frame, y: Int, state: Game) {
-  var terms = List<Text>()
-  for column in 0..width {
-    number = state.bricks.rows[0][column]
-    if number > 0 { terms.push(term(number, column)) }
-  }
-
-  frame.put(left, y, if terms.is_empty() { "empty" } else { terms.join(" + ") }, plain)
-
   total = state.bricks.top_total()
+  frame.put(left, y, if total == 0 { "empty" } else { as_sum(state.bricks.rows[0]) }, plain)
+
   short = state.cart.order.request - total
   if short > 0 {
     frame.put(left, y + 1, "= {total}, {short} to go", strong)
@@ -87,25 +81,24 @@ fn draw_progress(edit frame: Frame, y: Int, state: Game) {
   }
 }
 
-fn term(number: Int, column: Column) -> Text { "{number}×{weight(column)}" }
-
-fn plan_terms(wanted: Order) -> List<Text> {
+// Writes a top row out, as in 5×1 + 3×6.
+fn as_sum(top: Row) -> Text {
   var terms = List<Text>()
-  for place, move in wanted.plan {
-    if move is :drop(column) { terms.push(term(wanted.numbers[place], column)) }
+  for column in 0..width {
+    if top[column] > 0 { terms.push("{top[column]}×{weight(column)}") }
   }
 
-  terms
+  terms.join(" + ")
 }
 
-// After a miss, this shows a way that the cart could have been filled.
+// After a miss, this shows how the cart could have been filled in the hint's count of drops.
 pub fn draw_news(edit frame: Frame, made: Delivery) {
   wanted = made.cart.order
   if made.is_exact() {
     frame.put(1, news_y, "Exactly {wanted.request}! The beat quickens.", ink(paint.good))
   } else {
     numbers = wanted.numbers.map(number => "{number}").join(" ")
-    way = plan_terms(wanted).join(" + ")
+    way = as_sum(row_after(shortest_plan(wanted), wanted.numbers))
     news = "Wanted {wanted.request}, got {made.received}. From {numbers}, one way was {way}."
     frame.put(1, news_y, news, ink(paint.bad))
   }

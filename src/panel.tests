@@ -1,5 +1,6 @@
 import random
 import ./game { Cart }
+import ./order { Order }
 import ./rain { Preview }
 
 fn drawn(draw: fn(edit Frame)) -> Text {
@@ -10,7 +11,7 @@ fn drawn(draw: fn(edit Frame)) -> Text {
 
 fn order_text(state: Game) -> Text { drawn((edit frame) => draw_order(edit frame, state)) }
 
-fn Game.drop_next(edit self, column: Column) {
+fn Game.drop_next(edit self, column: triangle.Column) {
   @beat()
   @slide_to(column)
   @drop_in()
@@ -54,4 +55,13 @@ test "a miss shows a way that adds up, and it fits on the line" (numbers: Previe
   }
 
   expect total == wanted.request
+}
+
+test "a miss shows a way with the hint's count of drops, even if the cart was made from more" {
+  var rng = random.new(1), wanted = Order.new([3, 2, 6, 1, 1], 2, edit rng)
+  while wanted.request != 24 { wanted = Order.new([3, 2, 6, 1, 1], 2, edit rng) }
+
+  made = Delivery { cart: Cart { serial: 0, order: wanted }, received: 0 }
+  expect drawn((edit frame) => draw_news(edit frame, made)).trim()
+    == "Wanted 24, got 0. From 3 2 6 1 1, one way was 6×4."
 }

@@ -9,9 +9,10 @@ pub const depth = width - 1
 
 pub type Column = Int where 0 <= it < width
 pub type Digit = Int where 1 <= it <= 9
+pub type Row = [Int; width]
 
 // Row r has `width - r` bricks, and the rest of its array stays 0. An empty brick holds 0.
-pub type Triangle { pub readonly rows: [[Int; width]; width] }
+pub type Triangle { pub readonly rows: [Row; width] }
   claim every row in 0..width {
     every column in 0..width { 0 <= @rows[row][column] <= 9 << row }
   }
