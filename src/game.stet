@@ -30,10 +30,14 @@ pub data Cart {
   // How many carts came before this one.
   serial: Size,
   order: Order,
+  // How many carts of its train are ahead of it.
+  place: Size = 0,
   distance: Int = start_distance,
   // How far it was from the flag when the player hurried it, if they did.
   beats_saved: BeatsSaved? = none,
-}
+} where place < order.requests.size
+
+pub fn Cart.request(self) -> Int { @order.requests[@place] }
 
 // What the cart scores if it's filled.
 pub fn Cart.points(self) -> Int {
@@ -48,7 +52,7 @@ pub data Loading { cart: Cart, load: Int }
 // A cart that has been under the tip, and what it got there.
 pub data Delivery { cart: Cart, received: Int }
 
-pub fn Delivery.is_exact(self) -> Bool { @received == @cart.order.request }
+pub fn Delivery.is_exact(self) -> Bool { @received == @cart.request() }
 
 pub type Game {
   pub readonly bricks: Triangle,
@@ -84,9 +88,9 @@ pub type Game {
       and @cart.distance - ahead.cart.distance == start_distance - flag_distance + 1
   }
   // A hurried cart is bound to be filled, both before the flag and after it.
-  claim if @cart.beats_saved is not none { bound_for_tip(@bricks, 0) == @cart.order.request }
+  claim if @cart.beats_saved is not none { bound_for_tip(@bricks, 0) == @cart.request() }
   claim if @loading is some(ahead) and ahead.cart.beats_saved is not none {
-    ahead.load == ahead.cart.order.request
+    ahead.load == ahead.cart.request()
   }
 
 pub fn Game.new(seed: u64) -> Game {
@@ -147,13 +151,13 @@ pub fn Game.hurry(edit self) {
   claim @cart == Cart { ..old @cart, beats_saved: @cart.beats_saved }
 
   // Only an exact row can be hurried, and only its first hurry counts.
-  claim if bound_for_tip(@bricks, 0) == @cart.order.request {
+  claim if bound_for_tip(@bricks, 0) == @cart.request() {
     @cart.beats_saved == ((old @cart.beats_saved) else (@cart.distance - flag_distance))
   } else {
     identical(self, old self)
   }
 
-  if not @is_hurrying() and @bricks.top_total() == @cart.order.request {
+  if not @is_hurrying() and @bricks.top_total() == @cart.request() {
     @cart.beats_saved = @cart.distance - flag_distance
   }
 }
@@ -224,7 +228,7 @@ pub fn Game.beat(edit self) {
       and is_one_beat_on(made.cart, ahead.cart)
       and made.received == ahead.load
       and made.received == @bricks.rows[depth][0]
-      and @filled == old @filled + (if ahead.load == ahead.cart.order.request { 1 } else { 0 })
+      and @filled == old @filled + (if ahead.load == ahead.cart.request() { 1 } else { 0 })
       and @filled + @missed == old @filled + old @missed + 1
   } else {
     @filled == old @filled and @missed == old @missed and is_same_delivery(@delivery, old @delivery)

@@ -1,5 +1,5 @@
 import extra/tui { Frame }
-import ./order { DropCount }
+import ./order { DropCount, order_for }
 import ./panel
 import ./reader { Screen }
 
@@ -26,7 +26,7 @@ fn Game.wait_for_next_cart(edit self) { @wait(@cart.distance - flag_distance + 1
 
 test "a cart that gets its total is filled when it's under the tip" (seed: u64) {
   var game = Game.new(seed)
-  request = game.cart.order.request
+  request = game.cart.request()
   game.follow_plan()
   game.wait(game.cart.distance - 1)
   expect game.filled == 0 and game.delivery is none
@@ -164,12 +164,10 @@ test "whatever came before, the next cart can be filled" (seed: u64, steps: List
   expect game.delivery is some(made) and made.cart.serial == cart.serial and made.is_exact()
 }
 
-// The panel's hint for a cart that appears with this rain, and was made from that many drops.
-fn hint_for(numbers: Rain, request: Int, made_from: DropCount) -> Text? {
-  var rng = random.new(1), frame = Frame.new((80, 24))
-  var wanted = Order.new(numbers.preview, made_from, edit rng)
-  while wanted.request != request { wanted = Order.new(numbers.preview, made_from, edit rng) }
-
+// The panel's hint for an order that appears with this rain, and was made from that many drops.
+fn hint_for(numbers: Rain, requests: [Int], made_from: DropCount) -> Text? {
+  var frame = Frame.new((80, 24))
+  wanted = order_for(numbers.preview, requests, made_from)
   cart = Cart { ..Game.new(1).cart, order: wanted }
   panel.draw_order(edit frame, Game { ..Game.new(1), rain: numbers, cart })
   Screen.new(frame).hint()
@@ -178,6 +176,13 @@ fn hint_for(numbers: Rain, request: Int, made_from: DropCount) -> Text? {
 test "the hint has the fewest drops, even if the cart was made from more" {
   (low, high) = (Rain.new(53775), Rain.new(49112))
   expect low.preview == [3, 2, 6, 1, 1] and high.preview == [9, 8, 7, 5, 2]
-  expect hint_for(low, 24, made_from: 2) == "in 1 drop"
-  expect hint_for(high, 73, made_from: 4) == "in 3 drops"
+  expect hint_for(low, [24], made_from: 2) == "in 1 drop"
+  expect hint_for(high, [73], made_from: 4) == "in 3 drops"
+}
+
+test "a train's hint has the fewest drops that fill all its carts" {
+  numbers = Rain.new(53775)
+  expect numbers.preview == [3, 2, 6, 1, 1]
+  expect hint_for(numbers, [24, 30], made_from: each(1, 2)) == "in 2 drops"
+  expect hint_for(numbers, [24, 48], made_from: 2) == "in 3 drops"
 }

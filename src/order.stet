@@ -1,5 +1,5 @@
-// What a cart asks for. A request is never drawn by itself: it's the total of a random way to play
-// the numbers in the preview.
+// What a lone cart or a train asks for. A request is never drawn by itself: it's a total that's
+// reached in a random way to play the numbers in the preview.
 must only panic explicitly
 
 import random { Rng }
@@ -13,19 +13,81 @@ pub type Plan = [Move; preview_size]
 
 pub type DropCount = Int where 1 <= it <= preview_size
 
-pub type Order { pub readonly numbers: Preview, pub readonly plan: Plan, pub readonly request: Int }
-  claim @request == top_total_after(@plan, @numbers, preview_size)
-  // Doing nothing never fills a cart.
-  claim @request > 0
-  claim has_no_wasted_drop(@plan)
+pub type CartCount = Int where 1 <= it <= 3
 
-// Makes an order whose plan drops `drop_count` of these numbers, each into a brick of its own.
-pub fn Order.new(numbers: Preview, drop_count: DropCount, edit rng: Rng) -> Order {
-  claim result.numbers == numbers
-  claim result.plan.count(move => move is :drop(_)) == drop_count
+// There's a request for each cart, in the order that they pass the flag.
+pub type Order {
+  pub readonly numbers: Preview,
+  pub readonly plan: Plan,
+  pub readonly requests: List<Int>,
+}
+  claim 1 <= @requests.size <= 3
+  claim filled_after(@plan, @numbers, @requests, preview_size) == @requests.size
+  // Doing nothing never fills a cart: neither with an empty row, nor with that of the cart ahead.
+  claim every request in @requests { 0 < request <= 144 }
+  claim every place in 1..@requests.size { @requests[place] != @requests[place - 1] }
 
-  plan = random_plan(drop_count, edit rng)
-  Order { numbers, plan, request: total_of(plan, numbers) }
+// The first request takes `drop_count` of these numbers, each in a brick of its own. Each other
+// takes one more drop, which may cover an earlier one.
+pub fn Order.new(
+  numbers: Preview,
+  drop_count: DropCount,
+  edit rng: Rng,
+  cart_count: CartCount = 1,
+) -> Order {
+  require drop_count + cart_count - 1 <= preview_size
+  claim result.numbers == numbers and result.requests.size == cart_count
+  claim result.plan.count(move => move is :drop(_)) == drop_count + cart_count - 1
+
+  var plan = random_plan(drop_count + cart_count - 1, edit rng)
+  var top = [0; width], drops = 0, requests = List<Int>()
+  for place, number in numbers {
+    :drop(unused) = plan[place] else continue
+    column = if drops < drop_count { unused } else { column_without(number, top, edit rng) }
+    plan[place] = :drop(column)
+    top[column] = number
+    drops += 1
+    if drops >= drop_count { requests.push(total_of(top)) }
+  }
+
+  Order { numbers, plan, requests }
+}
+
+// Picks a brick in which this number would change the row's total.
+fn column_without(number: Digit, top: Row, edit rng: Rng) -> Column {
+  proved require top.has(0)
+  claim top[result] != number
+
+  columns = shuffled_indexes(edit rng)
+  columns.first_where(column => top[column] != number) else panic("one brick is still empty")
+}
+
+// The row that fills the cart at `place`, for a player who follows the plan, and waits for the flag
+// whenever the row is exact. It's none if the plan doesn't fill that cart and those ahead of it.
+pub fn Order.row_for(self, place: Size, plan: Plan) -> Row? {
+  require place < @requests.size
+  claim (result is not none) == (filled_after(plan, @numbers, @requests, preview_size) > place)
+  claim if result is some(top) { worth(top) == @requests[place] }
+
+  var top = [0; width], filled = 0
+  for at, move in plan {
+    invariant every column in 0..width { top[column] == brick_after(plan, @numbers, at, column) }
+    invariant filled == filled_after(plan, @numbers, @requests, at) and filled <= place
+
+    if move is :drop(column) { top[column] = @numbers[at] }
+    if total_of(top) == @requests[filled] {
+      if filled == place { return top }
+      filled += 1
+    }
+  }
+
+  none
+}
+
+pub fn Order.is_filled_by(self, plan: Plan) -> Bool {
+  claim result == fills(plan, self)
+
+  @row_for(@requests.size - 1, plan) is not none
 }
 
 pub fn drops_in(plan: Plan) -> Int {
@@ -34,27 +96,10 @@ pub fn drops_in(plan: Plan) -> Int {
   plan.count(move => move is :drop(_))
 }
 
-// What a top row that began empty holds after the plan.
-pub fn row_after(plan: Plan, numbers: Preview) -> Row {
-  claim every column in 0..width {
-    result[column] == brick_after(plan, numbers, preview_size, column)
-  }
+fn total_of(top: Row) -> Int {
+  proved require every number in top { 0 <= number <= 9 }
+  claim result == worth(top)
 
-  var top = [0; width]
-  for place, move in plan {
-    invariant every column in 0..width { top[column] == brick_after(plan, numbers, place, column) }
-
-    if move is :drop(column) { top[column] = numbers[place] }
-  }
-
-  top
-}
-
-// What a top row that began empty is worth after the plan.
-pub fn total_of(plan: Plan, numbers: Preview) -> Int {
-  claim result == top_total_after(plan, numbers, preview_size)
-
-  top = row_after(plan, numbers)
   var total = 0
   for column in 0..width { total += weight(column) * top[column] }
   total
@@ -110,4 +155,21 @@ spec fn top_total_after(plan: Plan, numbers: Preview, moves: Int) -> Int {
     + 6 * brick_after(plan, numbers, moves, 2)
     + 4 * brick_after(plan, numbers, moves, 3)
     + brick_after(plan, numbers, moves, 4)
+}
+
+spec fn worth(top: Row) -> Int { top[0] + 4 * top[1] + 6 * top[2] + 4 * top[3] + top[4] }
+
+// How many carts the plan's first `moves` moves fill, if the player waits for the flag whenever the
+// row is exact.
+pub spec fn filled_after(plan: Plan, numbers: Preview, requests: [Int], moves: Int) -> Int {
+  claim 0 <= result <= requests.size
+
+  if moves <= 0 { return 0 }
+  before = filled_after(plan, numbers, requests, moves - 1)
+  is_exact = requests.get(before) == top_total_after(plan, numbers, moves)
+  if is_exact { before + 1 } else { before }
+}
+
+pub spec fn fills(plan: Plan, wanted: Order) -> Bool {
+  filled_after(plan, wanted.numbers, wanted.requests, preview_size) == wanted.requests.size
 }

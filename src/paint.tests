@@ -19,7 +19,7 @@ test "in 16 colors, each of the first six carts differs from the last, and isn't
   for _ in 0..6 {
     // A cart appears with its middle in this cell.
     screen = shown(player.frame, :ansi16)
-    expect screen.label_at(73, 19) == "{player.state.game.cart.order.request}"
+    expect screen.label_at(73, 19) == "{player.state.game.cart.request()}"
     color = screen.background(73, 19)
     expect seen.last() != color and not is_red_or_green(color)
     seen.push(color)

@@ -2,7 +2,7 @@
 import extra/tui { Frame, Style }
 import ./app { App, lives }
 import ./game { Delivery, Game, flag_distance, start_distance }
-import ./order { drops_in, row_after }
+import ./order { drops_in }
 import ./pace
 import ./paint { color_of, faint, ink, on, plain, strong }
 import ./shortest { shortest_plan }
@@ -39,11 +39,10 @@ pub fn draw_score(edit frame: Frame, state: App) {
 
 pub fn draw_order(edit frame: Frame, state: Game) {
   color = color_of(state.cart)
-  wanted = state.cart.order
   frame.put(left, 2, "THIS CART WANTS", faint)
-  draw_large(edit frame, 3, wanted.request, ink(color))
+  draw_large(edit frame, 3, state.cart.request(), ink(color))
   if state.rain.is_fresh {
-    drops = drops_in(shortest_plan(wanted))
+    drops = drops_in(shortest_plan(state.cart.order))
     frame.put(left + 13, 4, "can be done", faint)
     frame.put(left + 13, 5, "in {drops.with_noun("drop", "drops")}", faint)
   }
@@ -68,7 +67,7 @@ fn draw_progress(edit frame: Frame, y: Int, state: Game) {
   total = state.bricks.top_total()
   frame.put(left, y, if total == 0 { "empty" } else { as_sum(state.bricks.rows[0]) }, plain)
 
-  short = state.cart.order.request - total
+  short = state.cart.request() - total
   if short > 0 {
     frame.put(left, y + 1, "= {total}, {short} to go", strong)
   } else if short < 0 {
@@ -94,12 +93,15 @@ fn as_sum(top: Row) -> Text {
 // After a miss, this shows how the cart could have been filled in the hint's count of drops.
 pub fn draw_news(edit frame: Frame, made: Delivery) {
   wanted = made.cart.order
+  request = made.cart.request()
   if made.is_exact() {
-    frame.put(1, news_y, "Exactly {wanted.request}! The beat quickens.", ink(paint.good))
+    frame.put(1, news_y, "Exactly {request}! The beat quickens.", ink(paint.good))
   } else {
     numbers = wanted.numbers.map(number => "{number}").join(" ")
-    way = as_sum(row_after(shortest_plan(wanted), wanted.numbers))
-    news = "Wanted {wanted.request}, got {made.received}. From {numbers}, one way was {way}."
+    row = wanted.row_for(made.cart.place, shortest_plan(wanted))
+      else panic("the plan fills each cart")
+    way = as_sum(row)
+    news = "Wanted {request}, got {made.received}. From {numbers}, one way was {way}."
     frame.put(1, news_y, news, ink(paint.bad))
   }
 }

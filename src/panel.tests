@@ -1,6 +1,6 @@
 import random
 import ./game { Cart }
-import ./order { Order }
+import ./order { Order, order_for }
 import ./rain { Preview }
 
 fn drawn(draw: fn(edit Frame)) -> Text {
@@ -19,7 +19,7 @@ fn Game.drop_next(edit self, column: triangle.Column) {
 
 test "the top row is written out as a sum, and compared with the request" {
   var state = Game.new(3)
-  expect state.cart.order.request == 36 and state.rain.preview == [2, 6, 9, 5, 3]
+  expect state.cart.request() == 36 and state.rain.preview == [2, 6, 9, 5, 3]
   expect order_text(state).contains("= 0, 36 to go") and order_text(state).contains("in 1 drop")
   state.drop_next(2)
   expect order_text(state).contains("2×6") and order_text(state).contains("= 12, 24 to go")
@@ -54,13 +54,11 @@ test "a miss shows a way that adds up, and it fits on the line" (numbers: Previe
     total += Int(digits[0]) * Int(digits[1])
   }
 
-  expect total == wanted.request
+  expect total == made.cart.request()
 }
 
 test "a miss shows a way with the hint's count of drops, even if the cart was made from more" {
-  var rng = random.new(1), wanted = Order.new([3, 2, 6, 1, 1], 2, edit rng)
-  while wanted.request != 24 { wanted = Order.new([3, 2, 6, 1, 1], 2, edit rng) }
-
+  wanted = order_for([3, 2, 6, 1, 1], [24], made_from: 2)
   made = Delivery { cart: Cart { serial: 0, order: wanted }, received: 0 }
   expect drawn((edit frame) => draw_news(edit frame, made)).trim()
     == "Wanted 24, got 0. From 3 2 6 1 1, one way was 6×4."

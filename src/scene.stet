@@ -107,7 +107,7 @@ fn draw_track(edit frame: Frame, state: Game) {
 
 fn draw_cart(edit frame: Frame, cart: Cart, color: Color) {
   x = track_x(cart.distance)
-  draw_block(edit frame, x, cart_y, "▜       ▛", "{cart.order.request}", color)
+  draw_block(edit frame, x, cart_y, "▜       ▛", "{cart.request()}", color)
   wheels = if cart.distance % 2 == 0 { "⊕───⊕" } else { "⊗───⊗" }
   centered(edit frame, x, cart_y + 1, wheels, paint.plain)
   if cart.beats_saved is not none and cart.distance >= flag_distance {

@@ -45,7 +45,7 @@ test "the preview's numbers fall in order toward the chute" (seed: u64) {
 
 test "a cart is drawn at the flag on its last beat, and under the tip when it's judged" {
   var state = Game.new(1)
-  expect numbers_in(line(state, cart_y)) == [state.cart.order.request]
+  expect numbers_in(line(state, cart_y)) == [state.cart.request()]
   while state.cart.distance > flag_distance { state.beat() }
   expect x_of(line(state, cart_y), '▜') == x_of(line(state, tip_y + 1), '│').map(x => x - 4)
   while state.delivery is none { state.beat() }

@@ -86,7 +86,7 @@ fn cart_x(screen: Screen, cart: Cart) -> Int { screen.brick_middles(tip_y)[0] + 
 // The cart shows its request, and has the color of the row of bricks that's bound for it.
 fn expect_cart(screen: Screen, cart: Cart, row: Int) {
   x = cart_x(screen, cart)
-  expect screen.label_at(x, cart_y) == "{cart.order.request}"
+  expect screen.label_at(x, cart_y) == "{cart.request()}"
 
   y = top_y + 2 * row
   for brick_x in screen.brick_middles(y) {
@@ -99,10 +99,10 @@ fn expect_delivery(screen: Screen, made: Delivery) {
   x = cart_x(screen, made.cart)
   if x < 6 { return }  // It's rolling off the screen.
 
-  expect screen.label_at(x, cart_y) == "{made.cart.order.request}"
+  expect screen.label_at(x, cart_y) == "{made.cart.request()}"
   expect screen.label_at(x, cart_y - 1) == if made.received == 0 { "" } else { "{made.received}" }
 
-  is_filled = made.received == made.cart.order.request
+  is_filled = made.received == made.cart.request()
   expect screen.background(x, cart_y) == if is_filled { paint.good } else { paint.bad }
   if made.cart.distance < 0 {
     expect screen.text_at(x - 6, cart_y - 2, 8).trim()
@@ -123,11 +123,11 @@ fn expect_news(screen: Screen, delivery: Delivery?) {
   expect news.is_blank() == (delivery is none)
   made = delivery else return
   wanted = made.cart.order
-  if made.received == wanted.request {
-    expect news.starts_with("Exactly {wanted.request}!")
+  if made.received == made.cart.request() {
+    expect news.starts_with("Exactly {made.cart.request()}!")
   } else {
     numbers = wanted.numbers.map(number => "{number}").join(" ")
-    expect news.starts_with("Wanted {wanted.request}, got {made.received}. From {numbers}, ")
+    expect news.starts_with("Wanted {made.cart.request()}, got {made.received}. From {numbers}, ")
   }
 }
 
@@ -137,7 +137,7 @@ fn expect_game_over(screen: Screen, state: Game) {
 }
 
 fn expect_order(screen: Screen, state: Game) {
-  expect screen.large_number_below("THIS CART WANTS") == state.cart.order.request
+  expect screen.large_number_below("THIS CART WANTS") == state.cart.request()
   expect screen.below("PREVIEW") == state.rain.preview.map(number => "{number}").join("   ")
 
   // The number in the chute is highlighted, and no other.
@@ -155,7 +155,7 @@ fn expect_order(screen: Screen, state: Game) {
 fn expect_hint(screen: Screen, state: Game) {
   hint = screen.hint() else return
   var drops = 0
-  while drops <= 5 and not can_make(state.cart.order.request, drops, state.rain.preview, weights) {
+  while drops <= 5 and not can_make(state.cart.request(), drops, state.rain.preview, weights) {
     drops += 1
   }
 
@@ -194,7 +194,7 @@ fn expect_top_row(screen: Screen, state: Game) {
 
   expect screen.below("TOP ROW") == if total == 0 { "empty" } else { terms.join(" + ") }
 
-  request = state.cart.order.request
+  request = state.cart.request()
   expect screen.below("TOP ROW", 2) == match (total - request).sign() {
     -1 => "= {total}, {request - total} to go"
     1 => "= {total}, {total - request} too many"

@@ -2,7 +2,7 @@
 // with nothing but the player's actions and the beat. The program never runs them.
 import ./app { App, lives }
 import ./game { Game, start_distance }
-import ./order { Plan, brick_after, total_of }
+import ./order { Plan, brick_after, fills }
 import ./rain { preview_size }
 import ./shortest { shortest_plan }
 import ./triangle { Column, bound_for_tip, depth, width }
@@ -18,7 +18,7 @@ pub fn plan_fills_cart(edit state: App) -> Bool {
   wait_for_tip(edit state)
   state.game.delivery is some(made)
     and made.cart.serial == cart.serial
-    and made.received == cart.order.request
+    and made.received == cart.request()
     and state.game.missed == misses
 }
 
@@ -30,7 +30,7 @@ pub fn hint_makes_row_exact(edit state: App) -> Bool {
 
   cart = state.game.cart
   play_plan(edit state, shortest_plan(cart.order))
-  state.game.cart.serial == cart.serial and state.game.bricks.top_total() == cart.order.request
+  state.game.cart.serial == cart.serial and state.game.bricks.top_total() == cart.request()
 }
 
 // The cart ahead isn't about to end the game.
@@ -40,16 +40,16 @@ fn can_go_on(state: App) -> Bool {
 
 // This includes a cart that has passed the flag with the wrong load, and is yet to be judged.
 fn certain_misses(state: Game) -> Int {
-  is_lost = state.loading is some(ahead) and ahead.load != ahead.cart.order.request
+  is_lost = state.loading is some(ahead) and ahead.load != ahead.cart.request()
   state.missed + if is_lost { 1 } else { 0 }
 }
 
 // Plays one number on each beat.
 fn play_plan(edit state: App, plan: Plan) {
   proved require can_go_on(state) and state.game.rain.is_fresh
-  proved require total_of(plan, state.game.rain.preview) == state.game.cart.order.request
+  proved require fills(plan, state.game.cart.order)
   claim is_same_turn(state, old state)
-  claim bound_for_tip(state.game.bricks, 0) == state.game.cart.order.request
+  claim bound_for_tip(state.game.bricks, 0) == state.game.cart.request()
 
   spec cart = state.game.cart
   for place, move in plan {
@@ -87,7 +87,7 @@ fn slide_to(edit state: App, column: Column) {
 }
 
 fn wait_for_tip(edit state: App) {
-  require can_go_on(state) and state.game.bricks.top_total() == state.game.cart.order.request
+  require can_go_on(state) and state.game.bricks.top_total() == state.game.cart.request()
   claim state.game.missed == certain_misses(old state.game)
   claim state.game.delivery is some(made)
     and made.cart.serial == old state.game.cart.serial
