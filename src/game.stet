@@ -14,10 +14,13 @@ pub const start_distance = 23
 // The flag marks the last moment at which a number can still reach the tip in time.
 pub const flag_distance = depth
 
-// A cart has 20 beats from when it appears until it passes the flag.
+// An arrival is a lone cart or a train. Its first cart has 20 beats until it passes the flag.
 expect start_distance - flag_distance + 1 == 20
 
-// A cart's first number waits longer in the chute, to leave time to think.
+// How far each cart of a train is behind the one ahead.
+const coupling_distance = 6
+
+// An arrival's first number waits longer in the chute, to leave time to think.
 pub const first_hold_beats = 8
 const hold_beats = 4
 
@@ -39,6 +42,15 @@ pub data Cart {
 
 pub fn Cart.request(self) -> Int { @order.requests[@place] }
 
+pub fn Cart.is_last(self) -> Bool { @place == @order.requests.size - 1 }
+
+// The cart that's coupled behind this one, as it is until this one has passed the flag.
+pub fn Cart.behind(self) -> Cart? {
+  if @is_last() { return none }
+  distance = @distance + coupling_distance
+  Cart { serial: @serial + 1, order: @order, place: @place + 1, distance }
+}
+
 // What the cart scores if it's filled.
 pub fn Cart.points(self) -> Int {
   claim result == 10 + (@beats_saved else 0)
@@ -58,7 +70,7 @@ pub type Game {
   pub readonly bricks: Triangle,
   pub readonly rain: Rain,
   pub readonly chute: Column,
-  // The cart that the top row is for.
+  // The cart that the top row is for, which is the next to pass the flag.
   pub readonly cart: Cart,
   pub readonly loading: Loading? = none,
   // The latest delivery.
@@ -69,8 +81,9 @@ pub type Game {
   rng: Rng,
 }
   claim flag_distance <= @cart.distance <= start_distance
+  claim if @cart.place > 0 { @cart.distance < flag_distance + coupling_distance }
   claim 0 <= @score <= @filled * (points_per_cart + start_distance - flag_distance)
-  // A new cart finds the rain fresh and the chute empty.
+  // A new arrival finds the rain fresh and the chute empty.
   claim if @cart.distance == start_distance { @rain.is_fresh and @rain.beats_left == 0 }
   // Until a number leaves, the preview is what the order was made from, and the top row is empty.
   claim if @rain.is_fresh {
@@ -85,7 +98,7 @@ pub type Game {
   claim if @loading is some(ahead) {
     0 < ahead.cart.distance < flag_distance
       and bound_for_tip(@bricks, depth - ahead.cart.distance) == ahead.load
-      and @cart.distance - ahead.cart.distance == start_distance - flag_distance + 1
+      and @cart.distance - ahead.cart.distance == if ahead.cart.is_last() { 20 } else { 6 }
   }
   // A hurried cart is bound to be filled, both before the flag and after it.
   claim if @cart.beats_saved is not none { bound_for_tip(@bricks, 0) == @cart.request() }
@@ -164,6 +177,11 @@ pub fn Game.hurry(edit self) {
 
 fn Game.is_hurrying(self) -> Bool { @cart.beats_saved is not none }
 
+// The number in the chute is being held for the cart behind, and loses no dot on the next beat.
+pub fn Game.is_holding(self) -> Bool {
+  @rain.in_chute() is not none and not @cart.is_last() and @bricks.top_total() == @cart.request()
+}
+
 pub fn Game.beat_length(self) -> Duration {
   claim if @cart.beats_saved is none { result == pace.beat_length(@filled) } else { result <= 60ms }
 
@@ -188,7 +206,7 @@ pub fn Game.beat(edit self) {
   // Only the player moves the chute.
   claim @chute == old @chute
 
-  // A number stays in the chute for its whole turn, unless its cart passes the flag.
+  // A number stays in the chute for its whole turn, unless it's swept away with the top row.
   claim @rain.beats_left == beats_left_after_beat(old self)
 
   // No number leaves the preview without a turn in the chute.
@@ -198,21 +216,31 @@ pub fn Game.beat(edit self) {
     @rain.preview == (old @rain).preview
   }
 
-  // A new cart makes the rain fresh, and a spill ends that.
+  // A new arrival makes the rain fresh, and a spill ends that.
   claim @rain.is_fresh
     == (@cart.distance == start_distance or (old @rain.is_fresh and old @rain.beats_left != 1))
 
-  // The top row stays until its cart passes the flag, and then it becomes that cart's load.
+  // A cart's load is the top row as it stands when that cart passes the flag.
   claim if old @cart.distance > flag_distance {
-    @bricks.rows[0] == (old @bricks).rows[0] and is_one_beat_on(@cart, old @cart)
+    is_one_beat_on(@cart, old @cart)
   } else {
-    @cart.distance == start_distance
-      and @cart.serial == old @cart.serial + 1
+    @cart.serial == old @cart.serial + 1
       and @cart.beats_saved is none
-      and @cart.order.plan.count(move => move is :drop(_)) == pace.drop_count(@filled)
       and @loading is some(ahead)
       and is_one_beat_on(ahead.cart, old @cart)
       and ahead.load == bound_for_tip(old @bricks, 0)
+  }
+
+  // The top row and the requests stay until the last cart passes, and then the next arrival
+  // appears.
+  claim if old @cart.distance > flag_distance or not (old @cart).is_last() {
+    @bricks.rows[0] == (old @bricks).rows[0]
+      and @cart.order == (old @cart).order
+      and @cart.place == old @cart.place + if old @cart.distance > flag_distance { 0 } else { 1 }
+  } else {
+    @cart.distance == start_distance
+      and @cart.place == 0
+      and @cart.order.plan.count(move => move is :drop(_)) == pace.drop_count(@filled)
   }
 
   claim if old @loading is some(before) and before.cart.distance > 1 {
@@ -244,12 +272,13 @@ pub fn Game.beat(edit self) {
     @score == old @score
   }
 
+  is_holding = @is_holding()
   @bricks.beat()
-  match @cart.distance {
-    // The chute is cleared for the next cart, whose order is made from what's left.
-    game.flag_distance => _ = @rain.empty_chute()
-    game.start_distance => @rain.beat(first_hold_beats)
-    else => @rain.beat(hold_beats)
+  if @cart.distance == flag_distance and @cart.is_last() {
+    // The chute is cleared for the next arrival, whose order is made from what's left.
+    _ = @rain.empty_chute()
+  } else if not is_holding {
+    @rain.beat(if @cart.distance == start_distance { first_hold_beats } else { hold_beats })
   }
 
   @cart.distance -= 1
@@ -270,12 +299,14 @@ pub fn Game.beat(edit self) {
 
   if @cart.distance < flag_distance {
     @loading = Loading { cart: @cart, load: @bricks.top_total() }
-    @bricks.sweep_top()
-    @rain.mark_fresh()
-    @cart.serial += 1
-    @cart.order = Order.new(@rain.preview, pace.drop_count(@filled), edit @rng)
-    @cart.distance = start_distance
-    @cart.beats_saved = none
+    if @cart.behind() is some(next) {
+      @cart = next
+    } else {
+      @bricks.sweep_top()
+      @rain.mark_fresh()
+      order = Order.new(@rain.preview, pace.drop_count(@filled), edit @rng)
+      @cart = Cart { serial: @cart.serial + 1, order }
+    }
   }
 }
 
@@ -303,7 +334,13 @@ spec fn has_emptied_chute(now: Rain, before: Rain) -> Bool {
 
 // The waits come from NOTES.md and not from the constants, so that a slip there is noticed.
 spec fn beats_left_after_beat(before: Game) -> Int {
-  if before.cart.distance == flag_distance { return 0 }
-  if before.rain.beats_left > 0 { return before.rain.beats_left - 1 }
+  is_coupled = before.cart.place + 1 < before.cart.order.requests.size
+  if before.cart.distance == flag_distance and not is_coupled { return 0 }
+
+  is_held = is_coupled and bound_for_tip(before.bricks, 0) == before.cart.request()
+  if before.rain.beats_left > 0 {
+    return before.rain.beats_left - if is_held { 0 } else { 1 }
+  }
+
   if before.cart.distance == start_distance { 8 } else { 4 }
 }

@@ -3,6 +3,12 @@ import ./order { DropCount, order_for }
 import ./panel
 import ./reader { Screen }
 
+// A game that begins with the preview 2 6 9 5 3, and a train that has these requests.
+pub fn game_with_train(requests: [Int]) -> Game {
+  game = Game.new(3)
+  Game { ..game, cart: Cart { serial: 0, order: order_for([2, 6, 9, 5, 3], requests) } }
+}
+
 fn Game.wait(edit self, beats: Int) {
   for _ in 0..beats { @beat() }
 }
