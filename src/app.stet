@@ -14,7 +14,7 @@ pub type App {
   pub readonly best: Int = 0,
   seed: u64,
 }
-  claim @game.missed <= 3 and (@phase is :over) == (@game.missed == 3)
+  claim @game.lives_lost <= 3 and (@phase is :over) == (@game.lives_lost == 3)
 
 pub fn App.new(seed: u64) -> App {
   claim result.phase is :ready and result.best == 0
@@ -28,7 +28,7 @@ pub fn App.act(edit self, action: Action) {
   claim if old @phase is not :over {
     has_same_lower_bricks(@game.bricks, (old @game).bricks)
       and @game.filled == (old @game).filled
-      and @game.missed == (old @game).missed
+      and @game.lives_lost == (old @game).lives_lost
   }
 
   // A key makes its one move and nothing else, so all that's claimed of Game holds for the player.
@@ -81,7 +81,7 @@ pub fn App.beat(edit self) {
 
   if @phase is not :playing { return }
   @game.beat()
-  if @game.missed == lives {
+  if @game.lives_lost == lives {
     @phase = :over
     @best = max(@best, @game.score)
   }

@@ -76,7 +76,7 @@ pub type Game {
   // The latest delivery.
   pub readonly delivery: Delivery? = none,
   pub readonly filled: Size = 0,
-  pub readonly missed: Size = 0,
+  pub readonly lives_lost: Size = 0,
   pub readonly score: Int = 0,
   rng: Rng,
 }
@@ -107,7 +107,7 @@ pub type Game {
   }
 
 pub fn Game.new(seed: u64) -> Game {
-  claim result.cart.distance == start_distance and result.filled == 0 and result.missed == 0
+  claim result.cart.distance == start_distance and result.filled == 0 and result.lives_lost == 0
   claim result.loading is none and result.delivery is none
   claim result.score == 0 and result.cart.beats_saved is none
   claim result.bricks.rows == [[0; width]; width]
@@ -257,13 +257,17 @@ pub fn Game.beat(edit self) {
       and made.received == ahead.load
       and made.received == @bricks.rows[depth][0]
       and @filled == old @filled + (if ahead.load == ahead.cart.request() { 1 } else { 0 })
-      and @filled + @missed == old @filled + old @missed + 1
+      and @filled + @lives_lost == old @filled + old @lives_lost + 1
   } else {
-    @filled == old @filled and @missed == old @missed and is_same_delivery(@delivery, old @delivery)
+    @filled == old @filled
+      and @lives_lost == old @lives_lost
+      and is_same_delivery(@delivery, old @delivery)
   }
 
   // A hurried cart never costs a life.
-  claim if @missed > old @missed { @delivery is some(made) and made.cart.beats_saved is none }
+  claim if @lives_lost > old @lives_lost {
+    @delivery is some(made) and made.cart.beats_saved is none
+  }
 
   // Only a filled cart scores.
   claim if @filled > old @filled {
@@ -291,7 +295,7 @@ pub fn Game.beat(edit self) {
       @filled += 1
       @score += made.cart.points()
     } else {
-      @missed += 1
+      @lives_lost += 1
     }
 
     (@delivery, @loading) = (made, none)

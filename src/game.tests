@@ -37,7 +37,7 @@ test "a cart that gets its total is filled when it's under the tip" (seed: u64) 
   game.wait(game.cart.distance - 1)
   expect game.filled == 0 and game.delivery is none
   game.beat()
-  expect game.filled == 1 and game.missed == 0 and game.delivery?.received == request
+  expect game.filled == 1 and game.lives_lost == 0 and game.delivery?.received == request
 }
 
 test "a cart that gets nothing, or too much, is missed" (seed: u64) {
@@ -50,7 +50,7 @@ test "a cart that gets nothing, or too much, is missed" (seed: u64) {
   }
 
   game.wait(game.cart.distance)
-  expect game.filled == 0 and game.missed == 1
+  expect game.filled == 0 and game.lives_lost == 1
 }
 
 test "a number that's dropped at the flag counts, and one that's later is for the next cart" {
@@ -110,7 +110,7 @@ test "filled carts speed the game up and bring longer plans, and a missed one do
   game.wait(game.cart.distance - 1)
   fastest = game.beat_length()
   game.beat()
-  expect game.missed == 1 and game.beat_length() == fastest and game.score == 300
+  expect game.lives_lost == 1 and game.beat_length() == fastest and game.score == 300
 }
 
 test "plans differ from cart to cart, and from game to game" {
@@ -143,7 +143,7 @@ test "a cart with an empty row can't be hurried, and scores nothing" {
   game.hurry()
   expect game.beat_length() == pace.beat_length(0)
   game.wait(start_distance)
-  expect game.missed == 1 and game.score == 0
+  expect game.lives_lost == 1 and game.score == 0
 }
 
 type Step = slide(Column) | drop_in | discard | hurry | wait(Column)

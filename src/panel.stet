@@ -30,7 +30,12 @@ pub fn draw_large(edit frame: Frame, y: Int, number: Int, style: Style) {
 
 pub fn draw_score(edit frame: Frame, state: App) {
   played = state.game
-  frame.put(1, 0, "♥ ".repeat(lives - played.missed) + "♡ ".repeat(played.missed), ink(paint.bad))
+  frame.put(
+    1,
+    0,
+    "♥ ".repeat(lives - played.lives_lost) + "♡ ".repeat(played.lives_lost),
+    ink(paint.bad),
+  )
   frame.put(10, 0, "Score {played.score}", strong)
   frame.put(24, 0, "Carts {played.filled}", plain)
   frame.put(37, 0, "Best {max(state.best, played.score)}", plain)

@@ -109,6 +109,6 @@ pub fn after_filling(carts: Int) -> Player {
     for _ in plan.size..20 { state.beat() }
   }
 
-  expect state.game.cart.serial == carts and state.game.missed == 0
+  expect state.game.cart.serial == carts and state.game.lives_lost == 0
   Player.at(state)
 }

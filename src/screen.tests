@@ -112,7 +112,7 @@ fn expect_delivery(screen: Screen, made: Delivery) {
 
 fn expect_score(screen: Screen, state: App) {
   played = state.game
-  hearts = ["♥ ♥ ♥", "♥ ♥ ♡", "♥ ♡ ♡", "♡ ♡ ♡"][played.missed]
+  hearts = ["♥ ♥ ♥", "♥ ♥ ♡", "♥ ♡ ♡", "♡ ♡ ♡"][played.lives_lost]
   scores = "Score {played.score} Carts {played.filled} Best {max(state.best, played.score)}"
   expect screen.text_at(0, 0, 80).words().list().join(" ")
     == "{hearts} {scores} {70 + 4 * played.filled} beats a minute"

@@ -19,7 +19,7 @@ pub fn plan_fills_cart(edit state: App) -> Bool {
   state.game.delivery is some(made)
     and made.cart.serial == cart.serial
     and made.received == cart.request()
-    and state.game.missed == misses
+    and state.game.lives_lost == misses
 }
 
 // However long the hint has been showing, there's still time to make the row exact in that many
@@ -41,7 +41,7 @@ fn can_go_on(state: App) -> Bool {
 // This includes a cart that has passed the flag with the wrong load, and is yet to be judged.
 fn certain_misses(state: Game) -> Int {
   is_lost = state.loading is some(ahead) and ahead.load != ahead.cart.request()
-  state.missed + if is_lost { 1 } else { 0 }
+  state.lives_lost + if is_lost { 1 } else { 0 }
 }
 
 // Plays one number on each beat.
@@ -88,7 +88,7 @@ fn slide_to(edit state: App, column: Column) {
 
 fn wait_for_tip(edit state: App) {
   require can_go_on(state) and state.game.bricks.top_total() == state.game.cart.request()
-  claim state.game.missed == certain_misses(old state.game)
+  claim state.game.lives_lost == certain_misses(old state.game)
   claim state.game.delivery is some(made)
     and made.cart.serial == old state.game.cart.serial
     and made.received == bound_for_tip(old state.game.bricks, 0)

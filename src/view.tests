@@ -123,7 +123,7 @@ test "each beat takes its exact time, at slow and fast tempos, hurried or not" {
     }
   }
 
-  expect player.state.game.missed == 1
+  expect player.state.game.lives_lost == 1
 }
 
 test "a move doesn't delay the beat" {
