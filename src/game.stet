@@ -3,6 +3,7 @@
 must only panic explicitly
 
 import random { Rng }
+import ./delivery { Deliveries }
 import ./order { Order }
 import ./pace
 import ./rain { Rain, has_moved_up }
@@ -61,11 +62,6 @@ pub fn Cart.points(self) -> Int {
 // A cart that has passed the flag, and the total that's tumbling toward it.
 pub data Loading { cart: Cart, load: Int }
 
-// A cart that has been under the tip, and what it got there.
-pub data Delivery { cart: Cart, received: Int }
-
-pub fn Delivery.is_exact(self) -> Bool { @received == @cart.request() }
-
 pub type Game {
   pub readonly bricks: Triangle,
   pub readonly rain: Rain,
@@ -73,8 +69,7 @@ pub type Game {
   // The cart that the top row is for, which is the next to pass the flag.
   pub readonly cart: Cart,
   pub readonly loading: Loading? = none,
-  // The latest delivery.
-  pub readonly delivery: Delivery? = none,
+  pub readonly deliveries: Deliveries = Deliveries.new(),
   pub readonly filled: Size = 0,
   pub readonly lives_lost: Size = 0,
   pub readonly score: Int = 0,
@@ -82,7 +77,14 @@ pub type Game {
 }
   claim flag_distance <= @cart.distance <= start_distance
   claim if @cart.place > 0 { @cart.distance < flag_distance + coupling_distance }
-  claim 0 <= @score <= @filled * (points_per_cart + start_distance - flag_distance)
+  // A cart pays 10, up to 19 for a hurry, and 10 in its train's bonus, if that's been paid yet.
+  claim 0 <= @score <= 39 * @filled
+  // A train's carts are judged in their order, and none is left out.
+  claim if @loading is some(ahead) {
+    is_next_delivery(ahead.cart, @deliveries) and is_next_cart(@cart, ahead.cart)
+  } else {
+    is_next_delivery(@cart, @deliveries)
+  }
   // A new arrival finds the rain fresh and the chute empty.
   claim if @cart.distance == start_distance { @rain.is_fresh and @rain.beats_left == 0 }
   // Until a number leaves, the preview is what the order was made from, and the top row is empty.
@@ -108,7 +110,7 @@ pub type Game {
 
 pub fn Game.new(seed: u64) -> Game {
   claim result.cart.distance == start_distance and result.filled == 0 and result.lives_lost == 0
-  claim result.loading is none and result.delivery is none
+  claim result.loading is none and result.deliveries.made.is_empty()
   claim result.score == 0 and result.cart.beats_saved is none
   claim result.bricks.rows == [[0; width]; width]
 
@@ -252,26 +254,27 @@ pub fn Game.beat(edit self) {
   // A cart is judged once, when it's under the tip, and by nothing but its load.
   claim if old @loading is some(ahead) and ahead.cart.distance == 1 {
     @loading is none
-      and @delivery is some(made)
+      and @deliveries.latest() is some(made)
       and is_one_beat_on(made.cart, ahead.cart)
       and made.received == ahead.load
       and made.received == @bricks.rows[depth][0]
       and @filled == old @filled + (if ahead.load == ahead.cart.request() { 1 } else { 0 })
-      and @filled + @lives_lost == old @filled + old @lives_lost + 1
+      and @lives_lost == old @lives_lost + (if made.costs_life() { 1 } else { 0 })
   } else {
     @filled == old @filled
       and @lives_lost == old @lives_lost
-      and is_same_delivery(@delivery, old @delivery)
+      and has_rolled_on(@deliveries, old @deliveries)
   }
 
   // A hurried cart never costs a life.
   claim if @lives_lost > old @lives_lost {
-    @delivery is some(made) and made.cart.beats_saved is none
+    @deliveries.latest() is some(made) and made.cart.beats_saved is none
   }
 
   // Only a filled cart scores.
   claim if @filled > old @filled {
-    @delivery is some(made) and @score == old @score + made.cart.points()
+    @deliveries.latest() is some(made)
+      and @score == old @score + made.cart.points() + made.train_bonus()
   } else {
     @score == old @score
   }
@@ -287,18 +290,17 @@ pub fn Game.beat(edit self) {
 
   @cart.distance -= 1
   if edit @loading is some(ahead) { ahead.cart.distance -= 1 }
-  if edit @delivery is some(made) { made.cart.distance -= 1 }
+  @deliveries.roll_on()
 
   if @loading is some(ahead) and ahead.cart.distance == 0 {
-    made = Delivery { cart: ahead.cart, received: @bricks.tip() }
+    made = @deliveries.add(ahead.cart, @bricks.tip())
     if made.is_exact() {
       @filled += 1
-      @score += made.cart.points()
-    } else {
-      @lives_lost += 1
+      @score += made.cart.points() + made.train_bonus()
     }
 
-    (@delivery, @loading) = (made, none)
+    if made.costs_life() { @lives_lost += 1 }
+    @loading = none
   }
 
   if @cart.distance < flag_distance {
@@ -318,12 +320,27 @@ spec fn is_one_beat_on(now: Cart, before: Cart) -> Bool {
   now == Cart { ..before, distance: now.distance } and now.distance == before.distance - 1
 }
 
-// The cart has rolled on, with what it got.
-spec fn is_same_delivery(now: Delivery?, before: Delivery?) -> Bool {
-  earlier = before else return now is none
-  now is some(made)
-    and is_one_beat_on(made.cart, earlier.cart)
-    and made.received == earlier.received
+// It either begins an arrival, or is coupled behind the other.
+spec fn is_next_cart(cart: Cart, ahead: Cart) -> Bool {
+  cart.serial == ahead.serial + 1
+    and if ahead.is_last() {
+      cart.place == 0
+    } else {
+      cart.place == ahead.place + 1 and cart.order == ahead.order
+    }
+}
+
+spec fn is_next_delivery(cart: Cart, deliveries: Deliveries) -> Bool {
+  made = deliveries.latest() else return cart.place == 0
+  is_next_cart(cart, made.cart)
+}
+
+// Each cart has rolled on, with what it got.
+spec fn has_rolled_on(now: Deliveries, before: Deliveries) -> Bool {
+  now.made.size == before.made.size and every place, made in now.made {
+    is_one_beat_on(made.cart, before.made[place].cart)
+      and made.received == before.made[place].received
+  }
 }
 
 // The number that was in the chute has gone, if there was one, and the others are still in line.

@@ -4,9 +4,9 @@ import ./panel
 import ./reader { Screen }
 
 // A game that begins with the preview 2 6 9 5 3, and a train that has these requests.
-pub fn game_with_train(requests: [Int]) -> Game {
-  game = Game.new(3)
-  Game { ..game, cart: Cart { serial: 0, order: order_for([2, 6, 9, 5, 3], requests) } }
+pub fn game_with_train(requests: [Int], lives_lost: Size = 0) -> Game {
+  cart = Cart { serial: 0, order: order_for([2, 6, 9, 5, 3], requests) }
+  Game { ..Game.new(3), cart, lives_lost }
 }
 
 fn Game.wait(edit self, beats: Int) {
@@ -35,9 +35,9 @@ test "a cart that gets its total is filled when it's under the tip" (seed: u64) 
   request = game.cart.request()
   game.follow_plan()
   game.wait(game.cart.distance - 1)
-  expect game.filled == 0 and game.delivery is none
+  expect game.filled == 0 and game.deliveries.latest() is none
   game.beat()
-  expect game.filled == 1 and game.lives_lost == 0 and game.delivery?.received == request
+  expect game.filled == 1 and game.lives_lost == 0 and game.deliveries.latest()?.received == request
 }
 
 test "a cart that gets nothing, or too much, is missed" (seed: u64) {
@@ -64,9 +64,9 @@ test "a number that's dropped at the flag counts, and one that's later is for th
   late = game.rain.in_chute() else panic("the chute is empty")
   game.drop_in()
   game.wait(2)
-  expect game.delivery?.received == 6 * in_time
+  expect game.deliveries.latest()?.received == 6 * in_time
   game.wait(game.cart.distance)
-  expect game.delivery?.received == 6 * late
+  expect game.deliveries.latest()?.received == 6 * late
 }
 
 test "no number is lost if the chute is empty at the flag" {
@@ -167,7 +167,9 @@ test "whatever came before, the next cart can be filled" (seed: u64, steps: List
   expect cart.order.numbers == game.rain.preview
   game.follow_plan()
   game.wait(game.cart.distance)
-  expect game.delivery is some(made) and made.cart.serial == cart.serial and made.is_exact()
+  expect game.deliveries.latest() is some(made)
+    and made.cart.serial == cart.serial
+    and made.is_exact()
 }
 
 // The panel's hint for an order that appears with this rain, and was made from that many drops.

@@ -16,7 +16,7 @@ fn with_exact_row(keys_between: Str = "") -> Player {
 }
 
 fn Player.expect_filled(edit self, score: Int) {
-  while @state.game.delivery is none { @wait_beats(1) }
+  while @state.game.deliveries.latest() is none { @wait_beats(1) }
   expect @screen().contains("Exactly 36!") and @screen().contains("♥ ♥ ♥    Score {score} ")
 }
 

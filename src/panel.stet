@@ -1,7 +1,8 @@
 // Draws what's written around the scene: the score, the cart's order, and how the last cart did.
 import extra/tui { Frame, Style }
 import ./app { App, lives }
-import ./game { Delivery, Game, flag_distance, start_distance }
+import ./delivery { Delivery }
+import ./game { Game, flag_distance, start_distance }
 import ./order { drops_in }
 import ./pace
 import ./paint { color_of, faint, ink, on, plain, strong }

@@ -1,6 +1,7 @@
 // Draws the rain, the chute, the triangle and the track.
 import extra/tui { Color, Frame, Style }
-import ./game { Cart, Delivery, Game, flag_distance }
+import ./delivery { Delivery }
+import ./game { Cart, Game, flag_distance }
 import ./paint { centered, color_of, faint, ink, on, strong }
 import ./triangle { depth, weight, width }
 
@@ -79,7 +80,10 @@ fn draw_brick(edit frame: Frame, state: Game, row: Int, column: Int) {
 // The rows from a load downward left the top row before that load's cart passed the flag.
 fn cart_for_row(state: Game, row: Int) -> Cart {
   if state.loading is some(ahead) and row >= depth - ahead.cart.distance { return ahead.cart }
-  if state.delivery is some(made) and row == depth - made.cart.distance { return made.cart }
+  if state.deliveries.latest() is some(made) and row == depth - made.cart.distance {
+    return made.cart
+  }
+
   state.cart
 }
 
@@ -100,7 +104,7 @@ fn draw_track(edit frame: Frame, state: Game) {
   for y in tip_y + 1..rail_y { frame.put(flag_x, y, "│", faint) }
   frame.put(flag_x + 1, tip_y + 1, "▶", ink(paint.bad))
 
-  if state.delivery is some(made) { draw_delivery(edit frame, made) }
+  if state.deliveries.latest() is some(made) { draw_delivery(edit frame, made) }
   if state.loading is some(ahead) { draw_cart(edit frame, ahead.cart, color_of(ahead.cart)) }
   draw_cart(edit frame, state.cart, color_of(state.cart))
 }

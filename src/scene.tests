@@ -48,7 +48,7 @@ test "a cart is drawn at the flag on its last beat, and under the tip when it's 
   expect numbers_in(line(state, cart_y)) == [state.cart.request()]
   while state.cart.distance > flag_distance { state.beat() }
   expect x_of(line(state, cart_y), '▜') == x_of(line(state, tip_y + 1), '│').map(x => x - 4)
-  while state.delivery is none { state.beat() }
+  while state.deliveries.latest() is none { state.beat() }
   expect x_of(line(state, cart_y), '▜') == x_of(line(state, tip_y + 1), '▽').map(x => x - 4)
   state.beat()
   expect picture(state).text().contains("✗ missed")

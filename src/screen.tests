@@ -1,6 +1,7 @@
 // Plays through the view, and after each step compares what a player would read with the state.
 import ./app { App }
-import ./game { Cart, Delivery, Game, start_distance }
+import ./delivery { Delivery }
+import ./game { Cart, Game, start_distance }
 import ./order { Move }
 import ./paint
 import ./player { Player, Stroke, after_filling, keys_for, started }
@@ -25,7 +26,7 @@ fn expect_true_screen(player: Player) {
   expect_rain(screen, state.game)
   expect_carts(screen, state.game)
   expect_score(screen, state)
-  expect_news(screen, state.game.delivery)
+  expect_news(screen, state.game.deliveries.latest())
   if state.phase is :over {
     expect_game_over(screen, state.game)
   } else {
@@ -77,7 +78,7 @@ fn expect_carts(screen: Screen, state: Game) {
       != screen.background(cart_x(screen, state.cart), cart_y)
   }
 
-  if state.delivery is some(made) { expect_delivery(screen, made) }
+  if state.deliveries.latest() is some(made) { expect_delivery(screen, made) }
 }
 
 // A cart rolls two cells on each beat, and is judged under the tip.

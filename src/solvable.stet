@@ -16,7 +16,7 @@ pub fn plan_fills_cart(edit state: App) -> Bool {
   misses = certain_misses(state.game)
   play_plan(edit state, cart.order.plan)
   wait_for_tip(edit state)
-  state.game.delivery is some(made)
+  state.game.deliveries.latest() is some(made)
     and made.cart.serial == cart.serial
     and made.received == cart.request()
     and state.game.lives_lost == misses
@@ -89,7 +89,7 @@ fn slide_to(edit state: App, column: Column) {
 fn wait_for_tip(edit state: App) {
   require can_go_on(state) and state.game.bricks.top_total() == state.game.cart.request()
   claim state.game.lives_lost == certain_misses(old state.game)
-  claim state.game.delivery is some(made)
+  claim state.game.deliveries.latest() is some(made)
     and made.cart.serial == old state.game.cart.serial
     and made.received == bound_for_tip(old state.game.bricks, 0)
 

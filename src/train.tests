@@ -22,6 +22,29 @@ fn opened(requests: [Int]) -> Player {
 // The number in the chute, and its dots.
 fn Player.chute(self) -> (Int, Int)? { (try @state.game.rain.in_chute(), @screen().count("•")) }
 
+// Waits until this many beats have passed since the train appeared.
+fn Player.wait_until(edit self, beat: Int) {
+  while @beats_passed() < beat and @state.phase is :playing { @wait_beats(1) }
+}
+
+// This holds for the train and the arrival after it.
+fn Player.beats_passed(self) -> Int {
+  cart = @state.game.cart
+  earlier_carts = cart.serial - cart.place
+  appeared_on = if earlier_carts == 0 { 0 } else { 20 + 6 * (earlier_carts - 1) }
+  appeared_on + start_distance + 6 * cart.place - cart.distance
+}
+
+// Expects the score and the lives to change on just this beat, and by this much.
+fn Player.expect_on_beat(edit self, beat: Int, pays: Int = 0, costs: Int = 0) {
+  before = @state.game
+  @wait_until(beat - 1)
+  expect @state.game.score == before.score and @state.game.lives_lost == before.lives_lost
+  @wait_beats(1)
+  expect @state.game.score == before.score + pays
+  expect @state.game.lives_lost == before.lives_lost + costs
+}
+
 fn Player.top_row(self) -> [Int; 5] { @state.game.bricks.rows[0] }
 
 test "a number is held while the row is exact, and the row is swept after the last cart" {
@@ -80,4 +103,82 @@ test "Enter hurries one cart of a train at a time" {
   player.press("{at_left_edge}\r")
   expect player.screen().contains("= 45 ✓ +5")
   player.expect_beat_after(60ms)
+  player.expect_on_beat(23, pays: 27)
+  player.expect_on_beat(29, pays: 15 + 20)
+}
+
+test "a whole train of two pays 20 more with its last cart" {
+  var player = opened([36, 45])
+  player.wait_until(20)
+  player.press(at_left_edge)
+  player.expect_on_beat(23, pays: 10)
+  player.expect_on_beat(29, pays: 30)
+  expect player.screen().contains("Carts 2") and player.screen().contains("78 beats a minute")
+}
+
+test "a drop that's too soon costs the first cart and the bonus, but fills the second" {
+  var player = opened([36, 45])
+  player.wait_until(19)
+  player.press(at_left_edge)
+  player.expect_on_beat(23, costs: 1)
+  expect player.screen().contains("Wanted 36, got 45.")
+  player.expect_on_beat(29, pays: 10)
+}
+
+test "a number that's held and never dropped spills, and the second cart costs a life" {
+  var player = opened([36, 45])
+  player.expect_on_beat(23, pays: 10)
+  expect player.chute() == (9, 1)
+  player.wait_beats(1)
+  expect player.chute() is none
+  player.expect_on_beat(29, costs: 1)
+  expect ["6×6 + 9×1", "9×1 + 6×6"].any(way => {
+    player.screen().contains("Wanted 45, got 36. From 2 6 9 5 3, one way was {way}.")
+  })
+}
+
+test "a whole train of three pays 30 more, and its last drop may cover another" {
+  var player = opened([36, 45, 27])
+  player.wait_until(20)
+  player.press(at_left_edge)
+  player.wait_until(21)
+  player.press("x")
+  player.expect_on_beat(23, pays: 10)
+  player.wait_until(26)
+  player.press(in_middle)
+  player.expect_on_beat(29, pays: 10)
+  player.wait_until(31)
+  expect player.top_row() == [9, 0, 3, 0, 0]
+  player.wait_until(32)
+  expect player.top_row() == [0; 5]
+  player.expect_on_beat(35, pays: 40)
+}
+
+test "a train that's left alone costs one life, at its first cart" {
+  var player = meeting([36, 45, 27])
+  player.expect_on_beat(23, costs: 1)
+  player.expect_on_beat(29)
+  player.expect_on_beat(35)
+  expect player.state.game.deliveries.made.map(made => made.is_exact()) == [false; 3]
+
+  // The lone cart behind it costs a life of its own.
+  player.wait_beats(19)
+  expect player.state.game.lives_lost == 1
+  player.wait_beats(1)
+  expect player.state.game.lives_lost == 2
+}
+
+test "on the last life, a train's first miss ends the game" {
+  var player = Player.at(playing(game_with_train([36, 45, 27], lives_lost: 2)))
+  player.expect_on_beat(23, costs: 1)
+  expect player.state.phase is :over
+}
+
+test "a cart that's filled between two misses doesn't put a second life at stake" {
+  var player = opened([36, 45, 27])
+  player.wait_until(19)
+  player.press(at_left_edge)
+  player.expect_on_beat(23, costs: 1)
+  player.expect_on_beat(29, pays: 10)
+  player.expect_on_beat(35)
 }

@@ -110,5 +110,5 @@ fn picture(state: App) -> Frame {
 fn draw_game(edit frame: Frame, state: App) {
   scene.draw(edit frame, state.game)
   panel.draw_score(edit frame, state)
-  if state.game.delivery is some(made) { panel.draw_news(edit frame, made) }
+  if state.game.deliveries.latest() is some(made) { panel.draw_news(edit frame, made) }
 }
