@@ -21,7 +21,9 @@ pub const strong = Style { bold: true }
 pub const faint = Style { color: :numbered(244) }
 
 // A cart shares its color with the sums that are meant for it.
-pub fn color_of(cart: Cart) -> Color { cart_colors[cart.serial % cart_colors.size] }
+pub fn color_of(cart: Cart) -> Color { color_of_serial(cart.serial) }
+
+pub fn color_of_serial(serial: Size) -> Color { cart_colors[serial % cart_colors.size] }
 
 pub fn ink(color: Color) -> Style { Style { color, bold: true } }
 

@@ -2,10 +2,10 @@
 import extra/tui { Frame, Style }
 import ./app { App, lives }
 import ./delivery { Delivery }
-import ./game { Game, flag_distance, start_distance }
+import ./game { Cart, Game, flag_distance, start_distance }
 import ./order { drops_in }
 import ./pace
-import ./paint { color_of, faint, ink, on, plain, strong }
+import ./paint { color_of, color_of_serial, faint, ink, on, plain, strong }
 import ./shortest { shortest_plan }
 import ./triangle { Row, weight, width }
 
@@ -53,11 +53,15 @@ pub fn draw_order(edit frame: Frame, state: Game) {
     frame.put(left + 13, 5, "in {drops.with_noun("drop", "drops")}", faint)
   }
 
+  if state.cart.order.requests.size > 1 { draw_train(edit frame, 6, state.cart) }
+
   frame.put(left, 7, "PREVIEW", faint)
   for place, number in state.rain.preview {
     is_in_chute = place == 0 and state.rain.in_chute() is not none
     frame.put(left + 4 * place, 8, " {number} ", if is_in_chute { on(color) } else { strong })
   }
+
+  if state.is_holding() { frame.put(left, 9, "Held: wait for the flag", ink(color)) }
 
   frame.put(left, 10, "TOP ROW", faint)
   draw_progress(edit frame, 11, state)
@@ -67,6 +71,19 @@ pub fn draw_order(edit frame: Frame, state: Game) {
   frame.put(left, 15, "─".repeat(start_distance - flag_distance), faint)
   frame.put(left, 15, "━".repeat(beats), ink(if beats <= 3 { paint.bad } else { color }))
   frame.put(left + start_distance - flag_distance + 1, 15, "{beats}", strong)
+}
+
+// Lists all the requests of the train, and highlights that of the next cart to pass the flag.
+fn draw_train(edit frame: Frame, y: Int, next: Cart) {
+  frame.put(left, y, "TRAIN", faint)
+  var x = left + 6
+  for place, request in next.order.requests {
+    color = color_of_serial(next.serial - next.place + place)
+    label = " {request} "
+    if place > 0 { frame.put(x - 1, y, "═", faint) }
+    frame.put(x, y, label, if place == next.place { on(color) } else { ink(color) })
+    x += label.size + 1
+  }
 }
 
 fn draw_progress(edit frame: Frame, y: Int, state: Game) {
@@ -96,18 +113,27 @@ fn as_sum(top: Row) -> Text {
   terms.join(" + ")
 }
 
-// After a miss, this shows how the cart could have been filled in the hint's count of drops.
 pub fn draw_news(edit frame: Frame, made: Delivery) {
-  wanted = made.cart.order
-  request = made.cart.request()
   if made.is_exact() {
-    frame.put(1, news_y, "Exactly {request}! The beat quickens.", ink(paint.good))
+    bonus = made.train_bonus()
+    train = if bonus > 0 { " A whole train, for a bonus of {bonus}!" } else { "" }
+    news = "Exactly {made.cart.request()}!{train} The beat quickens."
+    frame.put(1, news_y, news, ink(paint.good))
   } else {
-    numbers = wanted.numbers.map(number => "{number}").join(" ")
-    row = wanted.row_for(made.cart.place, shortest_plan(wanted))
-      else panic("the plan fills each cart")
-    way = as_sum(row)
-    news = "Wanted {request}, got {made.received}. From {numbers}, one way was {way}."
-    frame.put(1, news_y, news, ink(paint.bad))
+    frame.put(1, news_y, news_of_miss(made), ink(paint.bad))
   }
+}
+
+// This shows how the cart could have been filled in the hint's count of drops.
+fn news_of_miss(made: Delivery) -> Text {
+  wanted = made.cart.order
+  row = wanted.row_for(made.cart.place, shortest_plan(wanted)) else panic("a plan fills each cart")
+  way = "one way was {as_sum(row)}."
+  outcome = "Wanted {made.cart.request()}, got {made.received}."
+  cost = if made.costs_life() { "" } else { " No life lost." }
+  numbers = wanted.numbers.map(number => "{number}").join(" ")
+  news = "{outcome}{cost} From {numbers}, {way}"
+
+  // Only a miss that cost no life can be too long. The train's first miss has given the numbers.
+  if news.char_count() < paint.columns { news } else { "{outcome} No life lost, and {way}" }
 }

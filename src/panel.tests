@@ -1,5 +1,4 @@
 import random
-import ./game { Cart }
 import ./order { Order, order_for }
 import ./rain { Preview }
 
@@ -62,4 +61,16 @@ test "a miss shows a way with the hint's count of drops, even if the cart was ma
   made = Delivery { cart: Cart { serial: 0, order: wanted }, received: 0 }
   expect drawn((edit frame) => draw_news(edit frame, made)).trim()
     == "Wanted 24, got 0. From 3 2 6 1 1, one way was 6×4."
+}
+
+test "a train's later miss says that it cost no life, and the longest way still fits" {
+  wanted = order_for([9, 8, 7, 5, 2], [114, 119, 121], made_from: 3)
+  made = Delivery { cart: Cart { serial: 2, order: wanted, place: 2 }, received: 144 }
+  news = drawn((edit frame) => draw_news(edit frame, Delivery { ..made, follows_miss: true }))
+  expect news.trim().starts_with("Wanted 121, got 144. No life lost, and one way was ")
+  expect news.count("×") == 5 and news.trim().ends_with("×1.")
+
+  costly = drawn((edit frame) => draw_news(edit frame, made))
+  expect costly.trim().starts_with("Wanted 121, got 144. From 9 8 7 5 2, one way was ")
+  expect costly.count("×") == 5 and costly.trim().ends_with("×1.")
 }

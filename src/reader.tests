@@ -1,6 +1,6 @@
 // Reads a screen as a player does: by its labels, and by what lines up with what. It shares nothing
 // with the code that draws, so that a slip there can't be in both.
-import extra/tui { Color, Frame }
+import extra/tui { Color, Frame, Style }
 
 // The digits 0 to 9, each from its top row down.
 const large_digits = [
@@ -16,18 +16,20 @@ const large_digits = [
   "┏━┓|┗━┫|╺━┛",
 ]
 
-pub type Screen { rows: List<List<Char>>, backgrounds: List<List<Color>> }
+pub type Screen { rows: List<List<Char>>, styles: List<List<Style>> }
 
 pub fn Screen.new(frame: Frame) -> Screen {
   rows = frame.text().lines().map(line => line.char_list())
-  backgrounds = frame.runs().map(runs => {
-    runs.flat_map(run => List.filled(run.text.char_count(), run.style.background))
+  styles = frame.runs().map(runs => {
+    runs.flat_map(run => List.filled(run.text.char_count(), run.style))
   })
 
-  Screen { rows, backgrounds }
+  Screen { rows, styles }
 }
 
-pub fn Screen.background(self, x: Int, y: Int) -> Color { @backgrounds[y][x] }
+pub fn Screen.background(self, x: Int, y: Int) -> Color { @styles[y][x].background }
+
+pub fn Screen.color(self, x: Int, y: Int) -> Color { @styles[y][x].color }
 
 // The middle of each brick in a row of the screen.
 pub fn Screen.brick_middles(self, y: Int) -> List<Int> {

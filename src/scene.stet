@@ -104,9 +104,14 @@ fn draw_track(edit frame: Frame, state: Game) {
   for y in tip_y + 1..rail_y { frame.put(flag_x, y, "│", faint) }
   frame.put(flag_x + 1, tip_y + 1, "▶", ink(paint.bad))
 
-  if state.deliveries.latest() is some(made) { draw_delivery(edit frame, made) }
+  for made in state.deliveries.made { draw_delivery(edit frame, made) }
   if state.loading is some(ahead) { draw_cart(edit frame, ahead.cart, color_of(ahead.cart)) }
-  draw_cart(edit frame, state.cart, color_of(state.cart))
+  draw_coming_carts(edit frame, state.cart)
+}
+
+fn draw_coming_carts(edit frame: Frame, first: Cart) {
+  draw_cart(edit frame, first, color_of(first))
+  if first.behind() is some(next) { draw_coming_carts(edit frame, next) }
 }
 
 fn draw_cart(edit frame: Frame, cart: Cart, color: Color) {
@@ -114,8 +119,10 @@ fn draw_cart(edit frame: Frame, cart: Cart, color: Color) {
   draw_block(edit frame, x, cart_y, "▜       ▛", "{cart.request()}", color)
   wheels = if cart.distance % 2 == 0 { "⊕───⊕" } else { "⊗───⊗" }
   centered(edit frame, x, cart_y + 1, wheels, paint.plain)
+  if not cart.is_last() { frame.put(x + 5, cart_y, "═══", paint.plain) }
   if cart.beats_saved is not none and cart.distance >= flag_distance {
-    frame.put(x + 6, cart_y, "≡≡≡", faint)
+    // The streaks go above a coupling, so as not to hide it.
+    frame.put(x + 6, if cart.is_last() { cart_y } else { cart_y - 1 }, "≡≡≡", faint)
   }
 }
 

@@ -1,7 +1,8 @@
 // Plays through the view, and after each step compares what a player would read with the state.
-import ./app { App }
+import extra/tui { Color }
+import ./app { App, playing }
 import ./delivery { Delivery }
-import ./game { Cart, Game, start_distance }
+import ./game { Cart, Game, game_with_train, start_distance }
 import ./order { Move }
 import ./paint
 import ./player { Player, Stroke, after_filling, keys_for, started }
@@ -26,11 +27,12 @@ fn expect_true_screen(player: Player) {
   expect_rain(screen, state.game)
   expect_carts(screen, state.game)
   expect_score(screen, state)
-  expect_news(screen, state.game.deliveries.latest())
+  expect_news(screen, state.game.deliveries.made)
   if state.phase is :over {
     expect_game_over(screen, state.game)
   } else {
     expect_order(screen, state.game)
+    expect_train(screen, state.game)
     expect_hint(screen, state.game)
     expect_top_row(screen, state.game)
   }
@@ -78,7 +80,21 @@ fn expect_carts(screen: Screen, state: Game) {
       != screen.background(cart_x(screen, state.cart), cart_y)
   }
 
-  if state.deliveries.latest() is some(made) { expect_delivery(screen, made) }
+  for made in state.deliveries.made { expect_delivery(screen, made) }
+
+  // The rest of the train follows, as far as the screen goes.
+  for place in state.cart.place + 1..state.cart.order.requests.size {
+    x = cart_x(screen, state.cart) + 12 * (place - state.cart.place)
+    if x > 77 { break }
+    expect screen.text_at(x - 8, cart_y, 5) == "▛═══▜"
+    expect screen.label_at(x, cart_y) == "{state.cart.order.requests[place]}"
+    expect screen.background(x, cart_y) == color_at(place, state.cart)
+  }
+}
+
+// The color of the cart at this place in the other's train.
+fn color_at(place: Int, other: Cart) -> Color {
+  paint.color_of(Cart { ..other, serial: other.serial - other.place + place })
 }
 
 // A cart rolls two cells on each beat, and is judged under the tip.
@@ -103,6 +119,15 @@ fn expect_delivery(screen: Screen, made: Delivery) {
   expect screen.label_at(x, cart_y) == "{made.cart.request()}"
   expect screen.label_at(x, cart_y - 1) == if made.received == 0 { "" } else { "{made.received}" }
 
+  expect (screen.text_at(x + 4, cart_y, 5) == "▛═══▜")
+    == (made.cart.place + 1 < made.cart.order.requests.size)
+  if made.received > 0 {
+    expect screen.background(x, cart_y - 1) == paint.color_of(made.cart)
+    if made.cart.distance == 0 {
+      expect screen.background(x, tip_y) == paint.color_of(made.cart)
+    }
+  }
+
   is_filled = made.received == made.cart.request()
   expect screen.background(x, cart_y) == if is_filled { paint.good } else { paint.bad }
   if made.cart.distance < 0 {
@@ -119,17 +144,35 @@ fn expect_score(screen: Screen, state: App) {
     == "{hearts} {scores} {70 + 4 * played.filled} beats a minute"
 }
 
-fn expect_news(screen: Screen, delivery: Delivery?) {
-  news = screen.text_at(1, 22, 79)
-  expect news.is_blank() == (delivery is none)
-  made = delivery else return
-  wanted = made.cart.order
-  if made.received == made.cart.request() {
-    expect news.starts_with("Exactly {made.cart.request()}!")
-  } else {
-    numbers = wanted.numbers.map(number => "{number}").join(" ")
-    expect news.starts_with("Wanted {made.cart.request()}, got {made.received}. From {numbers}, ")
+fn expect_news(screen: Screen, deliveries: [Delivery]) {
+  news = screen.text_at(1, 22, 79).trim_end()
+  expect news.is_empty() == deliveries.is_empty()
+  made = deliveries.last() else return
+  (request, wanted) = (made.cart.request(), made.cart.order)
+  misses = deliveries.count(one => one.received != one.cart.request())
+  if made.received == request {
+    is_whole_train = misses == 0 and deliveries.size == wanted.requests.size and deliveries.size > 1
+    bonus = if is_whole_train {
+      " A whole train, for a bonus of {10 * deliveries.size}!"
+    } else {
+      ""
+    }
+
+    expect news == "Exactly {request}!{bonus} The beat quickens."
+    return
   }
+
+  (start, some(way)) = news.cut_text("one way was ") else panic("no way is shown")
+  terms = way.split_text(" + ").map(term => term.bytes.filter_map(byte => byte.to_digit(10)))
+  expect way.ends_with(".") and terms.sum(term => Int(term[0]) * Int(term[1])) == request
+  if wanted.requests.size == 1 {
+    expect terms.size == fewest_drops(wanted.requests, wanted.numbers)
+  }
+
+  outcome = "Wanted {request}, got {made.received}.{if misses > 1 { " No life lost." } else { "" }}"
+  in_full = "{outcome} From {wanted.numbers.map(number => "{number}").join(" ")}, "
+  has_room = misses == 1 or "{in_full}one way was {way}".char_count() <= 79
+  expect start == if has_room { in_full } else { "{outcome.trim_suffix(".")}, and " }
 }
 
 fn expect_game_over(screen: Screen, state: Game) {
@@ -152,27 +195,55 @@ fn expect_order(screen: Screen, state: Game) {
   expect screen.below("BEATS TO THE FLAG") == "{"━".repeat(beats)}{"─".repeat(19 - beats)} {beats}"
 }
 
+// A train's requests are listed in their carts' colors, and the next one is highlighted.
+fn expect_train(screen: Screen, state: Game) {
+  (x, y) = screen.find("PREVIEW")
+  requests = state.cart.order.requests
+  listed = screen.text_at(x, y - 1, 80 - x)
+  if requests.size == 1 {
+    expect listed.is_blank()
+    return
+  }
+
+  expect listed.trim() == "TRAIN  {requests.map(request => "{request}").join(" ═ ")}"
+  var at = x + 7
+  for place, request in requests {
+    is_next = place == state.cart.place
+    expect (screen.background(at, y - 1) is not :usual) == is_next
+    color = if is_next { screen.background(at, y - 1) } else { screen.color(at, y - 1) }
+    expect color == color_at(place, state.cart)
+    at += "{request}".size + 3
+  }
+}
+
 // Whenever the hint shows, it's true of the preview and the top row as they are now.
 fn expect_hint(screen: Screen, state: Game) {
   hint = screen.hint() else return
-  var drops = 0
-  while drops <= 5 and not can_make(state.cart.request(), drops, state.rain.preview, weights) {
-    drops += 1
-  }
-
+  drops = fewest_drops(state.cart.order.requests, state.rain.preview)
   expect state.bricks.rows[0] == [0; 5] and hint == "in {drops.with_noun("drop", "drops")}"
 }
 
-// Tries every way to put that many of the numbers in bricks that have these weights.
-fn can_make(total: Int, drops: Int, numbers: [Digit], bricks: [Int]) -> Bool {
-  if drops == 0 { return total == 0 }
-  number = numbers.first() else return false
-  for at, weight in bricks {
-    others = bricks[..at] + bricks[at + 1..]
-    if can_make(total - number * weight, drops - 1, numbers[1..], others) { return true }
+fn fewest_drops(requests: [Int], numbers: [Digit]) -> Int {
+  for drops in 0..=numbers.size {
+    if can_fill(requests, drops, numbers, [0; 5]) { return drops }
   }
 
-  can_make(total, drops, numbers[1..], bricks)
+  panic("{requests} can't be made from {numbers}")
+}
+
+// Tries every way to meet the requests in turn, by dropping that many of the numbers into this row.
+fn can_fill(requests: [Int], drops: Int, numbers: [Digit], top: [Int; 5]) -> Bool {
+  request = requests.first() else return drops == 0
+  total = top[0] + 4 * top[1] + 6 * top[2] + 4 * top[3] + top[4]
+  if total == request and can_fill(requests[1..], drops, numbers, top) { return true }
+  if drops == 0 or drops > numbers.size { return false }
+  for column in 0..5 {
+    var after = top
+    after[column] = numbers[0]
+    if can_fill(requests, drops - 1, numbers[1..], after) { return true }
+  }
+
+  can_fill(requests, drops, numbers[1..], top)
 }
 
 // Counts the beats that leave the top row to this cart, by letting them pass.
@@ -202,6 +273,10 @@ fn expect_top_row(screen: Screen, state: Game) {
     0 if state.cart.beats_saved is some(bonus) => "= {total} ✓ +{bonus}"
     else => "= {total} ✓ Enter for +{beats_to_flag(state)}"
   }
+
+  is_coupled = state.cart.place + 1 < state.cart.order.requests.size
+  is_held = is_coupled and total == request and state.rain.beats_left > 0
+  expect screen.below("PREVIEW", 2) == if is_held { "Held: wait for the flag" } else { "" }
 }
 
 type Beats = Int where 1 <= it <= 20
@@ -236,6 +311,12 @@ test "the screen is true whatever the player does" (seed: u64, steps: List<Step>
   var player = started(seed)
   if each(false, true) { player.follow_plan() }  // Random steps seldom make a row exact.
   for step in steps { player.take_step(step) }
+}
+
+test "the screen is true whatever the player does with a train" (steps: List<Step>) {
+  var player = Player.at(playing(game_with_train([36, 45, 27][..each(2, 3)])))
+  opening: List<Step> = [:play(:discard), :play(:drop(2)), :wait(12)]
+  for step in opening + steps { player.take_step(step) }
 }
 
 test "the screen is true all through a long game, and a worse one after it" {

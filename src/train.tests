@@ -2,6 +2,7 @@
 import ./app { playing }
 import ./game { game_with_train, start_distance }
 import ./player { Player }
+import ./reader { Screen }
 
 const at_left_edge = "aaaa "
 const in_middle = "aaaadd "
@@ -112,7 +113,9 @@ test "a whole train of two pays 20 more with its last cart" {
   player.wait_until(20)
   player.press(at_left_edge)
   player.expect_on_beat(23, pays: 10)
+  expect player.screen().contains("Exactly 36! The beat quickens.")
   player.expect_on_beat(29, pays: 30)
+  expect player.screen().contains("Exactly 45! A whole train, for a bonus of 20!")
   expect player.screen().contains("Carts 2") and player.screen().contains("78 beats a minute")
 }
 
@@ -121,8 +124,9 @@ test "a drop that's too soon costs the first cart and the bonus, but fills the s
   player.wait_until(19)
   player.press(at_left_edge)
   player.expect_on_beat(23, costs: 1)
-  expect player.screen().contains("Wanted 36, got 45.")
+  expect player.screen().contains("Wanted 36, got 45. From 2 6 9 5 3, one way was 6×6.")
   player.expect_on_beat(29, pays: 10)
+  expect player.screen().contains("Exactly 45! The beat quickens.")
 }
 
 test "a number that's held and never dropped spills, and the second cart costs a life" {
@@ -157,8 +161,13 @@ test "a whole train of three pays 30 more, and its last drop may cover another" 
 test "a train that's left alone costs one life, at its first cart" {
   var player = meeting([36, 45, 27])
   player.expect_on_beat(23, costs: 1)
-  player.expect_on_beat(29)
-  player.expect_on_beat(35)
+  expect not player.screen().contains("No life lost")
+  for (beat, request) in [(29, 45), (35, 27)] {
+    player.expect_on_beat(beat)
+    expect player.screen()
+      .contains("Wanted {request}, got 0. No life lost. From 2 6 9 5 3, one way")
+  }
+
   expect player.state.game.deliveries.made.map(made => made.is_exact()) == [false; 3]
 
   // The lone cart behind it costs a life of its own.
@@ -181,4 +190,37 @@ test "a cart that's filled between two misses doesn't put a second life at stake
   player.expect_on_beat(23, costs: 1)
   player.expect_on_beat(29, pays: 10)
   player.expect_on_beat(35)
+}
+
+test "the panel lists a train's requests, and gives one hint for them all" {
+  (pair, trio) = (meeting([36, 45]), meeting([36, 45, 27]))
+  expect pair.screen().contains("TRAIN  36 ═ 45") and Screen.new(pair.frame).hint() == "in 2 drops"
+  expect trio.screen().contains("TRAIN  36 ═ 45 ═ 27")
+  expect Screen.new(trio.frame).hint() == "in 3 drops"
+}
+
+test "the panel says to wait while a number is held, and then turns to the next cart" {
+  var player = opened([36, 45])
+  expect not player.screen().contains("wait for the flag")
+  for _ in 3..=19 {
+    player.wait_beats(1)
+    expect player.screen().contains("wait for the flag")
+  }
+
+  player.wait_beats(1)
+  screen = Screen.new(player.frame)
+  expect screen.large_number_below("THIS CART WANTS") == 45 and screen.hint() is none
+  expect screen.below("BEATS TO THE FLAG").ends_with("─ 5")
+  expect screen.below("TOP ROW", 2) == "= 36, 9 to go"
+  expect player.screen().contains("TRAIN  36 ═ 45") and not player.screen().contains("wait for")
+}
+
+test "carts are drawn coupled, even in a hurry, and each keeps its verdict" {
+  var player = opened([36, 45, 27])
+  player.press("\r")
+  player.wait_until(15)
+  expect player.screen().contains("▜  36   ▛═══▜  45   ▛═══▜  27   ▛\n")
+  expect player.screen().contains("≡≡≡")
+  player.wait_until(32)
+  expect player.screen().contains("✓ +27     ✗ missed")
 }
