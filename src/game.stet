@@ -70,6 +70,8 @@ pub type Game {
   pub readonly cart: Cart,
   pub readonly loading: Loading? = none,
   pub readonly deliveries: Deliveries = Deliveries.new(),
+  // How many lone carts and trains have appeared.
+  pub readonly arrivals: Size = 1,
   pub readonly filled: Size = 0,
   pub readonly lives_lost: Size = 0,
   pub readonly score: Int = 0,
@@ -112,11 +114,12 @@ pub fn Game.new(seed: u64) -> Game {
   claim result.cart.distance == start_distance and result.filled == 0 and result.lives_lost == 0
   claim result.loading is none and result.deliveries.made.is_empty()
   claim result.score == 0 and result.cart.beats_saved is none
+  claim result.arrivals == 1 and result.cart.order.requests.size == 1
   claim result.bricks.rows == [[0; width]; width]
 
   var rng = random.new(seed)
   numbers = Rain.new(rng.next())
-  cart = Cart { serial: 0, order: Order.new(numbers.preview, pace.drop_count(0), edit rng) }
+  cart = Cart { serial: 0, order: Order.new(numbers.preview, pace.drop_count(0, 1), edit rng) }
   Game { bricks: Triangle.new(), rain: numbers, chute: width / 2, cart, rng }
 }
 
@@ -238,11 +241,13 @@ pub fn Game.beat(edit self) {
   claim if old @cart.distance > flag_distance or not (old @cart).is_last() {
     @bricks.rows[0] == (old @bricks).rows[0]
       and @cart.order == (old @cart).order
+      and @arrivals == old @arrivals
       and @cart.place == old @cart.place + if old @cart.distance > flag_distance { 0 } else { 1 }
   } else {
     @cart.distance == start_distance
       and @cart.place == 0
-      and @cart.order.plan.count(move => move is :drop(_)) == pace.drop_count(@filled)
+      and @arrivals == old @arrivals + 1
+      and is_due(@cart.order, @arrivals, @filled)
   }
 
   claim if old @loading is some(before) and before.cart.distance > 1 {
@@ -310,10 +315,20 @@ pub fn Game.beat(edit self) {
     } else {
       @bricks.sweep_top()
       @rain.mark_fresh()
-      order = Order.new(@rain.preview, pace.drop_count(@filled), edit @rng)
+      @arrivals += 1
+      carts = pace.cart_count(@arrivals, @filled)
+      order = Order.new(@rain.preview, pace.drop_count(@filled, carts), edit @rng, carts)
       @cart = Cart { serial: @cart.serial + 1, order }
     }
   }
+}
+
+// The order has the carts and the drops that are due. Its count of carts comes from NOTES.md.
+spec fn is_due(order: Order, arrival: Int, filled: Size) -> Bool {
+  is_train = arrival >= 4 and (arrival - 4) % 3 == 0
+  carts = if not is_train { 1 } else if filled < 12 { 2 } else { 3 }
+  order.requests.size == carts
+    and order.plan.count(move => move is :drop(_)) == pace.drop_count(filled, carts) + carts - 1
 }
 
 spec fn is_one_beat_on(now: Cart, before: Cart) -> Bool {

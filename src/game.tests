@@ -1,5 +1,5 @@
 import extra/tui { Frame }
-import ./order { DropCount, order_for }
+import ./order { DropCount, Move, order_for }
 import ./panel
 import ./reader { Screen }
 
@@ -9,13 +9,31 @@ pub fn game_with_train(requests: [Int], lives_lost: Size = 0) -> Game {
   Game { ..Game.new(3), cart, lives_lost }
 }
 
+// The part of its order's plan that's played for this cart. A coupled cart's ends with its last
+// drop.
+pub fn moves_for(cart: Cart) -> List<Move> {
+  plan = cart.order.plan
+  var ends = List<Int>()
+  for at, move in plan {
+    if move is :drop(_) { ends.push(at + 1) }
+  }
+
+  cuts = [0] + ends[ends.size - cart.order.requests.size..ends.size - 1] + [plan.size]
+  copy plan[cuts[cart.place]..cuts[cart.place + 1]]
+}
+
+// How many beats the top row is this cart's for.
+pub fn turn_beats(cart: Cart) -> Int {
+  if cart.place == 0 { 20 } else { 6 }
+}
+
 fn Game.wait(edit self, beats: Int) {
   for _ in 0..beats { @beat() }
 }
 
-// Plays a new cart's plan, one number on each beat.
+// Plays the next cart's part of the plan, one number on each beat.
 fn Game.follow_plan(edit self) {
-  plan = @cart.order.plan
+  plan = moves_for(@cart)
   for move in plan {
     @beat()
     match move {
@@ -29,6 +47,18 @@ fn Game.follow_plan(edit self) {
 }
 
 fn Game.wait_for_next_cart(edit self) { @wait(@cart.distance - flag_distance + 1) }
+
+fn Game.wait_for_next_arrival(edit self) {
+  @wait_for_next_cart()
+  while @cart.place > 0 { @wait_for_next_cart() }
+}
+
+fn Game.fill_arrival(edit self) {
+  for _ in 0..@cart.order.requests.size {
+    @follow_plan()
+    @wait_for_next_cart()
+  }
+}
 
 test "a cart that gets its total is filled when it's under the tip" (seed: u64) {
   var game = Game.new(seed)
@@ -103,22 +133,56 @@ test "filled carts speed the game up and bring longer plans, and a missed one do
     game.follow_plan()
     game.wait_for_next_cart()
     expect game.filled == filled
-    expect game.cart.order.plan.count(move => move is :drop(_)) == pace.drop_count(filled)
+    drops = if game.cart.place > 0 {
+      1
+    } else {
+      pace.drop_count(filled, game.cart.order.requests.size)
+    }
+
+    expect moves_for(game.cart).count(move => move is :drop(_)) == drops
     if filled > 0 { expect game.beat_length() < before }
   }
 
   game.wait(game.cart.distance - 1)
   fastest = game.beat_length()
   game.beat()
-  expect game.lives_lost == 1 and game.beat_length() == fastest and game.score == 300
+  expect game.lives_lost == 1 and game.beat_length() == fastest
+  expect game.score == 300 + 3 * 20 + 3 * 30
+}
+
+test "every third arrival from the 4th is a train, of three once 12 carts are filled" (seed: u64) {
+  var game = Game.new(seed), sizes = List<Int>()
+  for _ in 1..=16 {
+    sizes.push(game.cart.order.requests.size)
+    game.fill_arrival()
+  }
+
+  expect sizes == [1, 1, 1, 2, 1, 1, 2, 1, 1, 2, 1, 1, 3, 1, 1, 3] and game.lives_lost == 0
+}
+
+fn first_three_requests(seed: u64) -> List<Int> {
+  var game = Game.new(seed), requests = List<Int>()
+  for _ in 0..3 {
+    requests.push(game.cart.request())
+    game.wait_for_next_cart()
+  }
+
+  requests
+}
+
+// These come from the last version that had no trains.
+test first_three_requests {
+  1 => [8, 4, 32]
+  3 => [36, 24, 12]
+  7 => [8, 36, 6]
 }
 
 test "plans differ from cart to cart, and from game to game" {
   var game = Game.new(1), in_one_game = Set<Text>(), in_first_carts = Set<Text>()
   for seed in 0..500 {
-    in_one_game.add("{game.cart.order.plan}")
+    if game.cart.order.requests.size == 1 { in_one_game.add("{game.cart.order.plan}") }
     in_first_carts.add("{Game.new(u64(seed)).cart.order.plan}")
-    game.wait_for_next_cart()
+    game.wait_for_next_arrival()
   }
 
   // One drop can be any of five numbers, in any of five bricks.
@@ -158,18 +222,18 @@ fn Game.take_step(edit self, step: Step) {
   }
 }
 
-test "whatever came before, the next cart can be filled" (seed: u64, steps: List<Step>) {
+test "whatever came before, the next arrival can be filled" (seed: u64, steps: List<Step>) {
   var game = Game.new(seed)
+  for _ in 0..each(0, 2, 3, 11, 20) { game.fill_arrival() }
   if each(false, true) { game.follow_plan() }  // Random steps seldom make a row exact.
   for step in steps { game.take_step(step) }
-  game.wait_for_next_cart()
-  cart = game.cart
-  expect cart.order.numbers == game.rain.preview
-  game.follow_plan()
-  game.wait(game.cart.distance)
-  expect game.deliveries.latest() is some(made)
-    and made.cart.serial == cart.serial
-    and made.is_exact()
+  game.wait_for_next_arrival()
+  first = game.cart
+  expect first.order.numbers == game.rain.preview
+  game.fill_arrival()
+  game.wait(3)
+  expect game.deliveries.made[0].cart.serial == first.serial
+  expect game.deliveries.made.map(made => made.received) == first.order.requests
 }
 
 // The panel's hint for an order that appears with this rain, and was made from that many drops.

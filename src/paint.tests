@@ -17,14 +17,15 @@ fn is_red_or_green(color: Color) -> Bool { color is :red | :green | :numbered(1 
 test "in 16 colors, each of the first six carts differs from the last, and isn't red or green" {
   var player = started(3), seen = List<Color>()
   for _ in 0..6 {
-    // A cart appears with its middle in this cell.
+    // A cart has its middle in this cell.
+    x = 27 + 2 * player.state.game.cart.distance
     screen = shown(player.frame, :ansi16)
-    expect screen.label_at(73, 19) == "{player.state.game.cart.request()}"
-    color = screen.background(73, 19)
+    expect screen.label_at(x, 19) == "{player.state.game.cart.request()}"
+    color = screen.background(x, 19)
     expect seen.last() != color and not is_red_or_green(color)
     seen.push(color)
     player.follow_plan()
-    player.wait_beats(15)
+    player.wait_for_next_cart()
   }
 
   player.wait_beats(3)

@@ -41,7 +41,7 @@ test "a large number is drawn digit by digit" {
 
 test "a miss shows a way that adds up, and it fits on the line" (numbers: Preview, seed: u64) {
   var rng = random.new(seed)
-  wanted = Order.new(numbers, pace.drop_count(99), edit rng)
+  wanted = Order.new(numbers, pace.drop_count(99, 1), edit rng)
   made = Delivery { cart: Cart { serial: 0, order: wanted }, received: 144 }
   news = drawn((edit frame) => draw_news(edit frame, made))
   (_, some(ending)) = news.trim().cut_text("one way was ") else panic("no way is shown")

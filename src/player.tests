@@ -3,7 +3,7 @@ import extra/term_ui as ui
 import extra/tui { Frame }
 import ./app { App }
 import ./countdown { Countdown }
-import ./game { flag_distance, start_distance }
+import ./game { flag_distance, moves_for, turn_beats }
 import ./order { Move }
 import ./view { show }
 
@@ -62,14 +62,18 @@ pub fn Player.wait_beats(edit self, beats: Int) {
   for _ in 0..beats { @wait(@state.game.beat_length()) }
 }
 
+pub fn Player.wait_for_next_cart(edit self) {
+  @wait_beats(@state.game.cart.distance - flag_distance + 1)
+}
+
 // Expects the next beat to come after exactly this long, and to move the cart once.
 pub fn Player.expect_beat_after(edit self, length: Duration) {
   before = @state.game.cart.distance
   @wait(length - 1us)
   expect @state.game.cart.distance == before
   @wait(1us)
-  expect @state.game.cart.distance
-    == if before == flag_distance { start_distance } else { before - 1 }
+  cart = @state.game.cart
+  expect cart.distance == before - 1 + if before == flag_distance { turn_beats(cart) } else { 0 }
 }
 
 pub fn keys_for(move: Move) -> Text {
@@ -77,7 +81,7 @@ pub fn keys_for(move: Move) -> Text {
 }
 
 pub fn Player.follow_plan(edit self) {
-  plan = @state.game.cart.order.plan
+  plan = moves_for(@state.game.cart)
   for move in plan {
     @wait_beats(1)
     @press(keys_for(move))
@@ -95,7 +99,7 @@ pub fn after_filling(carts: Int) -> Player {
   var state = App.new(1)
   state.act(:hurry)
   for _ in 0..carts {
-    plan = state.game.cart.order.plan
+    (plan, beats) = (moves_for(state.game.cart), turn_beats(state.game.cart))
     for move in plan {
       state.beat()
       if move is :drop(column) {
@@ -106,7 +110,7 @@ pub fn after_filling(carts: Int) -> Player {
       state.act(if move is :discard { :discard } else { :drop_in })
     }
 
-    for _ in plan.size..20 { state.beat() }
+    for _ in plan.size..beats { state.beat() }
   }
 
   expect state.game.cart.serial == carts and state.game.lives_lost == 0

@@ -2,7 +2,7 @@
 import extra/tui { Color }
 import ./app { App, playing }
 import ./delivery { Delivery }
-import ./game { Cart, Game, game_with_train, start_distance }
+import ./game { Cart, Game, game_with_train, moves_for, start_distance, turn_beats }
 import ./order { Move }
 import ./paint
 import ./player { Player, Stroke, after_filling, keys_for, started }
@@ -296,14 +296,15 @@ fn Player.take_step(edit self, step: Step) {
 }
 
 fn Player.watch_filling(edit self, is_hurried: Bool) {
-  plan = @state.game.cart.order.plan
+  (plan, beats) = (moves_for(@state.game.cart), turn_beats(@state.game.cart))
   for move in plan { @take_step(:play(move)) }
   if is_hurried { @take_step(:press(:hurry)) }
-  for _ in plan.size..20 { @take_step(:wait(1)) }
+  for _ in plan.size..beats { @take_step(:wait(1)) }
 }
 
 fn Player.watch_losing(edit self) {
-  for _ in 0..start_distance + 2 * 20 { @take_step(:wait(1)) }
+  // One of the first two arrivals may be a train.
+  for _ in 0..start_distance + 2 * 20 + 2 * 6 { @take_step(:wait(1)) }
   expect @state.phase is :over
 }
 
@@ -321,16 +322,24 @@ test "the screen is true whatever the player does with a train" (steps: List<Ste
 
 test "the screen is true all through a long game, and a worse one after it" {
   var player = started(1)
-  for cart in 0..30 { player.watch_filling(is_hurried: cart % 2 == 0) }
+  var beats_saved = 0
+  for serial in 0..30 {
+    cart = player.state.game.cart
+    is_hurried = serial % 2 == 0
+    if is_hurried { beats_saved += turn_beats(cart) - 1 - moves_for(cart).size }
+    player.watch_filling(is_hurried)
+  }
+
   player.watch_losing()
   player.take_step(:press(:new_game))
   player.watch_filling(is_hurried: false)
   player.watch_losing()
-  expect player.state.game.score == 10 and player.state.best == 15 * 24 + 15 * 10
+  expect player.state.game.score == 10
+    and player.state.best == 30 * 10 + beats_saved + 3 * 20 + 3 * 30
 }
 
 test "the screen is true with a full top row, in a game that has gone on very long" {
   var player = after_filling(1000)
-  for beat in 0..start_distance + 2 * 20 { player.take_step(:play(:drop(beat % 5))) }
-  expect player.state.phase is :over and player.state.game.score == 10_000
+  for beat in 0..start_distance + 2 * 20 + 2 * 6 { player.take_step(:play(:drop(beat % 5))) }
+  expect player.state.phase is :over and player.state.game.score == 10_000 + 3 * 20 + 197 * 30
 }

@@ -1,5 +1,5 @@
 import ./app { Phase }
-import ./game { start_distance }
+import ./game { moves_for, start_distance, turn_beats }
 import ./player { Player, Stroke, after_filling, keys_for, started }
 import ./rain { Preview }
 
@@ -86,11 +86,12 @@ test "the keys can fill cart after cart" (seed: u64) {
   for _ in 0..5 {
     player.follow_plan()
     player.press("\r")
-    player.wait_beats(15)
+    player.wait_for_next_cart()
   }
 
+  // The last two are a train, whose five moves take 5 of the 19 + 5 beats that hurrying could save.
   player.wait_beats(3)
-  expect player.state.game.filled == 5 and player.state.game.score == 5 * 24
+  expect player.state.game.filled == 5 and player.state.game.score == 3 * 24 + 2 * 10 + 19 + 20
 }
 
 test "the beat after a hurry is a whole one, and a filled cart shortens the next" {
@@ -113,13 +114,16 @@ test "each beat takes its exact time, at slow and fast tempos, hurried or not" {
   var player = after_filling(each(0, 7, 30, 100, 232, 1000))
   is_hurried = each(false, true)
   for is_played in [true, false, true] {
-    plan = player.state.game.cart.order.plan
-    for beat in 0..20 {
-      if is_hurried and beat == plan.size { player.press("\r") }
-      is_racing = is_hurried and is_played and beat >= plan.size
-      usual = 1m / (70 + 4 * player.state.game.filled)
-      player.expect_beat_after(if is_racing { min(usual, 60ms) } else { usual })
-      if is_played and plan.get(beat) is some(move) { player.press(keys_for(move)) }
+    first = player.state.game.cart
+    for _ in first.place..first.order.requests.size {
+      (plan, beats) = (moves_for(player.state.game.cart), turn_beats(player.state.game.cart))
+      for beat in 0..beats {
+        if is_hurried and beat == plan.size { player.press("\r") }
+        is_racing = is_hurried and is_played and beat >= plan.size
+        usual = 1m / (70 + 4 * player.state.game.filled)
+        player.expect_beat_after(if is_racing { min(usual, 60ms) } else { usual })
+        if is_played and plan.get(beat) is some(move) { player.press(keys_for(move)) }
+      }
     }
   }
 
@@ -135,7 +139,7 @@ test "a move doesn't delay the beat" {
 }
 
 test "a hurry late in a beat doesn't delay it" {
-  var player = after_filling(each(0, 1000))
+  var player = after_filling(each(0, 1003))  // Both are followed by a lone cart.
   player.follow_plan()
   player.wait(player.state.game.beat_length() - 2ms)
   player.press("\r")
@@ -241,12 +245,13 @@ test "the third miss ends the game, and only N starts another" {
   expect player.state.phase is :over and player.state.best == 10
 }
 
-// Lets three carts go by, and returns the preview that each appeared with.
+// Misses three arrivals, and returns the preview that each appeared with.
 fn Player.lose(edit self) -> List<Preview> {
   var previews = List<Preview>()
-  for _ in 0..3 {
+  for lives_left in reverse 0..3 {
     previews.push(@state.game.rain.preview)
     @wait_beats(20)
+    while lives_left > 0 and @state.game.cart.place > 0 { @wait_beats(6) }
   }
 
   @wait_beats(3)
@@ -262,6 +267,19 @@ test "N deals a game that hasn't been played yet" (seed: u64) {
     dealt.push(previews)
     player.press("n")
   }
+}
+
+test "after N, the first train is again the 4th arrival" {
+  var player = after_filling(each(0, 5, 6))
+  _ = player.lose()
+  player.press("n")
+  for _ in 1..=3 {
+    expect not player.screen().contains("TRAIN")
+    player.follow_plan()
+    player.wait_for_next_cart()
+  }
+
+  expect player.screen().contains("TRAIN") and player.state.game.cart.order.requests.size == 2
 }
 
 test "the game waits while the terminal is too small" {
