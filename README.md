@@ -15,17 +15,31 @@ It needs a UTF-8 terminal of at least 80 by 24.
 | ← → or A D | Slides the chute |
 | ↓, Space or S | Drops the chute's number into the brick below, replacing any that's there |
 | ↑, X or W | Discards it. If you do neither, it spills when its dots run out |
-| Enter | Starts, and then hurries the cart to the flag, for a point for each beat saved. Only an exact row can be hurried, and it then takes no more drops |
+| Enter | Starts, and then hurries the next cart to the flag, for a point for each beat saved. Only an exact row can be hurried, and it then takes no more drops |
 | P or Esc | Pauses, and shows the instructions |
 | N | Starts a new game when one is over |
 | Q | Quits |
 
 Make the top row worth what the cart wants before the cart passes the flag. For 23, that could be a
 3 in the middle and a 5 at the edge. The row is then swept for the next cart, while its sums tumble
-down to meet this one. An exact cart scores 10 and speeds up the beat. Three misses end the game.
+down to meet this one. An exact cart scores 10 and speeds up the beat. A miss costs a life, and the
+game ends when all three are lost.
 
-A hint gives the fewest drops that fill a new cart from the five numbers in the preview. It goes when
-the first of them leaves the chute.
+A hint gives the fewest drops that fill a new cart, or all of a new train, from the five numbers in
+the preview. It goes when the first of them leaves the chute.
+
+## Trains
+The 4th arrival, and every third one after it, is a train: of two carts, or of three once 12 are
+filled. They pass the flag 6 beats apart, and the panel lists all their requests. Each gets the row as
+it stands when that cart passes, and the row is swept only after the last.
+
+So plan ahead. While the row is exact for a cart that has another behind it, the number in the chute
+loses no dots. Hold it until that cart has passed the flag, and then drop it for the next. For 36 and
+then 45, put a 6 in the middle, hold a 9, and drop it at the edge. A drop may cover an earlier one, so
+a request can go down.
+
+A whole train pays 10 more for each of its carts. A train costs one life at most, at its first miss,
+and its other carts can still be filled.
 
 ## What's proved
 These hold for the player's actions and the beats, in any order. Each action makes its one move and

@@ -14,7 +14,11 @@ const instructions = """
   Make the top row worth what the cart wants before the cart passes the flag.
   The row is then swept, and its sums tumble down just in time to meet the cart.
   Only an exact row can be hurried with Enter. It then takes no more drops.
-  Each exact cart speeds up the beat. Three misses end the game.
+  Each exact cart speeds up the beat. A miss costs one of your three lives.
+
+  Carts in a train share one row, which is swept only after the last of them.
+  An exact row holds your number for the cart behind: drop it after the flag.
+  A whole train pays 10 more for each cart, and a train costs one life at most.
   """
 
 // A worked example, with a 5 at the edge and a 3 in the middle.
@@ -38,14 +42,14 @@ table Control | keys: Str | purpose: Str {
 
 // This takes the whole screen, so a pause gives no extra time to study the numbers.
 pub fn draw_instructions(edit frame: Frame, prompt: Str) {
-  centered(edit frame, middle, 1, "   T H E   A D D I N G   A V A L A N C H E   ", on(paint.accent))
-  for row, line in instructions.lines() { frame.put(1, 3 + row, line, plain) }
+  centered(edit frame, middle, 0, "   T H E   A D D I N G   A V A L A N C H E   ", on(paint.accent))
+  for row, line in instructions.lines() { frame.put(1, 2 + row, line, plain) }
   for row, line in example {
-    centered(edit frame, middle, 11 + row, line, if row == 0 { faint } else { ink(paint.accent) })
+    centered(edit frame, middle, 14 + row, line, if row == 0 { faint } else { ink(paint.accent) })
   }
 
-  centered(edit frame, middle, 18, "5×1 + 3×6 = 23", plain)
-  centered(edit frame, middle, 20, prompt, strong)
+  frame.put(middle + 5, 19, "5×1 + 3×6 = 23", plain)
+  centered(edit frame, middle, 21, prompt, strong)
 }
 
 pub fn draw_keys(edit frame: Frame) {

@@ -20,10 +20,12 @@ test "the line of keys names the ones in README.md" {
     == "← → slide   ↓ Space drop in   ↑ X discard   Enter hurry   P pause   Q quit"
 }
 
-test "the instructions say that only an exact row can be hurried, and no line is cut or covered" {
+test "the instructions explain hurrying and trains, and no line is cut or covered" {
   var frame = Frame.new((paint.columns, paint.rows))
   draw_instructions(edit frame, "Press Enter to start.")
   expect frame.text().contains("Only an exact row can be hurried")
+  expect frame.text().contains("Carts in a train share one row")
+  expect frame.text().contains("[23]   5×1 + 3×6 = 23")
   for line in instructions.lines() { expect frame.text().contains(line) }
   for line in example { expect frame.text().contains(line) }
 }
