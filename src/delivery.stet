@@ -2,7 +2,7 @@
 // bonus.
 must only panic explicitly
 
-import ./game { Cart }
+import ./game { Cart, is_next_cart, is_one_beat_on }
 
 const bonus_per_cart = 10
 
@@ -29,19 +29,27 @@ pub fn Delivery.train_bonus(self) -> Int {
 pub type Deliveries { pub readonly made: List<Delivery> = [] }
   claim every place, one in @made {
     one.cart.place == place
-      and one.follows_miss == not @made[..place].all(ahead => ahead.is_exact())
+      and one.cart.serial == @made[0].cart.serial + place
+      and one.cart.order == @made[0].cart.order
+  }
+  claim every place, one in @made {
+    one.follows_miss == any ahead in 0..place { not @made[ahead].is_exact() }
   }
 
 pub fn Deliveries.new() -> Deliveries { Deliveries {} }
 
 pub fn Deliveries.latest(self) -> Delivery? { @made.last() }
 
+pub fn Deliveries.are_all_exact(self) -> Bool { @made.all(one => one.is_exact()) }
+
 pub fn Deliveries.roll_on(edit self) {
+  claim @made.size == (old @made).size and has_rolled_on(self, old self, @made.size)
+
   for edit one in @made { one.cart.distance -= 1 }
 }
 
 pub fn Deliveries.add(edit self, cart: Cart, received: Int) -> Delivery {
-  proved require cart.place == 0 or cart.place == @made.size
+  proved require is_next_delivery(cart, self)
   claim result.cart == cart and result.received == received
   claim @made == (old @made)[..cart.place] + [result]
 
@@ -49,4 +57,32 @@ pub fn Deliveries.add(edit self, cart: Cart, received: Int) -> Delivery {
   one = Delivery { cart, received, follows_miss: not @made.all(ahead => ahead.is_exact()) }
   @made.push(one)
   one
+}
+
+// A train costs a life if any of its carts is missed, and never more than one.
+pub proof fn one_life_at_most(judged: Deliveries) {
+  claim judged.made.count(one => one.costs_life()) == if judged.are_all_exact() { 0 } else { 1 }
+}
+
+// A bonus is paid just when every cart of a train is filled, and then once, with the last.
+pub proof fn only_a_whole_train_pays(judged: Deliveries) {
+  claim every place, one in judged.made {
+    carts = one.cart.order.requests.size
+    is_whole = carts > 1 and judged.made.size == carts and judged.are_all_exact()
+    one.train_bonus() == if is_whole and place == carts - 1 { 10 * carts } else { 0 }
+  }
+}
+
+pub spec fn is_next_delivery(cart: Cart, deliveries: Deliveries) -> Bool {
+  made = deliveries.latest() else return cart.place == 0
+  is_next_cart(cart, made.cart)
+}
+
+// The first `count` carts have each rolled on, with what they got.
+pub spec fn has_rolled_on(now: Deliveries, before: Deliveries, count: Int) -> Bool {
+  count <= now.made.size and count <= before.made.size and every place in 0..count {
+    is_one_beat_on(now.made[place].cart, before.made[place].cart)
+      and now.made[place].received == before.made[place].received
+      and now.made[place].follows_miss == before.made[place].follows_miss
+  }
 }

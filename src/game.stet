@@ -3,7 +3,7 @@
 must only panic explicitly
 
 import random { Rng }
-import ./delivery { Deliveries }
+import ./delivery { Deliveries, has_rolled_on, is_next_delivery }
 import ./order { Order }
 import ./pace
 import ./rain { Rain, has_moved_up }
@@ -39,7 +39,7 @@ pub data Cart {
   distance: Int = start_distance,
   // How far it was from the flag when the player hurried it, if they did.
   beats_saved: BeatsSaved? = none,
-} where place < order.requests.size
+} where place < order.requests.size and distance <= start_distance + coupling_distance * place
 
 pub fn Cart.request(self) -> Int { @order.requests[@place] }
 
@@ -48,8 +48,11 @@ pub fn Cart.is_last(self) -> Bool { @place == @order.requests.size - 1 }
 // The cart that's coupled behind this one, as it is until this one has passed the flag.
 pub fn Cart.behind(self) -> Cart? {
   if @is_last() { return none }
+
   distance = @distance + coupling_distance
-  Cart { serial: @serial + 1, order: @order, place: @place + 1, distance }
+  var next = Cart { serial: @serial, order: @order, place: @place + 1, distance }
+  next.serial += 1
+  next
 }
 
 // What the cart scores if it's filled.
@@ -79,8 +82,8 @@ pub type Game {
 }
   claim flag_distance <= @cart.distance <= start_distance
   claim if @cart.place > 0 { @cart.distance < flag_distance + coupling_distance }
-  // A cart pays 10, up to 19 for a hurry, and 10 in its train's bonus, if that's been paid yet.
-  claim 0 <= @score <= 39 * @filled
+  // A cart pays 10, up to 19 for a hurry, and up to 30 if it's the last of a whole train.
+  claim 0 <= @score <= @filled * (10 + 19 + 30)
   // A train's carts are judged in their order, and none is left out.
   claim if @loading is some(ahead) {
     is_next_delivery(ahead.cart, @deliveries) and is_next_cart(@cart, ahead.cart)
@@ -261,6 +264,7 @@ pub fn Game.beat(edit self) {
     @loading is none
       and @deliveries.latest() is some(made)
       and is_one_beat_on(made.cart, ahead.cart)
+      and has_rolled_on(@deliveries, old @deliveries, ahead.cart.place)
       and made.received == ahead.load
       and made.received == @bricks.rows[depth][0]
       and @filled == old @filled + (if ahead.load == ahead.cart.request() { 1 } else { 0 })
@@ -268,7 +272,8 @@ pub fn Game.beat(edit self) {
   } else {
     @filled == old @filled
       and @lives_lost == old @lives_lost
-      and has_rolled_on(@deliveries, old @deliveries)
+      and @deliveries.made.size == (old @deliveries).made.size
+      and has_rolled_on(@deliveries, old @deliveries, @deliveries.made.size)
   }
 
   // A hurried cart never costs a life.
@@ -318,7 +323,8 @@ pub fn Game.beat(edit self) {
       @arrivals += 1
       carts = pace.cart_count(@arrivals, @filled)
       order = Order.new(@rain.preview, pace.drop_count(@filled, carts), edit @rng, carts)
-      @cart = Cart { serial: @cart.serial + 1, order }
+      @cart = Cart { serial: @cart.serial, order }
+      @cart.serial += 1
     }
   }
 }
@@ -331,31 +337,18 @@ spec fn is_due(order: Order, arrival: Int, filled: Size) -> Bool {
     and order.plan.count(move => move is :drop(_)) == pace.drop_count(filled, carts) + carts - 1
 }
 
-spec fn is_one_beat_on(now: Cart, before: Cart) -> Bool {
+pub spec fn is_one_beat_on(now: Cart, before: Cart) -> Bool {
   now == Cart { ..before, distance: now.distance } and now.distance == before.distance - 1
 }
 
 // It either begins an arrival, or is coupled behind the other.
-spec fn is_next_cart(cart: Cart, ahead: Cart) -> Bool {
+pub spec fn is_next_cart(cart: Cart, ahead: Cart) -> Bool {
   cart.serial == ahead.serial + 1
     and if ahead.is_last() {
       cart.place == 0
     } else {
       cart.place == ahead.place + 1 and cart.order == ahead.order
     }
-}
-
-spec fn is_next_delivery(cart: Cart, deliveries: Deliveries) -> Bool {
-  made = deliveries.latest() else return cart.place == 0
-  is_next_cart(cart, made.cart)
-}
-
-// Each cart has rolled on, with what it got.
-spec fn has_rolled_on(now: Deliveries, before: Deliveries) -> Bool {
-  now.made.size == before.made.size and every place, made in now.made {
-    is_one_beat_on(made.cart, before.made[place].cart)
-      and made.received == before.made[place].received
-  }
 }
 
 // The number that was in the chute has gone, if there was one, and the others are still in line.

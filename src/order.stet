@@ -38,10 +38,26 @@ pub fn Order.new(
   require drop_count + cart_count - 1 <= preview_size
   claim result.numbers == numbers and result.requests.size == cart_count
   claim result.plan.count(move => move is :drop(_)) == drop_count + cart_count - 1
+  claim has_no_wasted_drop(result.plan, drop_count)
+  claim has_request_per_drop(result.plan, numbers, result.requests, drop_count, preview_size)
 
   var plan = random_plan(drop_count + cart_count - 1, edit rng)
   var top = [0; width], drops = 0, requests = List<Int>()
+  spec first = plan
   for place, number in numbers {
+    invariant drops == drops_among(plan, place) and requests.size == max(drops - drop_count + 1, 0)
+    invariant every at in 0..preview_size {
+      (plan[at] is :discard) == (first[at] is :discard)
+        and (plan[at] == first[at] or (at < place and drops_among(plan, at) >= drop_count))
+    }
+
+    invariant every column in 0..width { top[column] == brick_after(plan, numbers, place, column) }
+    invariant top.count(brick => brick > 0) <= drops and (drops == 0 or worth(top) > 0)
+    invariant has_request_per_drop(plan, numbers, requests, drop_count, place)
+    invariant every request in requests { 0 < request <= 144 }
+    invariant every at in 1..requests.size { requests[at] != requests[at - 1] }
+    invariant if requests.size > 0 { requests[requests.size - 1] == worth(top) }
+
     :drop(unused) = plan[place] else continue
     column = if drops < drop_count { unused } else { column_without(number, top, edit rng) }
     plan[place] = :drop(column)
@@ -107,7 +123,8 @@ fn total_of(top: Row) -> Int {
 
 fn random_plan(drop_count: DropCount, edit rng: Rng) -> Plan {
   claim any place in 0..preview_size { result[place] is :drop(_) }
-  claim result.count(move => move is :drop(_)) == drop_count and has_no_wasted_drop(result)
+  claim result.count(move => move is :drop(_)) == drop_count
+    and has_no_wasted_drop(result, drop_count)
 
   places = shuffled_indexes(edit rng)
   columns = shuffled_indexes(edit rng)
@@ -133,10 +150,31 @@ fn shuffled_indexes(edit rng: Rng) -> [Column; width] {
   indexes
 }
 
-// No drop replaces an earlier one.
-spec fn has_no_wasted_drop(plan: Plan) -> Bool {
+spec fn drops_among(plan: Plan, moves: Int) -> Int {
+  if not 1 <= moves <= preview_size { return 0 }
+  drops_among(plan, moves - 1) + if plan[moves - 1] is :drop(_) { 1 } else { 0 }
+}
+
+// None of the first `drops` drops replaces an earlier one.
+spec fn has_no_wasted_drop(plan: Plan, drops: Int) -> Bool {
   every later in 0..preview_size {
-    every earlier in 0..later { plan[earlier] is :discard or plan[earlier] != plan[later] }
+    drops_among(plan, later) >= drops
+      or every earlier in 0..later { plan[earlier] is :discard or plan[earlier] != plan[later] }
+  }
+}
+
+// In the first `moves` moves, the total after each drop from number `first` on is the next request.
+spec fn has_request_per_drop(
+  plan: Plan,
+  numbers: Preview,
+  requests: [Int],
+  first: Int,
+  moves: Int,
+) -> Bool {
+  every at in 0..preview_size {
+    if at < moves and plan[at] is :drop(_) and drops_among(plan, at + 1) >= first {
+      requests.get(drops_among(plan, at + 1) - first) == top_total_after(plan, numbers, at + 1)
+    }
   }
 }
 
@@ -172,4 +210,17 @@ pub spec fn filled_after(plan: Plan, numbers: Preview, requests: [Int], moves: I
 
 pub spec fn fills(plan: Plan, wanted: Order) -> Bool {
   filled_after(plan, wanted.numbers, wanted.requests, preview_size) == wanted.requests.size
+}
+
+// The hint is the least among plans that wait as soon as the row is exact. That leaves out no way
+// to fill the carts: whichever moves they pass the flag after, such waiting would fill them too.
+pub proof fn any_timing_counts(plan: Plan, wanted: Order, moves_by_flag: [Int]) {
+  require moves_by_flag.size == wanted.requests.size
+  require every place in 1..moves_by_flag.size { moves_by_flag[place - 1] <= moves_by_flag[place] }
+  require every place, moves in moves_by_flag {
+    0 <= moves <= preview_size
+      and top_total_after(plan, wanted.numbers, moves) == wanted.requests[place]
+  }
+
+  claim fills(plan, wanted)
 }

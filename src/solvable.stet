@@ -1,75 +1,89 @@
-// The proofs that no cart asks the impossible, and that the hint can be followed. They play a plan
-// with nothing but the player's actions and the beat. The program never runs them.
+// The proofs that no cart or train asks the impossible, and that the hint can be followed. They
+// play a plan with nothing but the player's actions and the beat. The program never runs them.
 import ./app { App, lives }
-import ./game { Game, start_distance }
-import ./order { Plan, brick_after, fills }
+import ./game { Cart, Game, flag_distance, start_distance }
+import ./order { Plan, brick_after, filled_after, fills }
 import ./rain { preview_size }
 import ./shortest { shortest_plan }
-import ./triangle { Column, bound_for_tip, depth, width }
+import ./triangle { Column, bound_for_tip, width }
 
-pub fn plan_fills_cart(edit state: App) -> Bool {
+pub fn plan_fills_every_cart(edit state: App) {
   require can_go_on(state) and state.game.cart.distance == start_distance
-  claim result
+  claim has_filled_arrival(state.game, old state.game)
   claim terminates
 
-  cart = state.game.cart
-  misses = certain_misses(state.game)
-  play_plan(edit state, cart.order.plan)
+  plan = state.game.cart.order.plan
+  play_plan(edit state, plan)
   wait_for_tip(edit state)
-  state.game.deliveries.latest() is some(made)
-    and made.cart.serial == cart.serial
-    and made.received == cart.request()
-    and state.game.lives_lost == misses
 }
 
-// However long the hint has been showing, there's still time to make the row exact in that many
-// drops.
-pub fn hint_makes_row_exact(edit state: App) -> Bool {
+// However long the hint has been showing, there's still time to fill every cart in that many drops.
+pub fn hint_fills_every_cart(edit state: App) {
   require can_go_on(state) and state.game.rain.is_fresh
-  claim result
+  claim has_filled_arrival(state.game, old state.game)
 
-  cart = state.game.cart
-  play_plan(edit state, shortest_plan(cart.order))
-  state.game.cart.serial == cart.serial and state.game.bricks.top_total() == cart.request()
+  plan = shortest_plan(state.game.cart.order)
+  play_plan(edit state, plan)
+  wait_for_tip(edit state)
+}
+
+// Each cart of the arrival has got its request, and only the cart ahead can have cost a life.
+spec fn has_filled_arrival(now: Game, before: Game) -> Bool {
+  requests = before.cart.order.requests
+  now.lives_lost == certain_losses(before)
+    and now.deliveries.made.size == requests.size
+    and every place, made in now.deliveries.made {
+      made.cart.serial == before.cart.serial + place and made.received == requests[place]
+    }
 }
 
 // The cart ahead isn't about to end the game.
 fn can_go_on(state: App) -> Bool {
-  state.phase is :playing and certain_misses(state.game) < lives
+  state.phase is :playing and certain_losses(state.game) < lives
 }
 
-// This includes a cart that has passed the flag with the wrong load, and is yet to be judged.
-fn certain_misses(state: Game) -> Int {
-  is_lost = state.loading is some(ahead) and ahead.load != ahead.cart.request()
+// This includes the life that a cart will cost if it has passed the flag with the wrong load.
+fn certain_losses(state: Game) -> Int {
+  is_lost = state.loading is some(ahead)
+    and ahead.load != ahead.cart.request()
+    and (ahead.cart.place == 0 or state.deliveries.are_all_exact())
   state.lives_lost + if is_lost { 1 } else { 0 }
 }
 
-// Plays one number on each beat.
+// Plays one number on each beat, and waits for the flag whenever the row is exact. It stops when
+// the row is exact for the last cart.
 fn play_plan(edit state: App, plan: Plan) {
   proved require can_go_on(state) and state.game.rain.is_fresh
   proved require fills(plan, state.game.cart.order)
-  claim is_same_turn(state, old state)
+  claim is_on_course(state, old state) and state.game.cart.is_last()
   claim bound_for_tip(state.game.bricks, 0) == state.game.cart.request()
 
-  spec cart = state.game.cart
+  spec wanted = state.game.cart.order
   for place, move in plan {
-    invariant is_same_turn(state, old state) and state.game.cart.beats_saved is none
-    invariant state.game.cart.distance >= cart.distance - place
+    invariant is_on_course(state, old state) and state.game.cart.beats_saved is none
+    invariant state.game.cart.place == filled_after(plan, wanted.numbers, wanted.requests, place)
+    invariant state.game.cart.distance >= flag_distance + preview_size - place
     invariant every later in place..preview_size {
-      state.game.rain.preview[later - place] == cart.order.numbers[later]
+      state.game.rain.preview[later - place] == wanted.numbers[later]
     }
 
     invariant every column in 0..width {
-      state.game.bricks.rows[0][column] == brick_after(plan, cart.order.numbers, place, column)
+      state.game.bricks.rows[0][column] == brick_after(plan, wanted.numbers, place, column)
     }
 
-    if state.game.rain.in_chute() is none { state.beat() }
+    if state.game.rain.in_chute() is none { beat_on_course(edit state) }
     match move {
       :drop(column) => {
         slide_to(edit state, column)
         state.act(:drop_in)
       }
       :discard => state.act(:discard)
+    }
+
+    if state.game.bricks.top_total() == state.game.cart.request() {
+      if state.game.cart.is_last() { return }
+      wait_for_flag(edit state)
+      beat_on_course(edit state)
     }
   }
 }
@@ -86,38 +100,93 @@ fn slide_to(edit state: App, column: Column) {
   }
 }
 
-fn wait_for_tip(edit state: App) {
-  require can_go_on(state) and state.game.bricks.top_total() == state.game.cart.request()
-  claim state.game.lives_lost == certain_misses(old state.game)
-  claim state.game.deliveries.latest() is some(made)
-    and made.cart.serial == old state.game.cart.serial
-    and made.received == bound_for_tip(old state.game.bricks, 0)
+// A beat that neither sweeps the row, nor lets a cart pass the flag with the wrong load.
+fn beat_on_course(edit state: App) {
+  proved require is_on_course(state, state)
+  proved require state.game.cart.distance > flag_distance or is_exact_and_coupled(state.game)
+  claim is_on_course(state, old state)
+  claim state.game.bricks.rows[0] == (old state).game.bricks.rows[0]
+  claim if old state.game.cart.distance > flag_distance {
+    state.game.cart == Cart { ..old state.game.cart, distance: state.game.cart.distance }
+      and state.game.cart.distance == old state.game.cart.distance - 1
+  } else {
+    state.game.cart.place == old state.game.cart.place + 1
+      and state.game.cart.distance == flag_distance + 5
+      and state.game.cart.beats_saved is none
+  }
 
-  while state.game.cart.distance > depth {
-    invariant is_same_turn(state, old state)
-    invariant state.game.bricks.rows[0] == (old state).game.bricks.rows[0]
-    decreases state.game.cart.distance
-
-    state.beat()
+  // No number is lost, whether it's falling into the chute or being held there.
+  claim if old state.game.rain.beats_left == 0 or is_exact_and_coupled(old state.game) {
+    state.game.rain.beats_left > 0 and state.game.rain.preview == (old state).game.rain.preview
   }
 
   state.beat()
+}
+
+// Waits until the cart is at the flag.
+fn wait_for_flag(edit state: App) {
+  proved require is_on_course(state, state)
+  claim is_waiting(state, old state) and state.game.cart.distance == flag_distance
+
+  while state.game.cart.distance > flag_distance {
+    invariant is_waiting(state, old state)
+    decreases state.game.cart.distance
+
+    beat_on_course(edit state)
+  }
+}
+
+fn wait_for_tip(edit state: App) {
+  proved require is_on_course(state, state) and state.game.cart.is_last()
+  proved require bound_for_tip(state.game.bricks, 0) == state.game.cart.request()
+  claim state.game.lives_lost == certain_losses(old state.game)
+  claim state.game.deliveries.are_all_exact()
+  claim state.game.deliveries.latest() is some(made)
+    and made.cart.serial == old state.game.cart.serial
+    and made.cart.place == old state.game.cart.place
+    and made.cart.order == (old state).game.cart.order
+
+  wait_for_flag(edit state)
+  state.beat()
   state.beat()
   state.beat()
   state.beat()
 }
 
-// The same cart is still being played, and no more lives are forfeit.
-spec fn is_same_turn(now: App, before: App) -> Bool {
-  now.phase is :playing
-    and now.game.cart.serial == before.game.cart.serial
+spec fn is_exact_and_coupled(state: Game) -> Bool {
+  bound_for_tip(state.bricks, 0) == state.cart.request() and not state.cart.is_last()
+}
+
+// The same arrival is still being played, none of its carts has got a wrong load, and no more lives
+// are forfeit.
+spec fn is_on_course(now: App, before: App) -> Bool {
+  can_go_on(now)
+    and now.game.cart.serial - now.game.cart.place
+      == before.game.cart.serial - before.game.cart.place
     and now.game.cart.order == before.game.cart.order
-    and certain_misses(now.game) == certain_misses(before.game)
+    and certain_losses(now.game) == certain_losses(before.game)
+    and has_no_miss_ahead(now.game)
+}
+
+spec fn has_no_miss_ahead(state: Game) -> Bool {
+  if state.cart.place == 0 { return true }
+  ahead = state.loading else return state.deliveries.are_all_exact()
+  ahead.load == ahead.cart.request() and (ahead.cart.place == 0 or state.deliveries.are_all_exact())
+}
+
+spec fn is_waiting(now: App, before: App) -> Bool {
+  is_on_course(now, before)
+    and now.game.cart.place == before.game.cart.place
+    and now.game.bricks.rows[0] == before.game.bricks.rows[0]
+    and if is_exact_and_coupled(before.game) { now.game.rain.preview == before.game.rain.preview }
 }
 
 spec fn has_only_slid(now: App, before: App) -> Bool {
-  is_same_turn(now, before)
+  now.phase is :playing
     and now.game.cart == before.game.cart
+    and now.game.loading == before.game.loading
+    and now.game.deliveries == before.game.deliveries
+    and now.game.lives_lost == before.game.lives_lost
     and now.game.bricks == before.game.bricks
     and identical(now.game.rain, before.game.rain)
 }
