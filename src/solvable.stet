@@ -129,7 +129,6 @@ fn wait_for_flag(edit state: App) {
   claim is_waiting(state, old state) and state.game.cart.distance == flag_distance
 
   while state.game.cart.distance > flag_distance {
-    invariant is_waiting(state, old state)
     decreases state.game.cart.distance
 
     beat_on_course(edit state)
