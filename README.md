@@ -49,25 +49,34 @@ nothing else, and starting or pausing leaves the game just as it was (src/app.st
   dropping, discarding and hurrying change no lower brick.
 - A cart gets what the tip holds when it arrives, and that's the top row as it stood at the flag,
   counted 1, 4, 6, 4 and 1 times.
-- Each request is the total of a way to play the numbers in the preview when its cart appears, with
-  each drop in a brick of its own. Playing that way, one number on each beat, fills the cart, whatever
-  happened before (src/solvable.stet). That leaves out a cart that appears just before the third
-  miss, and doesn't say that anyone's fingers are fast enough.
-- The hint's count is that of a way to make the request from the numbers in the preview, and no way
-  has fewer drops (src/shortest.stet). The hint is due from when a cart appears until a number leaves
-  the chute. All that time the top row is empty, and there's time to play that way before the flag,
-  unless the cart ahead ends the game. That the panel shows that count, just then, is only tested.
+- Arrivals are lone carts and trains just as described above. A train's carts pass the flag 6 beats
+  apart, and its requests and the top row stay as they are until the last has passed, apart from the
+  player's drops.
+- An arrival's requests are totals in one way to play the numbers in the preview when it appears. The
+  first has each drop in a brick of its own, each other takes one more drop, and coupled neighbors
+  differ. Playing that way, one number on each beat, and waiting for the flag whenever the row is
+  exact, fills every cart, whatever happened before (src/solvable.stet). That leaves out an arrival
+  that appears just before the third life is lost, and doesn't say that anyone's fingers are fast
+  enough.
+- The hint's count is that of a way to fill all of the arrival's carts from the numbers in the
+  preview, and no way has fewer drops (src/shortest.stet), however they're timed. The hint is due from
+  when the arrival appears until a number leaves the chute. All that time the top row is empty, and
+  playing that way still fills every cart, unless the cart ahead ends the game. That the panel shows
+  that count, just then, is only tested.
 - The preview keeps its order and loses only the number in the chute, and a drop puts that number in
-  the brick under the chute, except in a hurry. Left alone, a cart's first number waits there for 8
-  beats and a later one for 4, unless the cart passes the flag first.
+  the brick under the chute, except in a hurry. Left alone, an arrival's first number waits there for
+  8 beats and a later one for 4, unless the row is swept first. It loses no dot on a beat that begins
+  with the row exact for a cart that has another coupled behind it.
 - A cart can be hurried just when the top row is exact. Otherwise trying changes nothing, and nor
   does a drop between a hurry and the flag. A hurried cart never costs a life, whatever is done
   afterward: it's filled, unless the cart ahead of it ends the game.
 - During a game, only a slide moves the chute, by one brick, and it stops at each end.
-- Each cart is counted once: as filled if it got exactly its request, and otherwise as missed. The
-  game is over at the third miss and no sooner.
+- Each cart is judged once: as filled if it got exactly its request, and otherwise as missed. An
+  arrival costs one life if any of its carts is missed, and never more (src/delivery.stet). The game
+  is over at the third life lost and no sooner.
 - Only a filled cart scores: 10, and 1 for each beat that it was from the flag when it was first
-  hurried. The best score is the highest that a game has ended with.
+  hurried. A train pays 10 more for each cart just when all are filled, with the last. The best score
+  is the highest that a game has ended with.
 - Each filled cart raises the tempo, and a missed one doesn't. An unhurried beat's length is rounded,
   so that it gets shorter each time is proved for the first 1,000 carts, and after that just that it
   gets no longer. A hurried beat's length is at most an ordinary one's, and at most 60 ms.
@@ -81,17 +90,22 @@ The proofs stop at the terminal: they don't cover reading a key, keeping time or
 
 - **Keys:** which action each one stands for, and that it's taken once.
 - **Time:** that the countdown runs just while a game is being played and can be seen, that no key or
-  resize makes a beat last longer, and that a cart has 20 beats. Beats are timed to the microsecond
+  resize makes a beat last longer, and that a game's first cart has 20 beats. Beats are timed to the microsecond
   on a simulated clock, at tempos from 0 to 1,000 filled carts. No test times them on a real one.
 - **The screen:** src/screen.tests plays generated and long games. After each step it reads the
-  bricks, their labels, the chute, the rain, the carts, the panel and the final score off the screen,
-  and compares them with the game, and the hint with a search of its own. Of the colors, it checks
-  those of the carts, of the sums that are bound for them and of the preview's highlight.
+  bricks, their labels, the chute, the rain, the carts and their couplings, the panel, the news and
+  the final score off the screen, and compares them with the game, and the hint with a search of its
+  own. Of the colors, it checks those of the carts, of the sums that are bound for them, of a train's
+  requests in the panel and of the preview's highlight.
 - **The carts' colors:** that in 16 colors, 256 or more, each differs from the one before it, and from
   the green and the red that mean filled and missed.
 - **Chance and difficulty:** that different seeds deal different games, that plans vary from cart to
-  cart, and the counts of filled carts at which requests take more drops.
-- **The built program:** test/run.stet plays it on a terminal, using only what the screen shows.
+  cart, that a train's requests can go down, and the counts of filled carts at which requests take
+  more drops.
+- **Whole games:** src/model.tests plays generated games beside a plain model of the rules, and
+  src/train.tests plays worked examples of trains through the keys and the screen.
+- **The built program:** test/run.stet plays its first two carts on a terminal, using only what the
+  screen shows.
 
 ## What's checked at run time
 The proofs are about calls that return. Counts, such as the number of carts, and the drawing's
