@@ -90,8 +90,9 @@ The proofs stop at the terminal: they don't cover reading a key, keeping time or
 
 - **Keys:** which action each one stands for, and that it's taken once.
 - **Time:** that the countdown runs just while a game is being played and can be seen, that no key or
-  resize makes a beat last longer, and that a game's first cart has 20 beats. Beats are timed to the microsecond
-  on a simulated clock, at tempos from 0 to 1,000 filled carts. No test times them on a real one.
+  resize makes a beat last longer, and that an arrival's first cart has 20 beats. Beats are timed to
+  the microsecond on a simulated clock, at tempos from 0 to 1,000 filled carts. No test times them on
+  a real one.
 - **The screen:** src/screen.tests plays generated and long games. After each step it reads the
   bricks, their labels, the chute, the rain, the carts and their couplings, the panel, the news and
   the final score off the screen, and compares them with the game, and the hint with a search of its
