@@ -1,7 +1,9 @@
 # Notes
 
 ## Open questions
-None.
+- **Should C work during a hurry?** The ticket for clearing doesn't list a hurry among the times when
+  the key does nothing. But any clear would spoil the exact row, and break rule 9. So from a hurry
+  until that cart passes the flag, C does nothing, just like a drop.
 
 ## Rules that must always hold
 1. **The bricks add up.** On every beat, each lower brick becomes exactly the sum of its two parents
@@ -22,10 +24,12 @@ None.
 9. **Enter never costs me a life.** A cart that I hurry is filled, whatever I press afterward, unless
    the cart ahead of it ends the game.
 10. **The hint is true.** Whenever it shows, that many drops of the numbers in the preview can fill
-    the lone cart, or all the carts of the train, and fewer can't.
+    the lone cart, or all the carts of the train, and fewer can't, even with clears.
 11. **I can tell the carts apart.** On a terminal of 16 colors or more, a cart never has the color of
     the one before it.
 12. **A train never costs more than one life,** and pays its bonus only if every cart is filled.
+13. **A clear changes no brick but the top one under the chute.**
+14. **Clearing never gives me a number back,** and never takes one from the chute or the preview.
 
 ## Other rules
 - An arrival is a lone cart or a whole train. A game's 4th, and every third one after it, is a train:
@@ -44,6 +48,8 @@ None.
   in the chute loses no dot, even in a hurry. It can still be discarded or dropped, and an empty
   chute fills as usual.
 - A number that's still in the chute when the top row is swept goes with it.
+- A clear costs no points, beat or dot, and works whether or not the chute has a number. A number that
+  the cleared one had covered doesn't come back. A row that a clear makes exact is like any other.
 - The rain is endless, so numbers that weren't in the preview at first may be used too.
 - The tempo starts at 70 beats a minute, and each filled cart adds 4, with no ceiling.
 - An arrival's first request is made from 1 drop at first, from 2 once 3 carts are filled, from 3 at
@@ -55,16 +61,18 @@ None.
 - The hint shows from when an arrival appears until a number leaves the chute, by a drop, a discard or
   a spill. It's then blank until the next arrival. One that appears just before the third life is lost
   has a hint too, though the game may end before it can be followed.
+- A clear isn't a drop, so a train's hint may count a way that needs one. No request is made with one.
 - After a miss, "one way was" gives that cart's row, from left to right, in a way that has the hint's
-  count of drops. If the miss cost no life, the news says so, and leaves out the five numbers if the
-  line has no room for both.
-- The panel lists all of a train's requests until its last cart passes the flag, and highlights the
-  one that's next.
+  count of drops. That way has a clear only if it saves a drop. If the miss cost no life, the news says
+  so, and leaves out the five numbers if the line has no room for both.
+- The panel lists all of a train's requests, with arrows between them, until its last cart passes the
+  flag, and highlights the one that's next.
 - Enter on a row that isn't exact does nothing, and isn't remembered. There's no way to give up on a
   cart.
 - A hurry is for just the cart that's next to pass the flag. It can't be undone, and its bonus is paid
-  when the cart is filled. Until the flag, the panel shows that bonus without offering Enter, and a
-  drop leaves its number in the chute. Sliding, discarding, spilling and pausing work as usual.
+  when the cart is filled. Until the flag, the panel shows that bonus without offering Enter, a drop
+  leaves its number in the chute, and a clear does nothing. Sliding, discarding, spilling and pausing
+  work as usual.
 - A cart is green or red only once it has been filled or missed, and keeps that verdict until it rolls
   off the left edge. Each game starts the colors and the count of arrivals over.
 - The game waits while the terminal is too small, and no key makes a move. After that, a pause or
