@@ -80,7 +80,7 @@ fn draw_train(edit frame: Frame, y: Int, next: Cart) {
   for place, request in next.order.requests {
     color = color_of_serial(next.serial - next.place + place)
     label = " {request} "
-    if place > 0 { frame.put(x - 1, y, "═", faint) }
+    if place > 0 { frame.put(x - 1, y, "→", faint) }
     frame.put(x, y, label, if place == next.place { on(color) } else { ink(color) })
     x += label.size + 1
   }

@@ -205,7 +205,7 @@ fn expect_train(screen: Screen, state: Game) {
     return
   }
 
-  expect listed.trim() == "TRAIN  {requests.map(request => "{request}").join(" ═ ")}"
+  expect listed.trim() == "TRAIN  {requests.map(request => "{request}").join(" → ")}"
   var at = x + 7
   for place, request in requests {
     is_next = place == state.cart.place

@@ -194,8 +194,8 @@ test "a cart that's filled between two misses doesn't put a second life at stake
 
 test "the panel lists a train's requests, and gives one hint for them all" {
   (pair, trio) = (meeting([36, 45]), meeting([36, 45, 27]))
-  expect pair.screen().contains("TRAIN  36 ═ 45") and Screen.new(pair.frame).hint() == "in 2 drops"
-  expect trio.screen().contains("TRAIN  36 ═ 45 ═ 27")
+  expect pair.screen().contains("TRAIN  36 → 45") and Screen.new(pair.frame).hint() == "in 2 drops"
+  expect trio.screen().contains("TRAIN  36 → 45 → 27")
   expect Screen.new(trio.frame).hint() == "in 3 drops"
 }
 
@@ -212,7 +212,7 @@ test "the panel says to wait while a number is held, and then turns to the next 
   expect screen.large_number_below("THIS CART WANTS") == 45 and screen.hint() is none
   expect screen.below("BEATS TO THE FLAG").ends_with("─ 5")
   expect screen.below("TOP ROW", 2) == "= 36, 9 to go"
-  expect player.screen().contains("TRAIN  36 ═ 45") and not player.screen().contains("wait for")
+  expect player.screen().contains("TRAIN  36 → 45") and not player.screen().contains("wait for")
 }
 
 test "carts are drawn coupled, even in a hurry, and each keeps its verdict" {
