@@ -9,6 +9,12 @@ pub fn game_with_train(requests: [Int], lives_lost: Size = 0) -> Game {
   Game { ..Game.new(3), cart, lives_lost }
 }
 
+// A game that begins with this rain, and an order that was made from that many of its numbers.
+pub fn game_with_order(numbers: Rain, requests: [Int], made_from: DropCount) -> Game {
+  cart = Cart { serial: 0, order: order_for(numbers.preview, requests, made_from) }
+  Game { ..Game.new(1), rain: numbers, cart }
+}
+
 // The part of its order's plan that's played for this cart. A coupled cart's ends with its last
 // drop.
 pub fn moves_for(cart: Cart) -> List<Move> {
@@ -239,9 +245,7 @@ test "whatever came before, the next arrival can be filled" (seed: u64, steps: L
 // The panel's hint for an order that appears with this rain, and was made from that many drops.
 fn hint_for(numbers: Rain, requests: [Int], made_from: DropCount) -> Text? {
   var frame = Frame.new((80, 24))
-  wanted = order_for(numbers.preview, requests, made_from)
-  cart = Cart { ..Game.new(1).cart, order: wanted }
-  panel.draw_order(edit frame, Game { ..Game.new(1), rain: numbers, cart })
+  panel.draw_order(edit frame, game_with_order(numbers, requests, made_from))
   Screen.new(frame).hint()
 }
 

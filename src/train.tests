@@ -1,7 +1,8 @@
-// Trains, as a player meets them. Each appears with the preview 2 6 9 5 3.
+// Trains, as a player meets them. Most appear with the preview 2 6 9 5 3.
 import ./app { playing }
-import ./game { game_with_train, start_distance }
+import ./game { game_with_order, game_with_train, start_distance }
 import ./player { Player }
+import ./rain { Rain }
 import ./reader { Screen }
 
 const at_left_edge = "aaaa "
@@ -175,6 +176,18 @@ test "a train that's left alone costs one life, at its first cart" {
   expect player.state.game.lives_lost == 1
   player.wait_beats(1)
   expect player.state.game.lives_lost == 2
+}
+
+test "a train's later miss shows the shortest way, and not the one that it was made from" {
+  var player = Player.at(playing(game_with_order(Rain.new(53775), [24, 30], made_from: 2)))
+  wanted = player.state.game.cart.order
+  expect wanted.numbers == [3, 2, 6, 1, 1]
+  expect wanted.plan is [:drop(1 | 3), :drop(2), :drop(0 | 4), :discard, :discard]
+  player.expect_on_beat(23, costs: 1)
+  player.expect_on_beat(29)
+  expect ["6×4 + 1×6", "1×6 + 6×4"].any(way => {
+    player.screen().contains("Wanted 30, got 0. No life lost. From 3 2 6 1 1, one way was {way}.")
+  })
 }
 
 test "on the last life, a train's first miss ends the game" {
