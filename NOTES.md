@@ -80,5 +80,6 @@
 - If the machine falls behind by a whole beat or more, one beat comes and the rest are skipped.
 - Space, S and ↓ also start the first game, and Enter also ends a pause. An Enter that starts or
   resumes never hurries too.
+- Ctrl-H clears too, since some terminals send it for Backspace.
 - N deals a different game: the one with the next seed.
 - The best score lasts until the program ends. Nothing is saved.

@@ -5,7 +5,7 @@ import ./triangle { Column, adds_up, has_same_lower_bricks, width }
 pub const lives = 3
 
 pub type Phase = ready | playing | paused | over
-pub type Action = left | right | drop_in | discard | hurry | pause | new_game
+pub type Action = left | right | drop_in | discard | clear | hurry | pause | new_game
 
 pub type App {
   pub readonly phase: Phase = :ready,
@@ -40,9 +40,15 @@ pub fn App.act(edit self, action: Action) {
     identical(@game, old @game) and @seed == old @seed
   }
 
-  // No key but a drop or a discard costs the player a number, in the chute or in the top row.
+  // No key but a drop or a discard takes a number from the chute or the preview, or puts one back.
+  // Of the others, only a clear changes a brick, and then just the top one under the chute.
   claim if old @phase is not :over and action is not :drop_in | :discard {
-    identical(@game.rain, (old @game).rain) and @game.bricks == (old @game).bricks
+    identical(@game.rain, (old @game).rain)
+      and (action is :clear or @game.bricks == (old @game).bricks)
+      and every column in 0..width {
+        brick = @game.bricks.rows[0][column]
+        brick == (old @game).bricks.rows[0][column] or (brick == 0 and column == (old @game).chute)
+      }
   }
 
   claim @phase == phase_after(old @phase, action) and @best == old @best
@@ -55,6 +61,7 @@ pub fn App.act(edit self, action: Action) {
       :right => if Column.of(@game.chute + 1) is some(column) { @game.slide_to(column) }
       :drop_in => @game.drop_in()
       :discard => @game.discard()
+      :clear => @game.clear()
       :hurry => @game.hurry()
       :pause => @phase = :paused
       :new_game => {}
@@ -102,6 +109,7 @@ fn after_action(take game: Game, action: Action) -> Game {
     :right => game.slide_to(min(game.chute + 1, width - 1))
     :drop_in => game.drop_in()
     :discard => game.discard()
+    :clear => game.clear()
     :hurry => game.hurry()
     :pause | :new_game => {}
   }

@@ -165,6 +165,23 @@ pub fn Game.discard(edit self) {
   _ = @rain.empty_chute()
 }
 
+// Empties the top brick under the chute. A hurried row takes no clears, since any would spoil it.
+pub fn Game.clear(edit self) {
+  // The chute, the preview, the carts and the score stay as they are.
+  claim identical(self, Game { ..old self, bricks: @bricks })
+  claim has_same_lower_bricks(@bricks, old @bricks)
+  claim every column in 0..width {
+    @bricks.rows[0][column]
+      == if column == @chute and @cart.beats_saved is none {
+        0
+      } else {
+        (old @bricks).rows[0][column]
+      }
+  }
+
+  if not @is_hurrying() { @bricks.clear(@chute) }
+}
+
 // If the top row is exact, makes the beats race until this cart has passed the flag. None is
 // skipped, so the sums and the carts stay in step.
 pub fn Game.hurry(edit self) {

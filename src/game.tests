@@ -216,13 +216,14 @@ test "a cart with an empty row can't be hurried, and scores nothing" {
   expect game.lives_lost == 1 and game.score == 0
 }
 
-type Step = slide(Column) | drop_in | discard | hurry | wait(Column)
+type Step = slide(Column) | drop_in | discard | clear | hurry | wait(Column)
 
 fn Game.take_step(edit self, step: Step) {
   match step {
     :slide(column) => @slide_to(column)
     :drop_in => @drop_in()
     :discard => @discard()
+    :clear => @clear()
     :hurry => @hurry()
     :wait(beats) => @wait(beats + 1)
   }

@@ -64,6 +64,19 @@ test "Space can't spoil a hurried row, and leaves the number in the chute" {
   player.expect_filled(score: 27)
 }
 
+test "C can't spoil a hurried row" {
+  var player = with_exact_row()
+  player.press("\r")
+  while player.state.game.cart.serial == 0 {
+    before = player.screen()
+    player.press("c")
+    expect player.state.game.bricks.rows[0] == [0, 0, 6, 0, 0] and player.screen() == before
+    player.expect_beat_after(60ms)
+  }
+
+  player.expect_filled(score: 27)
+}
+
 test "Enter doesn't hurry a row that was exact and now has too much" {
   var player = with_exact_row()
   player.wait_beats(1)

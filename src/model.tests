@@ -109,6 +109,16 @@ fn Pair.play(edit self, move: Move) {
   @compare()
 }
 
+fn Pair.clear(edit self, column: Column) {
+  before = @game
+  @game.slide_to(column)
+  @game.clear()
+  if @model.carts[@model.next_cart()].beats_saved is none { @model.top[column] = 0 }
+  expect @game.rain.preview == before.rain.preview
+  expect @game.bricks.rows[1..] == before.bricks.rows[1..]
+  @compare()
+}
+
 fn Pair.hurry(edit self) {
   @game.hurry()
   (at, total, beat) = (@model.next_cart(), @model.total(), @model.beat)
@@ -120,7 +130,7 @@ fn Pair.hurry(edit self) {
   @compare()
 }
 
-type Step = play(Move) | hurry | wait(Column)
+type Step = play(Move) | clear(Column) | hurry | wait(Column)
 
 // What's done for one cart. Most begin by following the plan, since chance seldom makes a row
 // exact.
@@ -141,6 +151,7 @@ test "the game agrees with a plain model of its rules" (seed: u64, turns: [Turn;
     for step in turn.steps {
       match step else continue {
         :play(move) => pair.play(move)
+        :clear(column) => pair.clear(column)
         :hurry => pair.hurry()
         :wait(beats) => for _ in 0..=min(beats, pair.game.cart.distance - 4) { pair.beat() }
       }

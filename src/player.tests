@@ -12,6 +12,7 @@ pub table Stroke | keys: Str {
   right          | "d"
   drop_in        | " "
   discard        | "x"
+  clear          | "c"
   hurry          | "\r"
   pause          | "p"
   new_game       | "n"

@@ -84,6 +84,41 @@ test "nothing is held for a row that isn't exact, and only a train's first numbe
   expect dots[19..] == [4, 3, 2, 1, 0, 4, 3, 2, 1, 0, 4, 3, 0, 8]
 }
 
+test "a held number loses its dots again once a clear has spoiled the row" {
+  var player = opened([36, 45])
+  player.wait_until(10)
+  expect player.screen().contains("Held") and player.screen().contains("36 → 45")
+  player.press("c")
+  expect not player.screen().contains("Held") and player.chute() == (9, 4)
+  for dots in [3, 2, 1] {
+    player.wait_beats(1)
+    expect player.chute() == (9, dots)
+  }
+
+  player.wait_beats(1)
+  expect player.beats_passed() == 14 and player.chute() is none
+}
+
+test "a row that a clear makes exact holds the number in the chute" {
+  var player = meeting([36, 45])
+  for keys in [at_left_edge, in_middle, "", "aac"] {
+    player.wait_beats(1)
+    player.press(keys)
+  }
+
+  player.wait_until(19)
+  expect player.screen().contains("Held") and player.chute() == (9, 3)
+}
+
+test "a clear works again once a hurried cart has passed the flag, and that cart is filled" {
+  var player = opened([36, 45])
+  player.press("\r")
+  player.wait_until(20)
+  player.press("c")
+  expect player.top_row() == [0; 5]
+  player.expect_on_beat(23, pays: 27)
+}
+
 test "nothing is held for a train's last cart" {
   var player = opened([36, 45])
   player.wait_beats(18)

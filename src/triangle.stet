@@ -47,6 +47,15 @@ pub fn Triangle.place(edit self, column: Column, number: Digit) {
   @rows[0][column] = number
 }
 
+pub fn Triangle.clear(edit self, column: Column) {
+  claim has_same_lower_bricks(self, old self)
+  claim every other in 0..width {
+    @rows[0][other] == if other == column { 0 } else { (old @rows)[0][other] }
+  }
+
+  @rows[0][column] = 0
+}
+
 pub fn Triangle.sweep_top(edit self) {
   claim has_same_lower_bricks(self, old self)
   claim @rows[0] == [0; width]

@@ -13,6 +13,7 @@ table action_for(key: Key) -> Action? {
   :right or :char('d')              => :right
   :down or :char('s') or :char(' ') => :drop_in
   :up or :char('w') or :char('x')   => :discard
+  :backspace or :char('c')          => :clear
   :enter                            => :hurry
   :escape or :char('p')             => :pause
   :char('n')                        => :new_game
@@ -51,8 +52,13 @@ pub fn show(edit state: App, edit countdown: Countdown) {
 
 fn take_keys(edit state: App, is_visible: Bool) {
   ui.intercept_keys(event => {
-    :key(typed, :plain) = event else return false
-    key: Key = if typed is :char(letter) { :char(letter.lower_ascii()) } else { typed }
+    key: Key = match event {
+      :key(:char(letter), :plain) => :char(letter.lower_ascii())
+      :key(typed, :plain) => typed
+      :key(:char('h'), :ctrl) => :backspace  // Some terminals send this for Backspace.
+      else => return false
+    }
+
     if key is :char('q') {
       ui.quit()
     } else if is_visible {

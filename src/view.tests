@@ -134,7 +134,7 @@ test "a move doesn't delay the beat" {
   var player = started(1)
   player.wait_beats(1)
   player.wait(500ms)
-  player.press(each("a", "d", " ", "x", "n"))
+  player.press(each("a", "d", " ", "x", "c", "n"))
   player.expect_beat_after(1m / 70 - 500ms)
 }
 

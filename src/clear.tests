@@ -1,0 +1,123 @@
+// What C and Backspace do, as a player sees it. Seed 3 begins with 2 6 9 5 3 and a cart for 36.
+import ./player { Player, started }
+import ./reader { Screen }
+
+const backspace = "\x7f"
+
+// Presses each of these after a beat of its own.
+fn Player.play(edit self, turns: [Str]) {
+  for keys in turns {
+    @wait_beats(1)
+    @press(keys)
+  }
+}
+
+fn after(turns: [Str]) -> Player {
+  var player = started(3)
+  player.play(turns)
+  player
+}
+
+// Discards the 2 after beat 1, and drops the 6 in the middle after beat 2.
+fn opened() -> Player { after(["x", " "]) }
+
+fn Player.row(self, row: Int) -> List<Int> { copy @state.game.bricks.rows[row][..5 - row] }
+
+// The number in the chute, and its dots.
+fn Player.chute(self) -> (Int, Int)? { (try @state.game.rain.in_chute(), @screen().count("•")) }
+
+// The 2 is at the left edge and the 6 in the middle, until the 2 is cleared after beat 3.
+fn made_exact_by_a_clear() -> Player {
+  var player = after(["aa ", "dd "])
+  expect player.screen().contains("= 38, 2 too many")
+  player.play(["aac"])
+  expect player.screen().contains("= 36 ✓ Enter for +16") and player.chute() == (9, 4)
+  player
+}
+
+test "a row that a clear makes exact fills the cart" {
+  var player = made_exact_by_a_clear()
+  player.wait_beats(19)
+  expect player.state.game.score == 0
+  player.wait_beats(1)
+  expect player.screen().contains("♥ ♥ ♥    Score 10 ")
+}
+
+test "a row that a clear makes exact can be hurried" {
+  var player = made_exact_by_a_clear()
+  player.press("\r")
+  for _ in 4..=20 { player.expect_beat_after(60ms) }
+  player.wait_beats(3)
+  expect player.screen().contains("♥ ♥ ♥    Score 26 ")
+}
+
+test "sums that have left the top row tumble on after a clear" {
+  // Terminals send either of these for Backspace.
+  var player = after([" ", each(backspace, "\x08")])
+  expect player.row(0) == [0, 0, 0, 0, 0] and player.row(1) == [0, 2, 2, 0]
+  player.wait_beats(1)
+  expect player.row(1) == [0, 0, 0, 0] and player.row(2) == [2, 4, 2]
+}
+
+test "a number that's cleared at once is gone, and the hint stays away" {
+  var player = after([" c"])
+  expect player.chute() is none and player.state.game.rain.preview[..4] == [6, 9, 5, 3]
+  for _ in 0..6 {
+    expect player.state.game.bricks.rows == [[0; 5]; 5] and Screen.new(player.frame).hint() is none
+    player.wait_beats(1)
+  }
+}
+
+test "a clear doesn't bring back a covered number" {
+  expect after([" ", " C"]).row(0) == [0, 0, 0, 0, 0]
+}
+
+test "a clear at the flag counts, and one that's a beat later doesn't" {
+  (beat, received, hearts) = each((19, 0, "♥ ♥ ♡"), (20, 36, "♥ ♥ ♥"))
+  var player = opened()
+  player.wait_beats(beat - 2)
+  player.press("c")
+  player.wait_beats(22 - beat)
+  expect player.state.game.deliveries.latest() is none
+  player.wait_beats(1)
+  expect player.state.game.deliveries.latest()?.received == received
+  expect player.screen().contains(hearts)
+}
+
+test "a clear does nothing over an empty brick, or in a pause" {
+  var player = after([""])
+  before = player.screen()
+  player.press("c")
+  expect player.screen() == before and player.chute() == (2, 8)
+  expect Screen.new(player.frame).hint() == "in 1 drop"
+  player.press("x")
+  player.play([" "])
+  player.press(each("pcp", "p{backspace}p", "ac"))
+  expect player.state.phase is :playing and player.row(0) == [0, 0, 6, 0, 0]
+}
+
+test "a clear does nothing before the start" {
+  var player = Player.new(3)
+  before = player.screen()
+  player.press(each("c", backspace))
+  expect player.screen() == before
+}
+
+test "a clear does nothing after the game is over" {
+  var player = started(3)
+  player.wait_beats(60)
+  player.play([" "])
+  player.wait_beats(2)
+  expect player.state.phase is :over and player.row(0)[2] > 0
+  before = player.screen()
+  player.press(each("c", backspace))
+  expect player.screen() == before
+}
+
+test "a clear does nothing while the terminal is too small" {
+  var player = opened()
+  player.resize((79, 24))
+  player.press(each("c", backspace))
+  player.resize((80, 24))
+  expect player.row(0) == [0, 0, 6, 0, 0]
+}
