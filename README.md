@@ -15,7 +15,8 @@ It needs a UTF-8 terminal of at least 80 by 24.
 | ← → or A D | Slides the chute |
 | ↓, Space or S | Drops the chute's number into the brick below, replacing any that's there |
 | ↑, X or W | Discards it. If you do neither, it spills when its dots run out |
-| Enter | Starts, and then hurries the next cart to the flag, for a point for each beat saved. Only an exact row can be hurried, and it then takes no more drops |
+| C or Backspace | Clears the top brick under the chute, at no cost. Its number is gone, and one that it had covered doesn't come back |
+| Enter | Starts, and then hurries the next cart to the flag, for a point for each beat saved. Only an exact row can be hurried, and it then takes no more drops or clears |
 | P or Esc | Pauses, and shows the instructions |
 | N | Starts a new game when one is over |
 | Q | Quits |

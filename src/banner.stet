@@ -9,11 +9,12 @@ const keys_y = paint.rows - 1
 
 const instructions = """
   Numbers rain into your chute. Drop each into a top brick, or discard it.
+  C or Backspace clears the top brick under the chute. Its number is then gone.
   Every brick adds the two above it, one beat late, so the middle counts most.
 
   Make the top row worth what the cart wants before the cart passes the flag.
   The row is then swept, and its sums tumble down just in time to meet the cart.
-  Only an exact row can be hurried with Enter. It then takes no more drops.
+  Only an exact row can be hurried with Enter. It then takes no drop or clear.
   Each exact cart speeds up the beat. A miss costs one of your three lives.
 
   Carts in a train share one row, which is swept only after the last of them.
@@ -35,6 +36,7 @@ table Control | keys: Str | purpose: Str {
   slide       | "← →"     | "slide"
   drop_in     | "↓ Space" | "drop in"
   discard     | "↑ X"     | "discard"
+  clear       | "C"       | "clear"
   hurry       | "Enter"   | "hurry"
   pause       | "P"       | "pause"
   quit        | "Q"       | "quit"
@@ -45,11 +47,11 @@ pub fn draw_instructions(edit frame: Frame, prompt: Str) {
   centered(edit frame, middle, 0, "   T H E   A D D I N G   A V A L A N C H E   ", on(paint.accent))
   for row, line in instructions.lines() { frame.put(1, 2 + row, line, plain) }
   for row, line in example {
-    centered(edit frame, middle, 14 + row, line, if row == 0 { faint } else { ink(paint.accent) })
+    centered(edit frame, middle, 15 + row, line, if row == 0 { faint } else { ink(paint.accent) })
   }
 
-  frame.put(middle + 5, 19, "5×1 + 3×6 = 23", plain)
-  centered(edit frame, middle, 21, prompt, strong)
+  frame.put(middle + 5, 20, "5×1 + 3×6 = 23", plain)
+  centered(edit frame, middle, 22, prompt, strong)
 }
 
 pub fn draw_keys(edit frame: Frame) {
@@ -58,7 +60,7 @@ pub fn draw_keys(edit frame: Frame) {
     frame.put(x, keys_y, control.keys, strong)
     x += control.keys.char_count() + 1
     frame.put(x, keys_y, control.purpose, faint)
-    x += control.purpose.char_count() + 3
+    x += control.purpose.char_count() + 2
   }
 }
 

@@ -17,12 +17,13 @@ test "the line of keys names the ones in README.md" {
   var frame = Frame.new((paint.columns, paint.rows))
   draw_keys(edit frame)
   expect frame.text().trim()
-    == "← → slide   ↓ Space drop in   ↑ X discard   Enter hurry   P pause   Q quit"
+    == "← → slide  ↓ Space drop in  ↑ X discard  C clear  Enter hurry  P pause  Q quit"
 }
 
-test "the instructions explain hurrying and trains, and no line is cut or covered" {
+test "the instructions explain clearing, hurrying and trains, and no line is cut or covered" {
   var frame = Frame.new((paint.columns, paint.rows))
   draw_instructions(edit frame, "Press Enter to start.")
+  expect frame.text().contains("C or Backspace clears the top brick")
   expect frame.text().contains("Only an exact row can be hurried")
   expect frame.text().contains("Carts in a train share one row")
   expect frame.text().contains("[23]   5×1 + 3×6 = 23")
