@@ -78,41 +78,7 @@ fn column_without(number: Digit, top: Row, edit rng: Rng) -> Column {
   columns.first_where(column => top[column] != number) else panic("one brick is still empty")
 }
 
-// The row that fills the cart at `place`, for a player who follows the plan, and waits for the flag
-// whenever the row is exact. It's none if the plan doesn't fill that cart and those ahead of it.
-pub fn Order.row_for(self, place: Size, plan: Plan) -> Row? {
-  require place < @requests.size
-  claim (result is not none) == (filled_after(plan, @numbers, @requests, preview_size) > place)
-  claim if result is some(top) { worth(top) == @requests[place] }
-
-  var top = [0; width], filled = 0
-  for at, move in plan {
-    invariant every column in 0..width { top[column] == brick_after(plan, @numbers, at, column) }
-    invariant filled == filled_after(plan, @numbers, @requests, at) and filled <= place
-
-    if move is :drop(column) { top[column] = @numbers[at] }
-    if total_of(top) == @requests[filled] {
-      if filled == place { return top }
-      filled += 1
-    }
-  }
-
-  none
-}
-
-pub fn Order.is_filled_by(self, plan: Plan) -> Bool {
-  claim result == fills(plan, self)
-
-  @row_for(@requests.size - 1, plan) is not none
-}
-
-pub fn drops_in(plan: Plan) -> Int {
-  claim result + plan.count(move => move is :discard) == preview_size
-
-  plan.count(move => move is :drop(_))
-}
-
-fn total_of(top: Row) -> Int {
+pub fn total_of(top: Row) -> Int {
   proved require every number in top { 0 <= number <= 9 }
   claim result == worth(top)
 
@@ -195,7 +161,7 @@ spec fn top_total_after(plan: Plan, numbers: Preview, moves: Int) -> Int {
     + brick_after(plan, numbers, moves, 4)
 }
 
-spec fn worth(top: Row) -> Int { top[0] + 4 * top[1] + 6 * top[2] + 4 * top[3] + top[4] }
+pub spec fn worth(top: Row) -> Int { top[0] + 4 * top[1] + 6 * top[2] + 4 * top[3] + top[4] }
 
 // How many carts the plan's first `moves` moves fill, if the player waits for the flag whenever the
 // row is exact.
@@ -206,21 +172,4 @@ pub spec fn filled_after(plan: Plan, numbers: Preview, requests: [Int], moves: I
   before = filled_after(plan, numbers, requests, moves - 1)
   is_exact = requests.get(before) == top_total_after(plan, numbers, moves)
   if is_exact { before + 1 } else { before }
-}
-
-pub spec fn fills(plan: Plan, wanted: Order) -> Bool {
-  filled_after(plan, wanted.numbers, wanted.requests, preview_size) == wanted.requests.size
-}
-
-// The hint is the least among plans that wait as soon as the row is exact. That leaves out no way
-// to fill the carts: whichever moves they pass the flag after, such waiting would fill them too.
-pub proof fn any_timing_counts(plan: Plan, wanted: Order, moves_by_flag: [Int]) {
-  require moves_by_flag.size == wanted.requests.size
-  require every place in 1..moves_by_flag.size { moves_by_flag[place - 1] <= moves_by_flag[place] }
-  require every place, moves in moves_by_flag {
-    0 <= moves <= preview_size
-      and top_total_after(plan, wanted.numbers, moves) == wanted.requests[place]
-  }
-
-  claim fills(plan, wanted)
 }

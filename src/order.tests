@@ -1,4 +1,5 @@
 import ./triangle { Triangle, depth }
+import ./way { planned_way, row_for }
 
 // Draws orders until one has these requests.
 pub fn order_for(numbers: Preview, requests: [Int], made_from: DropCount = 1) -> Order {
@@ -49,7 +50,8 @@ test "each later cart of a train takes one more drop, and asks for a new total" 
     }
 
     expect order.requests.size == cart_count and order.requests == totals[drop_count - 1..]
-    expect order.is_filled_by(order.plan)
+    way = planned_way(order)
+    for place, request in order.requests { expect total_of(row_for(way, order, place)) == request }
   }
 }
 
@@ -61,15 +63,4 @@ test "a later drop may go in any brick, so requests sometimes go down" {
   }
 
   expect after_36 == Set.of([6, 37, 40])
-}
-
-test "a plan has to fill the carts in their order" {
-  order = order_for([2, 6, 9, 5, 3], [36, 45, 27])
-  plan: Plan = [:discard, :drop(2), :drop(0), :discard, :drop(2)]
-  expect order.row_for(0, plan) == [0, 0, 6, 0, 0]
-  expect order.row_for(1, plan) == [9, 0, 6, 0, 0]
-  expect order.row_for(2, plan) == [9, 0, 3, 0, 0]
-
-  // This makes 45 and then 27, but never 36.
-  expect order.row_for(each(0..3), [:drop(0), :drop(2), :drop(0), :discard, :drop(2)]) is none
 }

@@ -3,11 +3,11 @@ import extra/tui { Frame, Style }
 import ./app { App, lives }
 import ./delivery { Delivery }
 import ./game { Cart, Game, flag_distance, start_distance }
-import ./order { drops_in }
 import ./pace
 import ./paint { color_of, color_of_serial, faint, ink, on, plain, strong }
-import ./shortest { shortest_plan }
+import ./shortest { shortest_way }
 import ./triangle { Row, weight, width }
+import ./way { drops_in, row_for }
 
 pub const left = 52
 const news_y = 22
@@ -48,7 +48,7 @@ pub fn draw_order(edit frame: Frame, state: Game) {
   frame.put(left, 2, "THIS CART WANTS", faint)
   draw_large(edit frame, 3, state.cart.request(), ink(color))
   if state.rain.is_fresh {
-    drops = drops_in(shortest_plan(state.cart.order))
+    drops = drops_in(shortest_way(state.cart.order))
     frame.put(left + 13, 4, "can be done", faint)
     frame.put(left + 13, 5, "in {drops.with_noun("drop", "drops")}", faint)
   }
@@ -127,7 +127,7 @@ pub fn draw_news(edit frame: Frame, made: Delivery) {
 // This shows how the cart could have been filled in the hint's count of drops.
 fn news_of_miss(made: Delivery) -> Text {
   wanted = made.cart.order
-  row = wanted.row_for(made.cart.place, shortest_plan(wanted)) else panic("a plan fills each cart")
+  row = row_for(shortest_way(wanted), wanted, made.cart.place)
   way = "one way was {as_sum(row)}."
   outcome = "Wanted {made.cart.request()}, got {made.received}."
   cost = if made.costs_life() { "" } else { " No life lost." }

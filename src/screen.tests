@@ -1,11 +1,15 @@
 // Plays through the view, and after each step compares what a player would read with the state.
+import random
 import extra/tui { Color }
 import ./app { App, playing }
 import ./delivery { Delivery }
-import ./game { Cart, Game, game_with_train, moves_for, start_distance, turn_beats }
-import ./order { Move }
+import ./game {
+  Cart, Game, game_with_order, game_with_train, moves_for, start_distance, turn_beats,
+}
+import ./order { Move, Order }
 import ./paint
 import ./player { Player, Stroke, after_filling, keys_for, started }
+import ./rain { Rain }
 import ./reader { Screen }
 import ./triangle { Digit }
 
@@ -231,11 +235,15 @@ fn fewest_drops(requests: [Int], numbers: [Digit]) -> Int {
   panic("{requests} can't be made from {numbers}")
 }
 
-// Tries every way to meet the requests in turn, by dropping that many of the numbers into this row.
+// Tries every way to meet the requests in turn, by dropping that many of the numbers into this row,
+// and clearing any bricks between one cart and the next.
 fn can_fill(requests: [Int], drops: Int, numbers: [Digit], top: [Int; 5]) -> Bool {
   request = requests.first() else return drops == 0
   total = top[0] + 4 * top[1] + 6 * top[2] + 4 * top[3] + top[4]
-  if total == request and can_fill(requests[1..], drops, numbers, top) { return true }
+  if total == request {
+    if after_clears(top).any(row => can_fill(requests[1..], drops, numbers, row)) { return true }
+  }
+
   if drops == 0 or drops > numbers.size { return false }
   for column in 0..5 {
     var after = top
@@ -244,6 +252,20 @@ fn can_fill(requests: [Int], drops: Int, numbers: [Digit], top: [Int; 5]) -> Boo
   }
 
   can_fill(requests, drops, numbers[1..], top)
+}
+
+// Every row that clears can leave of this one, including itself.
+fn after_clears(top: [Int; 5]) -> List<[Int; 5]> {
+  var rows: List<[Int; 5]> = [top]
+  for column in 0..5 {
+    if top[column] == 0 { continue }
+
+    var cleared = copy rows
+    for edit row in cleared { row[column] = 0 }
+    rows.append(cleared)
+  }
+
+  rows
 }
 
 // Counts the beats that leave the top row to this cart, by letting them pass.
@@ -318,6 +340,13 @@ test "the screen is true whatever the player does with a train" (steps: List<Ste
   var player = Player.at(playing(game_with_train([36, 45, 27][..each(2, 3)])))
   opening: List<Step> = [:play(:discard), :play(:drop(2)), :wait(12)]
   for step in opening + steps { player.take_step(step) }
+}
+
+test "the hint of any train counts a way that may have clears" (rain_seed: u64, seed: u64) {
+  var rng = random.new(seed)
+  (numbers, drops) = (Rain.new(rain_seed), each(2, 3))
+  requests = Order.new(numbers.preview, drops, edit rng, cart_count: each(2, 3)).requests
+  expect_true_screen(Player.at(playing(game_with_order(numbers, requests, drops))))
 }
 
 test "the screen is true all through a long game, and a worse one after it" {

@@ -1,45 +1,62 @@
 // Finds the fewest drops that fill all of an order's carts, which may be fewer than it was made
-// from.
+// from. A clear isn't a drop, so in a train it can save one.
 must only panic explicitly
 
-import ./order { Move, Order, Plan, drops_in, fills }
+import ./order { Order }
 import ./rain { preview_size }
+import ./triangle { width }
+import ./way { Progress, Step, Way, drops_in, fills, planned_way }
 
-const moves: [Move; 6] = [:discard, :drop(0), :drop(1), :drop(2), :drop(3), :drop(4)]
+const number_steps: [Step; 6] = [:discard, :drop(0), :drop(1), :drop(2), :drop(3), :drop(4)]
 
-pub fn shortest_plan(wanted: Order) -> Plan {
+pub fn shortest_way(wanted: Order) -> Way {
   claim fills(result, wanted)
-  claim every plan: Plan {
-    if fills(plan, wanted) { drops_in(result) <= drops_in(plan) }
+  claim every way: Way {
+    if fills(way, wanted) { drops_in(result) <= drops_in(way) }
   }
 
-  var best = wanted.plan
-  shorten(edit best, wanted, [:discard; preview_size], 0)
-  best
-}
-
-// Looks for a shorter plan than `best` among those that have the moves of `start` before `place`.
-fn shorten(edit best: Plan, wanted: Order, start: Plan, place: Int) {
-  proved require 0 <= place <= preview_size
-  proved require every later in place..preview_size { start[later] is :discard }
-  proved require fills(best, wanted)
-  claim fills(best, wanted) and drops_in(best) <= drops_in(old best)
-  claim every plan: Plan {
-    if is_answer_from(plan, wanted, start, place) { drops_in(best) <= drops_in(plan) }
-  }
-
-  if drops_in(start) >= drops_in(best) { return }
-  if wanted.is_filled_by(start) {
-    best = start
-  } else if place < preview_size {
-    for move in moves {
-      var longer = start
-      longer[place] = move
-      shorten(edit best, wanted, longer, place + 1)
+  planned = planned_way(wanted)
+  for drops in 1..drops_in(planned) {
+    if search(wanted, Progress {}, drops, may_clear: true) is some(way) {
+      // A way that needs no clear is plainer.
+      return search(wanted, Progress {}, drops, may_clear: false) else way
     }
   }
+
+  planned
 }
 
-spec fn is_answer_from(plan: Plan, wanted: Order, start: Plan, place: Int) -> Bool {
-  fills(plan, wanted) and every at in 0..preview_size { at >= place or plan[at] == start[at] }
+// Looks for a way on from `at` that has at most this many drops. It tries clears only just after a
+// flag, from left to right, and `clear_from` is the first brick that's still to be tried.
+fn search(
+  wanted: Order,
+  at: Progress,
+  drops: Size,
+  may_clear: Bool,
+  clear_from: Size = width,
+) -> Way? {
+  if at.filled == wanted.requests.size { return [] }
+
+  if at.is_exact(wanted) {
+    next = at.after(:wait_for_flag, wanted.numbers)
+    rest = search(wanted, next, drops, may_clear, if may_clear { 0 } else { width })
+    if rest is some(steps) { return [:wait_for_flag] + steps }
+  }
+
+  for step in number_steps {
+    drops_left = if step is :discard { drops } else { drops - 1 }
+    if at.used == preview_size or drops_left < 0 { break }
+
+    rest = search(wanted, at.after(step, wanted.numbers), drops_left, may_clear)
+    if rest is some(steps) { return [step] + steps }
+  }
+
+  for column in clear_from..width {
+    if at.top[column] == 0 { continue }
+
+    rest = search(wanted, at.after(:clear(column), wanted.numbers), drops, may_clear, column + 1)
+    if rest is some(steps) { return [:clear(column)] + steps }
+  }
+
+  none
 }

@@ -1,19 +1,18 @@
 // The proofs that no cart or train asks the impossible, and that the hint can be followed. They
-// play a plan with nothing but the player's actions and the beat. The program never runs them.
+// play a way with nothing but the player's actions and the beat. The program never runs them.
 import ./app { App, lives }
 import ./game { Cart, Game, flag_distance, start_distance }
-import ./order { Plan, brick_after, filled_after, fills }
-import ./rain { preview_size }
-import ./shortest { shortest_plan }
-import ./triangle { Column, bound_for_tip, width }
+import ./shortest { shortest_way }
+import ./triangle { Column, bound_for_tip }
+import ./way { Way, fills, planned_way }
 
 pub fn plan_fills_every_cart(edit state: App) {
   require can_go_on(state) and state.game.cart.distance == start_distance
   claim has_filled_arrival(state.game, old state.game)
   claim terminates
 
-  plan = state.game.cart.order.plan
-  play_plan(edit state, plan)
+  way = planned_way(state.game.cart.order)
+  play_way(edit state, way)
   wait_for_tip(edit state)
 }
 
@@ -22,8 +21,8 @@ pub fn hint_fills_every_cart(edit state: App) {
   require can_go_on(state) and state.game.rain.is_fresh
   claim has_filled_arrival(state.game, old state.game)
 
-  plan = shortest_plan(state.game.cart.order)
-  play_plan(edit state, plan)
+  way = shortest_way(state.game.cart.order)
+  play_way(edit state, way)
   wait_for_tip(edit state)
 }
 
@@ -50,40 +49,34 @@ fn certain_losses(state: Game) -> Int {
   state.lives_lost + if is_lost { 1 } else { 0 }
 }
 
-// Plays one number on each beat, and waits for the flag whenever the row is exact. It stops when
-// the row is exact for the last cart.
-fn play_plan(edit state: App, plan: Plan) {
+// Plays one number on each beat, and takes no time over a clear. It stops when the row is exact for
+// the last cart.
+fn play_way(edit state: App, way: Way) {
   proved require can_go_on(state) and state.game.rain.is_fresh
-  proved require fills(plan, state.game.cart.order)
+  proved require fills(way, state.game.cart.order)
   claim is_on_course(state, old state) and state.game.cart.is_last()
   claim bound_for_tip(state.game.bricks, 0) == state.game.cart.request()
 
-  spec wanted = state.game.cart.order
-  for place, move in plan {
-    invariant is_on_course(state, old state) and state.game.cart.beats_saved is none
-    invariant state.game.cart.place == filled_after(plan, wanted.numbers, wanted.requests, place)
-    invariant state.game.cart.distance >= flag_distance + preview_size - place
-    invariant every later in place..preview_size {
-      state.game.rain.preview[later - place] == wanted.numbers[later]
+  for step in way {
+    if step is :drop(_) | :discard and state.game.rain.in_chute() is none {
+      beat_on_course(edit state)
     }
 
-    invariant every column in 0..width {
-      state.game.bricks.rows[0][column] == brick_after(plan, wanted.numbers, place, column)
-    }
-
-    if state.game.rain.in_chute() is none { beat_on_course(edit state) }
-    match move {
+    match step {
       :drop(column) => {
         slide_to(edit state, column)
         state.act(:drop_in)
       }
       :discard => state.act(:discard)
-    }
-
-    if state.game.bricks.top_total() == state.game.cart.request() {
-      if state.game.cart.is_last() { return }
-      wait_for_flag(edit state)
-      beat_on_course(edit state)
+      :clear(column) => {
+        slide_to(edit state, column)
+        state.act(:clear)
+      }
+      :wait_for_flag => {
+        if state.game.cart.is_last() { return }
+        wait_for_flag(edit state)
+        beat_on_course(edit state)
+      }
     }
   }
 }

@@ -247,6 +247,34 @@ test "the panel lists a train's requests, and gives one hint for them all" {
   expect Screen.new(trio.frame).hint() == "in 3 drops"
 }
 
+// It's made from 3 drops. But 3×4 + 2×6 is 24, and clearing either of those leaves 12.
+fn meeting_24_and_12() -> Player {
+  Player.at(playing(game_with_order(Rain.new(53775), [24, 12], made_from: 2)))
+}
+
+test "the hint counts a way in which a clear saves a drop, and that way fills the train" {
+  var player = meeting_24_and_12()
+  expect player.state.game.rain.preview == [3, 2, 6, 1, 1]
+  expect Screen.new(player.frame).hint() == "in 2 drops"
+  for keys in ["a ", in_middle] {
+    player.wait_beats(1)
+    player.press(keys)
+  }
+
+  player.wait_until(20)
+  player.press("c")
+  player.expect_on_beat(23, pays: 10)
+  player.expect_on_beat(29, pays: 30)
+}
+
+test "after a miss, the news gives the rows of a way in which a clear saves a drop" {
+  var player = meeting_24_and_12()
+  player.wait_until(23)
+  expect player.screen().contains("Wanted 24, got 0. From 3 2 6 1 1, one way was 3×4 + 2×6.")
+  player.wait_until(29)
+  expect ["2×6", "3×4"].any(way => player.screen().contains("one way was {way}."))
+}
+
 test "the panel says to wait while a number is held, and then turns to the next cart" {
   var player = opened([36, 45])
   expect not player.screen().contains("wait for the flag")
