@@ -5,7 +5,9 @@ must only panic explicitly
 import ./order { Order }
 import ./rain { preview_size }
 import ./triangle { width }
-import ./way { Progress, Step, Way, drops_in, fills, planned_way }
+import ./way {
+  Progress, Step, Way, drops_in, fills, fills_from, is_legal, planned_way, progress_after,
+}
 
 const number_steps: [Step; 6] = [:discard, :drop(0), :drop(1), :drop(2), :drop(3), :drop(4)]
 
@@ -16,10 +18,20 @@ pub fn shortest_way(wanted: Order) -> Way {
   }
 
   planned = planned_way(wanted)
-  for drops in 1..drops_in(planned) {
+  for drops in 0..drops_in(planned) {
+    invariant every way: Way {
+      if fills(way, wanted) { drops_in(way) >= drops }
+    }
+
     if search(wanted, Progress {}, drops, may_clear: true) is some(way) {
       // A way that needs no clear is plainer.
       return search(wanted, Progress {}, drops, may_clear: false) else way
+    }
+
+    prove every way: Way {
+      if fills(way, wanted) { drops_in(way) > drops }
+    } by {
+      search_covers(way, wanted, Progress {}, Progress {}, drops, width)
     }
   }
 
@@ -35,10 +47,13 @@ fn search(
   may_clear: Bool,
   clear_from: Size = width,
 ) -> Way? {
-  if at.filled == wanted.requests.size { return [] }
+  claim if result is some(way) { fills_from(way, wanted, at) and drops_in(way) <= drops }
+  claim if result is none and may_clear { not can_fill(wanted, at, drops, clear_from) }
+
+  if at.filled >= wanted.requests.size { return [] }
 
   if at.is_exact(wanted) {
-    next = at.after(:wait_for_flag, wanted.numbers)
+    next = at.after(:wait_for_flag, wanted)
     rest = search(wanted, next, drops, may_clear, if may_clear { 0 } else { width })
     if rest is some(steps) { return [:wait_for_flag] + steps }
   }
@@ -47,16 +62,84 @@ fn search(
     drops_left = if step is :discard { drops } else { drops - 1 }
     if at.used == preview_size or drops_left < 0 { break }
 
-    rest = search(wanted, at.after(step, wanted.numbers), drops_left, may_clear)
+    rest = search(wanted, at.after(step, wanted), drops_left, may_clear)
     if rest is some(steps) { return [step] + steps }
   }
 
   for column in clear_from..width {
     if at.top[column] == 0 { continue }
 
-    rest = search(wanted, at.after(:clear(column), wanted.numbers), drops, may_clear, column + 1)
+    rest = search(wanted, at.after(:clear(column), wanted), drops, may_clear, column + 1)
     if rest is some(steps) { return [:clear(column)] + steps }
   }
 
   none
+}
+
+// There's a way on from `at` of the kind that `search` tries.
+spec fn can_fill(wanted: Order, at: Progress, drops: Int, clear_from: Int) -> Bool {
+  decreases (3 - at.filled, preview_size - at.used, max(width - clear_from, 0))
+
+  at.filled >= wanted.requests.size
+    or (is_legal(:wait_for_flag, wanted, at)
+      and can_fill(wanted, progress_after(:wait_for_flag, wanted, at), drops, 0))
+    or (at.used < preview_size
+      and can_fill(wanted, progress_after(:discard, wanted, at), drops, width))
+    or (at.used < preview_size and drops > 0 and any column in 0..width {
+      can_fill(wanted, progress_after(:drop(column), wanted, at), drops - 1, width)
+    })
+    or any column in 0..width {
+      column >= clear_from
+        and at.top[column] > 0
+        and can_fill(wanted, progress_after(:clear(column), wanted, at), drops, column + 1)
+    }
+}
+
+// The way clears this brick before the next cart passes the flag.
+spec fn will_clear(way: [Step], column: Int) -> Bool {
+  if way.size == 0 or way[0] is :wait_for_flag { return false }
+  (way[0] is :clear(cleared) and cleared == column) or will_clear(way[1..], column)
+}
+
+// Any way can make its clears just after a flag, and discard each number that it would have dropped
+// and then cleared before the next. `played` is the way's own progress, and `at` is that of the way
+// with those changes, which `search` tries.
+proof fn search_covers(
+  way: [Step],
+  wanted: Order,
+  played: Progress,
+  at: Progress,
+  drops: Int,
+  clear_from: Int,
+) {
+  require 0 <= clear_from <= width and at.used == played.used and at.filled == played.filled
+  require every column in 0..width {
+    at.top[column]
+      == if column < clear_from and will_clear(way, column) { 0 } else { played.top[column] }
+  }
+
+  claim if fills_from(way, wanted, played) and way.count(step => step is :drop(_)) <= drops {
+    can_fill(wanted, at, drops, clear_from)
+  }
+
+  decreases (way.size, width - clear_from)
+
+  if at.filled >= wanted.requests.size or not fills_from(way, wanted, played) { return }
+  if clear_from < width {
+    is_cleared = will_clear(way, clear_from) and at.top[clear_from] > 0
+    next = if is_cleared { progress_after(:clear(clear_from), wanted, at) } else { at }
+    search_covers(way, wanted, played, next, drops, clear_from + 1)
+    return
+  }
+
+  rest = way[1..]
+  later = progress_after(way[0], wanted, played)
+  match way[0] {
+    :clear(_) => search_covers(rest, wanted, later, at, drops, width)
+    :wait_for_flag => search_covers(rest, wanted, later, later, drops, 0)
+    :drop(column) if not will_clear(rest, column) => {
+      search_covers(rest, wanted, later, progress_after(way[0], wanted, at), drops - 1, width)
+    }
+    else => search_covers(rest, wanted, later, progress_after(:discard, wanted, at), drops, width)
+  }
 }

@@ -2,9 +2,10 @@
 // play a way with nothing but the player's actions and the beat. The program never runs them.
 import ./app { App, lives }
 import ./game { Cart, Game, flag_distance, start_distance }
+import ./rain { preview_size }
 import ./shortest { shortest_way }
 import ./triangle { Column, bound_for_tip }
-import ./way { Way, fills, planned_way }
+import ./way { Progress, Way, fills, fills_from, planned_way, progress_after }
 
 pub fn plan_fills_every_cart(edit state: App) {
   require can_go_on(state) and state.game.cart.distance == start_distance
@@ -57,7 +58,18 @@ fn play_way(edit state: App, way: Way) {
   claim is_on_course(state, old state) and state.game.cart.is_last()
   claim bound_for_tip(state.game.bricks, 0) == state.game.cart.request()
 
-  for step in way {
+  spec wanted = state.game.cart.order
+  spec var at = Progress {}
+  for taken, step in way {
+    invariant is_on_course(state, old state) and state.game.cart.beats_saved is none
+    invariant fills_from(way[taken..], wanted, at)
+    invariant state.game.cart.place == at.filled and state.game.bricks.rows[0] == at.top
+    invariant state.game.cart.distance >= flag_distance + preview_size - at.used
+    invariant every later in at.used..preview_size {
+      state.game.rain.preview[later - at.used] == wanted.numbers[later]
+    }
+
+    spec at = progress_after(step, wanted, at)
     if step is :drop(_) | :discard and state.game.rain.in_chute() is none {
       beat_on_course(edit state)
     }
