@@ -27,7 +27,8 @@ down to meet this one. An exact cart scores 10 and speeds up the beat. A miss co
 game ends when all three are lost.
 
 A hint gives the fewest drops that fill a new cart, or all of a new train, from the five numbers in
-the preview. It goes when the first of them leaves the chute.
+the preview. It goes when the first of them leaves the chute. A clear isn't a drop, so a train's
+fewest may need one.
 
 ## Trains
 The 4th arrival, and every third one after it, is a train: of two carts, or of three once 12 are
@@ -37,7 +38,7 @@ it stands when that cart passes, and the row is swept only after the last.
 So plan ahead. While the row is exact for a cart that has another behind it, the number in the chute
 loses no dots. Hold it until that cart has passed the flag, and then drop it for the next. For 36 and
 then 45, put a 6 in the middle, hold a 9, and drop it at the edge. A drop may cover an earlier one, so
-a request can go down.
+a request can go down. You can also clear a brick between one cart and the next.
 
 A whole train pays 10 more for each of its carts. A train costs one life at most, at its first miss,
 and its other carts can still be filled.
@@ -47,12 +48,12 @@ These hold for the player's actions and the beats, in any order. Each action mak
 nothing else, and starting or pausing leaves the game just as it was (src/app.stet).
 
 - On every beat, each lower brick becomes the sum of its two parents from the beat before. Sliding,
-  dropping, discarding and hurrying change no lower brick.
+  dropping, discarding, clearing and hurrying change no lower brick.
 - A cart gets what the tip holds when it arrives, and that's the top row as it stood at the flag,
   counted 1, 4, 6, 4 and 1 times.
 - Arrivals are lone carts and trains just as described above. A train's carts pass the flag 6 beats
   apart, and its requests and the top row stay as they are until the last has passed, apart from the
-  player's drops.
+  player's drops and clears.
 - An arrival's requests are totals in one way to play the numbers in the preview when it appears. The
   first has each drop in a brick of its own, each other takes one more drop, and coupled neighbors
   differ. Playing that way, one number on each beat, and waiting for the flag whenever the row is
@@ -60,17 +61,21 @@ nothing else, and starting or pausing leaves the game just as it was (src/app.st
   that appears just before the third life is lost, and doesn't say that anyone's fingers are fast
   enough.
 - The hint's count is that of a way to fill all of the arrival's carts from the numbers in the
-  preview, and no way has fewer drops (src/shortest.stet), however they're timed. The hint is due from
-  when the arrival appears until a number leaves the chute. All that time the top row is empty, and
-  playing that way still fills every cart, unless the cart ahead ends the game. That the panel shows
-  that count, just then, is only tested.
+  preview, and no way has fewer drops (src/shortest.stet), however they're timed and whatever is
+  cleared. The hint is due from when the arrival appears until a number leaves the chute. All that
+  time the top row is empty, and playing that way still fills every cart, unless the cart ahead ends
+  the game. That the panel shows that count, just then, is only tested, and so is that the way has no
+  clear unless it saves a drop.
 - The preview keeps its order and loses only the number in the chute, and a drop puts that number in
   the brick under the chute, except in a hurry. Left alone, an arrival's first number waits there for
   8 beats and a later one for 4, unless the row is swept first. It loses no dot on a beat that begins
   with the row exact for a cart that has another coupled behind it.
+- A clear empties the top brick under the chute, except in a hurry, and changes nothing else: no other
+  brick, and not the chute, its dots, the preview, the carts or the score. Before the start, in a
+  pause and after a game it does nothing.
 - A cart can be hurried just when the top row is exact. Otherwise trying changes nothing, and nor
-  does a drop between a hurry and the flag. A hurried cart never costs a life, whatever is done
-  afterward: it's filled, unless the cart ahead of it ends the game.
+  does a drop or a clear between a hurry and the flag. A hurried cart never costs a life, whatever is
+  done afterward: it's filled, unless the cart ahead of it ends the game.
 - During a game, only a slide moves the chute, by one brick, and it stops at each end.
 - Each cart is judged once: as filled if it got exactly its request, and otherwise as missed. An
   arrival costs one life if any of its carts is missed, and never more (src/delivery.stet). The game
@@ -89,7 +94,8 @@ nothing else, and starting or pausing leaves the game just as it was (src/app.st
 ## What's only tested
 The proofs stop at the terminal: they don't cover reading a key, keeping time or drawing.
 
-- **Keys:** which action each one stands for, and that it's taken once.
+- **Keys:** which action each one stands for, that it's taken once, and that none makes a move while
+  the terminal is too small.
 - **Time:** that the countdown runs just while a game is being played and can be seen, that no key or
   resize makes a beat last longer, and that an arrival's first cart has 20 beats. Beats are timed to
   the microsecond on a simulated clock, at tempos from 0 to 1,000 filled carts. No test times them on
@@ -105,7 +111,7 @@ The proofs stop at the terminal: they don't cover reading a key, keeping time or
   cart, that a train's requests can go down, and the counts of filled carts at which requests take
   more drops.
 - **Whole games:** src/model.tests plays generated games beside a plain model of the rules, and
-  src/train.tests plays worked examples of trains through the keys and the screen.
+  src/train.tests and src/clear.tests play worked examples through the keys and the screen.
 - **The built program:** test/run.stet plays its first two carts on a terminal, using only what the
   screen shows.
 
