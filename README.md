@@ -31,9 +31,10 @@ the preview. It goes when the first of them leaves the chute. A clear isn't a dr
 fewest may need one.
 
 ## Trains
-The 4th arrival, and every third one after it, is a train: of two carts, or of three once 12 are
-filled. They pass the flag 6 beats apart, and the panel lists all their requests. Each gets the row as
-it stands when that cart passes, and the row is swept only after the last.
+Carts arrive alone or in trains. The 4th arrival, and every third one after it, is a train: of two
+carts, or of three once 12 are filled. They pass the flag 6 beats apart, and the panel lists all their
+requests. Each gets the row as it stands when that cart passes, and the row is swept only after the
+last.
 
 So plan ahead. While the row is exact for a cart that has another behind it, the number in the chute
 loses no dots. Hold it until that cart has passed the flag, and then drop it for the next. For 36 and
@@ -44,59 +45,65 @@ A whole train pays 10 more for each of its carts. A train costs one life at most
 and its other carts can still be filled.
 
 ## What's proved
-These hold for the player's actions and the beats, in any order. Each action makes its one move and
-nothing else, and starting or pausing leaves the game just as it was (src/app.stet).
+These hold for the player's moves and the beats, in any order. An *arrival* is a lone cart or a whole
+train, and the top row is *exact* when it's worth what the next cart to pass the flag wants.
 
-- On every beat, each lower brick becomes the sum of its two parents from the beat before. Sliding,
-  dropping, discarding, clearing and hurrying change no lower brick.
+**Bricks and moves**
+- On every beat, each lower brick becomes the sum of its two parents from the beat before. No move
+  changes a lower brick.
+- Each action makes its one move and nothing else. Starting or pausing leaves the game just as it was
+  (src/app.stet).
+- During a game, only a slide moves the chute, by one brick, and it stops at each end.
+- The preview keeps its order and loses only the number in the chute. A drop puts that number in the
+  brick under the chute.
+- Left alone, an arrival's first number waits in the chute for 8 beats and a later one for 4, unless
+  the row is swept first. It loses no dot on a beat that begins with the row exact for a cart that has
+  another coupled behind it.
+- A clear empties the top brick under the chute, and changes nothing else: no other brick, and not the
+  chute, its dots, the preview, the carts or the score. Before the start, in a pause and after a game
+  it does nothing.
+- A cart can be hurried just when the top row is exact. From then until it passes the flag, drops and
+  clears do nothing, so it's filled, unless the cart ahead of it ends the game.
+
+**Carts, lives and the score**
+- Trains come when, and are as long as, "Trains" says. Their carts pass the flag 6 beats apart. Until
+  the last has passed, the requests don't change, and only drops and clears change the top row.
 - A cart gets what the tip holds when it arrives, and that's the top row as it stood at the flag,
   counted 1, 4, 6, 4 and 1 times.
-- Arrivals are lone carts and trains just as described above. A train's carts pass the flag 6 beats
-  apart, and its requests and the top row stay as they are until the last has passed, apart from the
-  player's drops and clears.
-- An arrival's requests are totals in one way to play the numbers in the preview when it appears. The
-  first has each drop in a brick of its own, each other takes one more drop, and coupled neighbors
-  differ. Playing that way, one number on each beat, and waiting for the flag whenever the row is
-  exact, fills every cart, whatever happened before (src/solvable.stet). That leaves out an arrival
-  that appears just before the third life is lost, and doesn't say that anyone's fingers are fast
-  enough.
-- The hint's count is that of a way to fill all of the arrival's carts from the numbers in the
-  preview, and no way has fewer drops (src/shortest.stet), however they're timed and whatever is
-  cleared. The hint is due from when the arrival appears until a number leaves the chute. All that
-  time the top row is empty, and playing that way still fills every cart, unless the cart ahead ends
-  the game. That the panel shows that count, just then, is only tested, and so is that the way has no
-  clear unless it saves a drop.
-- The preview keeps its order and loses only the number in the chute, and a drop puts that number in
-  the brick under the chute, except in a hurry. Left alone, an arrival's first number waits there for
-  8 beats and a later one for 4, unless the row is swept first. It loses no dot on a beat that begins
-  with the row exact for a cart that has another coupled behind it.
-- A clear empties the top brick under the chute, except in a hurry, and changes nothing else: no other
-  brick, and not the chute, its dots, the preview, the carts or the score. Before the start, in a
-  pause and after a game it does nothing.
-- A cart can be hurried just when the top row is exact. Otherwise trying changes nothing, and nor
-  does a drop or a clear between a hurry and the flag. A hurried cart never costs a life, whatever is
-  done afterward: it's filled, unless the cart ahead of it ends the game.
-- During a game, only a slide moves the chute, by one brick, and it stops at each end.
 - Each cart is judged once: as filled if it got exactly its request, and otherwise as missed. An
   arrival costs one life if any of its carts is missed, and never more (src/delivery.stet). The game
   is over at the third life lost and no sooner.
 - Only a filled cart scores: 10, and 1 for each beat that it was from the flag when it was first
-  hurried. A train pays 10 more for each cart just when all are filled, with the last. The best score
-  is the highest that a game has ended with.
-- Each filled cart raises the tempo, and a missed one doesn't. An unhurried beat's length is rounded,
-  so that it gets shorter each time is proved for the first 1,000 carts, and after that just that it
-  gets no longer. A hurried beat's length is at most an ordinary one's, and at most 60 ms.
-- The game's timer is set from a countdown, which is cut to the current beat's length, and has a whole
-  beat on it after one that came on time. The timer brings one beat each time that it fires, and
-  nothing else in the view brings one. That the countdown keeps time is only tested.
-- A new game starts from scratch, with the next seed.
+  hurried. A train pays 10 more for each cart just when all are filled, with the last.
+- A new game starts from scratch, with the next seed. The best score that's kept is the highest that a
+  game has ended with.
+
+**Requests and the hint**
+- An arrival's requests come from one way to play the numbers in the preview when it appears. The
+  first request has each drop in a brick of its own, each later one takes one more drop, and coupled
+  neighbors differ.
+- Playing that way fills every cart in time, whatever happened before (src/solvable.stet).
+- The hint's count is the fewest drops that fill all of the arrival's carts from the numbers in the
+  preview. No series of drops, discards, clears and waits has fewer (src/shortest.stet).
+- From when the arrival appears until a number leaves the chute, there's still time to fill every cart
+  in that many drops. It's only tested that the panel shows the hint just then, with that count.
+
+"In time" assumes a player who can slide, clear and play a number within one beat, however short it
+is. It leaves out an arrival that appears just before the third life is lost.
+
+**Speed**
+- Each filled cart raises the tempo, and a missed one doesn't. An ordinary beat gets shorter with each
+  of the first 1,000 carts, and never gets longer after that.
+- A hurried beat is no longer than an ordinary one, and 60 ms at most.
+- Only the game's timer brings a beat, one each time that it fires. That it fires on time is only
+  tested.
 
 ## What's only tested
 The proofs stop at the terminal: they don't cover reading a key, keeping time or drawing.
 
 - **Keys:** which action each one stands for, that it's taken once, and that none makes a move while
   the terminal is too small.
-- **Time:** that the countdown runs just while a game is being played and can be seen, that no key or
+- **Time:** that the timer runs just while a game is being played and can be seen, that no key or
   resize makes a beat last longer, and that an arrival's first cart has 20 beats. Beats are timed to
   the microsecond on a simulated clock, at tempos from 0 to 1,000 filled carts. No test times them on
   a real one.
@@ -110,6 +117,7 @@ The proofs stop at the terminal: they don't cover reading a key, keeping time or
 - **Chance and difficulty:** that different seeds deal different games, that plans vary from cart to
   cart, that a train's requests can go down, and the counts of filled carts at which requests take
   more drops.
+- **The news of a miss:** that the way it shows has no clear unless that saves a drop.
 - **Whole games:** src/model.tests plays generated games beside a plain model of the rules, and
   src/train.tests and src/clear.tests play worked examples through the keys and the screen.
 - **The built program:** test/run.stet plays its first two carts on a terminal, using only what the
