@@ -29,3 +29,44 @@ These are as README.md or NOTES.md says, but a player could mind them.
 3. **C does nothing during a hurry,** which the ticket doesn't list (the open question in NOTES.md).
    With seed 3, I dropped the 6 in the middle and pressed Enter and C. The 6 stayed and the cart was
    filled. This seems the right choice, since the clear would have cost a life.
+
+## 2027-01-08, at c3fccb8
+**No bug found.** Point 4 below is the nearest to one.
+
+### What I tried
+I looked where the first review hadn't, on the built program unless a line says otherwise.
+- **The ticket.** Cases 1 to 6 came out as written. For 7 and 8, I ran only the project's tests.
+- **The same play as before clearing.** In a test, 300 seeded games without C, of 4,575 carts in all,
+  had the same previews, requests, scores and lives on every beat as at e16eefa.
+- **The hint's cost,** since it's searched for whenever it's drawn. In a scratch program, the slowest
+  of 120,000 random arrivals, up to the hardest kinds, took 0.2 ms.
+- **Other terminals' input.** About 30 sequences, such as application-mode arrows, the Linux
+  console's function keys, rxvt's and kitty's keys, mouse and focus reports, a terminal's replies,
+  Ctrl-S and a byte that isn't UTF-8. None made a wrong drop, slide or clear.
+- **Under a shell.** Ctrl-Z followed by `bg`, by `kill`, or by a resize and `fg`; ten Ctrl-Zs in a
+  row; SIGTSTP from outside; and closing the terminal with SIGHUP ignored. The game went on or ended
+  as it should, and the shell got its terminal modes back. A paused or finished game used no CPU time.
+- **A terminal that stops taking output,** a drop on each side of a train's flag, NO_COLOR, and six
+  settings of TERM.
+
+### For the owner to decide
+These go on from the first review's. For its point 1: the hint needed a clear in 2% of the random
+trains of two that are made once 3 carts are filled, and in 10% of the trains of three.
+
+4. **If the terminal stops taking output, the game plays on and P isn't read.** With seed 3, I stopped
+   the output after beat 1 (`tcflow` with TCOOFF), and pressed P 1.5 s later. When I let it go on after
+   12 s, the game paused, but 14 beats had passed. After 60 s, all three lives were gone. A Space in
+   place of the P dropped a 9, though the screen had shown a 2. A stall of the program itself costs
+   just one beat. I don't count this as a bug, since I had to force it, and Ctrl-S doesn't cause it.
+   Should the game wait, as it does for a terminal that's too small?
+5. **"Held: wait for the flag" can be read a beat too soon, which costs a life.** With seed 3, I filled
+   three carts, and put the 3 in a ×4 brick for the train 12 → 18. When BEATS TO THE FLAG said 0 and
+   the cart was centered on the flag, I dropped the held 6 at the edge: "Wanted 12, got 18". A beat
+   later, the same drop fills both. That's the ticket's timing, and "Held" does still show at 0, but
+   the cart has reached the flag. Should it say "wait until this cart has passed"?
+6. **Q ends a game at once, and the score goes with the screen.** Q is next to A and W, which slide and
+   discard. I pressed it with 51 points: nothing asked first, and nothing was printed afterward.
+   Should Q ask during a game, or the score be printed at the end?
+7. **Without color, a train's next request isn't highlighted.** With NO_COLOR=1, both numbers of
+   "12 → 18" are just bold, as are all five of the preview. The large digits and the chute still tell
+   the player the same things.
