@@ -31,3 +31,5 @@ test "every digit falls" {
 
   expect seen.size == 9
 }
+
+pub fn rain_with(preview: Preview) -> Rain { Rain { ..Rain.new(1), preview } }

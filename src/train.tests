@@ -2,7 +2,7 @@
 import ./app { playing }
 import ./game { game_with_order, game_with_train, start_distance }
 import ./player { Player }
-import ./rain { Rain }
+import ./rain { Rain, rain_with }
 import ./reader { Screen }
 
 const at_left_edge = "aaaa "
@@ -289,6 +289,23 @@ test "the panel says to wait while a number is held, and then turns to the next 
   expect screen.below("BEATS TO THE FLAG").ends_with("─ 5")
   expect screen.below("TOP ROW", 2) == "= 36, 9 to go"
   expect player.screen().contains("TRAIN  36 → 45") and not player.screen().contains("wait for")
+}
+
+test "the panel says not to drop a held number, even with the cart on the flag" {
+  var player = Player.at(playing(game_with_order(rain_with([3, 6, 6, 9, 3]), [12, 18], 1)))
+  player.wait_beats(1)
+  player.press("a ")
+  for _ in 2..=19 {
+    player.wait_beats(1)
+    expect Screen.new(player.frame).below("PREVIEW", 2) == "Held: don't drop it yet"
+  }
+
+  expect Screen.new(player.frame).below("BEATS TO THE FLAG").ends_with("─ 0")
+  player.wait_beats(1)
+  expect not player.screen().contains("Held")
+  player.press(at_left_edge)
+  player.expect_on_beat(23, pays: 10)
+  player.expect_on_beat(29, pays: 30)
 }
 
 test "carts are drawn coupled, even in a hurry, and each keeps its verdict" {
