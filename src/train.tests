@@ -1,7 +1,9 @@
 // Trains, as a player meets them. Most appear with the preview 2 6 9 5 3.
+import random
 import ./app { playing }
 import ./game { game_with_order, game_with_train, start_distance }
-import ./player { Player }
+import ./order { Order }
+import ./player { Player, keys_for }
 import ./rain { Rain, rain_with }
 import ./reader { Screen }
 
@@ -306,6 +308,26 @@ test "the panel says not to drop a held number, even with the cart on the flag" 
   player.press(at_left_edge)
   player.expect_on_beat(23, pays: 10)
   player.expect_on_beat(29, pays: 30)
+}
+
+// This player never looks at the flag, and knows nothing of when a cart takes its row.
+test "playing each number as soon as the panel doesn't forbid it fills any train" (
+  rain_seed: u64,
+  seed: u64,
+) {
+  var rng = random.new(seed)
+  (numbers, drops) = (Rain.new(rain_seed), 1 + rng.below(3))
+  wanted = Order.new(numbers.preview, drops, edit rng, cart_count: each(2, 3))
+  var player = Player.at(playing(game_with_order(numbers, wanted.requests, drops)))
+  for move in copy player.state.game.cart.order.plan {
+    player.wait_beats(1)
+    while player.screen().contains("don't drop") { player.wait_beats(1) }
+    if player.state.game.cart.is_last() and player.screen().contains("✓ Enter") { break }
+    player.press(keys_for(move))
+  }
+
+  player.wait_until(17 + 6 * wanted.requests.size)
+  expect player.state.game.deliveries.made.map(made => made.received) == wanted.requests
 }
 
 test "carts are drawn coupled, even in a hurry, and each keeps its verdict" {
