@@ -37,9 +37,10 @@ requests. Each gets the row as it stands when that cart passes, and the row is s
 last.
 
 So plan ahead. While the row is exact for a cart that has another behind it, the number in the chute
-loses no dots. Hold it until that cart has passed the flag, and then drop it for the next. For 36 and
-then 45, put a 6 in the middle, hold a 9, and drop it at the edge. A drop may cover an earlier one, so
-a request can go down. You can also clear a brick between one cart and the next.
+loses no dots, and the panel says "Held: don't drop it yet". Drop it for the next cart once that line
+has gone, which is one beat after BEATS TO THE FLAG says 0. For 36 and then 45, put a 6 in the middle,
+hold a 9, and drop it at the edge. A drop may cover an earlier one, so a request can go down. You can
+also clear a brick between one cart and the next.
 
 A whole train pays 10 more for each of its carts. A train costs one life at most, at its first miss,
 and its other carts can still be filled.

@@ -18,7 +18,7 @@ const instructions = """
   Each exact cart speeds up the beat. A miss costs one of your three lives.
 
   Carts in a train share one row, which is swept only after the last of them.
-  An exact row holds your number for the cart behind: drop it after the flag.
+  An exact row holds a number for the cart behind: drop it once "Held" has gone.
   A whole train pays 10 more for each cart, and a train costs one life at most.
   """
 

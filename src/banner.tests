@@ -26,6 +26,7 @@ test "the instructions explain clearing, hurrying and trains, and no line is cut
   expect frame.text().contains("C or Backspace clears the top brick")
   expect frame.text().contains("Only an exact row can be hurried")
   expect frame.text().contains("Carts in a train share one row")
+  expect frame.text().contains(`drop it once "Held" has gone`)
   expect frame.text().contains("[23]   5×1 + 3×6 = 23")
   for line in instructions.lines() { expect frame.text().contains(line) }
   for line in example { expect frame.text().contains(line) }

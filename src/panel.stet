@@ -61,7 +61,7 @@ pub fn draw_order(edit frame: Frame, state: Game) {
     frame.put(left + 4 * place, 8, " {number} ", if is_in_chute { on(color) } else { strong })
   }
 
-  if state.is_holding() { frame.put(left, 9, "Held: wait for the flag", ink(color)) }
+  if state.is_holding() { frame.put(left, 9, "Held: don't drop it yet", ink(color)) }
 
   frame.put(left, 10, "TOP ROW", faint)
   draw_progress(edit frame, 11, state)

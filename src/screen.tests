@@ -298,7 +298,7 @@ fn expect_top_row(screen: Screen, state: Game) {
 
   is_coupled = state.cart.place + 1 < state.cart.order.requests.size
   is_held = is_coupled and total == request and state.rain.beats_left > 0
-  expect screen.below("PREVIEW", 2) == if is_held { "Held: wait for the flag" } else { "" }
+  expect screen.below("PREVIEW", 2) == if is_held { "Held: don't drop it yet" } else { "" }
 }
 
 type Beats = Int where 1 <= it <= 20

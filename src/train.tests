@@ -279,10 +279,10 @@ test "after a miss, the news gives the rows of a way in which a clear saves a dr
 
 test "the panel says to wait while a number is held, and then turns to the next cart" {
   var player = opened([36, 45])
-  expect not player.screen().contains("wait for the flag")
+  expect not player.screen().contains("Held")
   for _ in 3..=19 {
     player.wait_beats(1)
-    expect player.screen().contains("wait for the flag")
+    expect player.screen().contains("Held")
   }
 
   player.wait_beats(1)
@@ -290,7 +290,7 @@ test "the panel says to wait while a number is held, and then turns to the next 
   expect screen.large_number_below("THIS CART WANTS") == 45 and screen.hint() is none
   expect screen.below("BEATS TO THE FLAG").ends_with("─ 5")
   expect screen.below("TOP ROW", 2) == "= 36, 9 to go"
-  expect player.screen().contains("TRAIN  36 → 45") and not player.screen().contains("wait for")
+  expect player.screen().contains("TRAIN  36 → 45") and not player.screen().contains("Held")
 }
 
 test "the panel says not to drop a held number, even with the cart on the flag" {
