@@ -45,7 +45,7 @@ pub fn Player.look(edit self) {
 pub fn Player.screen(self) -> Text { @frame.text() }
 
 pub fn Player.press(edit self, keys: Str) {
-  @session.send_keys(keys)
+  @session.send_keys(keys, uses_alt: false)  // as in main
   @look()
 }
 

@@ -27,3 +27,37 @@ test "Q pauses a game and asks, and the same game then goes on" {
   expect Screen.new(player.frame).below("BEATS TO THE FLAG").ends_with(" 18")
   player.expect_beat_after(1m / 70)
 }
+
+// The arrows, Home, End, Delete, F1, F2, Shift-F2 and the keypad's 1, and a letter that isn't
+// ASCII.
+const longer_keys = [
+  "\x1b[A", "\x1b[B", "\x1b[C", "\x1b[D", "\x1b[H", "\x1b[F", "\x1b[3~", "\x1bOP", "\x1bOQ",
+  "\x1b[1;2Q", "\x1bOq", "é",
+]
+
+// What a terminal sends for each key but Ctrl-C, with Alt and without.
+fn all_keys() -> List<Text> {
+  var keys = longer_keys.map(key => "{key}")
+  for code in 0..128 {
+    if code != 3 {
+      keys.append(["{Char(u8(code))}", "{escape}{Char(u8(code))}"])
+    }
+  }
+
+  keys
+}
+
+fn ends_game(key: Str, gap: Duration) -> Bool {
+  var player = after_first_beat()
+  for _ in 0..4 {
+    player.press(key)
+    player.wait(gap)
+  }
+
+  player.session.has_quit()
+}
+
+test "no one key but Ctrl-C ends the program during a game, however often it's pressed" {
+  gap = each(0s, 30ms, 1s)
+  expect all_keys().filter(key => ends_game(key, gap)) == []
+}
