@@ -30,6 +30,8 @@
 12. **A train never costs more than one life,** and pays its bonus only if every cart is filled.
 13. **A clear changes no brick but the top one under the chute.**
 14. **Clearing never gives me a number back,** and never takes one from the chute or the preview.
+15. **No slip ends my game.** While I'm playing, no one key but Ctrl-C ends the program, however often
+    I press it.
 
 ## Other rules
 - An arrival is a lone cart or a whole train. A game's 4th, and every third one after it, is a train:
@@ -80,6 +82,10 @@
 - If the machine falls behind by a whole beat or more, one beat comes and the rest are skipped.
 - Space, S and ↓ also start the first game, and Enter also ends a pause. An Enter that starts or
   resumes never hurries too.
+- Q's question takes no key but its answers, not even Q, and Y does nothing at any other time. Q quits
+  at once before the start, in an ordinary pause, after a game, and whenever the terminal is too small.
+- A Q that arrives together with the Esc that pauses the game does nothing, since that's how a terminal
+  sends Alt-Q.
 - Ctrl-H clears too, since some terminals send it for Backspace.
 - N deals a different game: the one with the next seed.
 - The best score lasts until the program ends. Nothing is saved.

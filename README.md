@@ -19,7 +19,8 @@ It needs a UTF-8 terminal of at least 80 by 24.
 | Enter | Starts, and then hurries the next cart to the flag, for a point for each beat saved. Only an exact row can be hurried, and it then takes no more drops or clears |
 | P or Esc | Pauses, and shows the instructions |
 | N | Starts a new game when one is over |
-| Q | Quits |
+| Q | Quits. During play it first pauses and asks: Y quits, and N, P, Esc or Enter goes on |
+| Ctrl-C | Quits without asking |
 
 Make the top row worth what the cart wants before the cart passes the flag. For 23, that could be a
 3 in the middle and a 5 at the edge. The row is then swept for the next cart, while its sums tumble

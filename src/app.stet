@@ -1,11 +1,12 @@
-// A sitting of one game after another: starting, pausing, losing and the best score.
+// A sitting of one game after another: starting, pausing, losing, quitting and the best score.
 import ./game { Game }
 import ./triangle { Column, adds_up, has_same_lower_bricks, width }
 
 pub const lives = 3
 
-pub type Phase = ready | playing | paused | over
-pub type Action = left | right | drop_in | discard | clear | hurry | pause | new_game
+// `asking_to_quit` is a pause with a question.
+pub type Phase = ready | playing | paused | asking_to_quit | over
+pub type Action = left | right | drop_in | discard | clear | hurry | pause | new_game | quit | yes
 
 pub type App {
   pub readonly phase: Phase = :ready,
@@ -56,6 +57,8 @@ pub fn App.act(edit self, action: Action) {
   match @phase {
     :ready => if action is :hurry | :drop_in { @phase = :playing }
     :paused => if action is :pause | :hurry { @phase = :playing }
+    // The key for a new game is N, which here means no.
+    :asking_to_quit => if action is :new_game | :pause | :hurry { @phase = :playing }
     :playing => match action {
       :left => if Column.of(@game.chute - 1) is some(column) { @game.slide_to(column) }
       :right => if Column.of(@game.chute + 1) is some(column) { @game.slide_to(column) }
@@ -64,7 +67,8 @@ pub fn App.act(edit self, action: Action) {
       :clear => @game.clear()
       :hurry => @game.hurry()
       :pause => @phase = :paused
-      :new_game => {}
+      :quit => @phase = :asking_to_quit
+      :new_game | :yes => {}
     }
     // This has a key of its own, since the player may still be pressing the others.
     :over => if action is :new_game {
@@ -73,6 +77,13 @@ pub fn App.act(edit self, action: Action) {
       @phase = :playing
     }
   }
+}
+
+// During a game it takes two different keys, so that no slip of a finger can do it.
+pub table ends_program(phase: Phase, action: Action) -> Bool {
+  :ready or :paused or :over | :quit => true
+  :asking_to_quit            | :yes  => true
+  _                          | _     => false
 }
 
 pub fn App.beat(edit self) {
@@ -97,7 +108,9 @@ pub fn App.beat(edit self) {
 spec fn phase_after(phase: Phase, action: Action) -> Phase {
   match (phase, action) {
     (:ready, :hurry | :drop_in) | (:paused, :pause | :hurry) | (:over, :new_game) => :playing
+    (:asking_to_quit, :new_game | :pause | :hurry) => :playing
     (:playing, :pause) => :paused
+    (:playing, :quit) => :asking_to_quit
     else => phase
   }
 }
@@ -111,7 +124,7 @@ fn after_action(take game: Game, action: Action) -> Game {
     :discard => game.discard()
     :clear => game.clear()
     :hurry => game.hurry()
-    :pause | :new_game => {}
+    :pause | :new_game | :quit | :yes => {}
   }
 
   game

@@ -17,14 +17,14 @@ data Options is cli.Cli {
 const time_to_stop = 5s
 
 // All that the view keeps from one event to the next.
-type ViewState { app: App, countdown: Countdown }
+type ViewState { app: App, countdown: Countdown, escaped_at: Duration? = none }
 
 // Takes over the terminal, runs the view until it ends, and then puts the terminal back.
 fn run_on_screen(edit state: ViewState) -> ui.Ending {
   (ending, received) = terminal.full_screen(time_to_stop, screen => with ScreenIo = screen.io() {
     options = ui.Options { uses_mouse: false, uses_alt: false }
     ui.run(edit state, options, (edit draft, edit provider) => with ui.View = edit provider {
-      view.show(edit draft.app, edit draft.countdown)
+      view.show(edit draft.app, edit draft.countdown, edit draft.escaped_at)
     })
   })
 

@@ -10,18 +10,19 @@ with Env = FakeEnv.new(),
   Stdout, Console = FakeStdout.new(),
   Terminal = FakeTerminal.new()
 
-test "q quits, and the terminal is put back" {
-  // If the q were lost, the program would rightly keep running.
+test "Q and then Y quits, and the terminal is put back" {
+  // If a key were lost, the program would rightly keep running.
   run_as_written()
   Stdin.after(1s, "\r")
   Stdin.after(2s, "q")
+  Stdin.after(3s, "Y")
   expect main() == 0 and Terminal.mode is :normal
-  expect Stdout.out.contains("PREVIEW")
+  expect Stdout.out.contains("PREVIEW") and Stdout.out.contains("Quit this game?")
 }
 
-test "Ctrl-C isn't a success" {
+test "Ctrl-C ends the program without asking, and isn't a success" {
   run_as_written()
-  Stdin.after(1s, "\x03")
+  Stdin.after(1s, "{each("", "\r", "\rp", "\rq")}\x03")
   expect main() == 130
 }
 
@@ -31,6 +32,14 @@ test "Esc and a quick second key are two keys" {
   Stdin.after(2s, "\x1bx")
   Stdin.after(3s, "q")
   expect main() == 0 and Stdout.out.contains("Paused")
+}
+
+test "Alt-Q doesn't end a game" {
+  run_as_written()
+  Stdin.after(1s, "\r")
+  Stdin.after(2s, "\x1bq")
+  Stdin.after(3s, "\x03")
+  expect main() == 130
 }
 
 test "the terminal is put back after SIGTERM" {
@@ -48,7 +57,7 @@ test "it says so if there's no terminal" {
 test "--seed chooses the game" with Env = FakeEnv { arguments: ["--seed", "3"] } {
   run_as_written()
   Stdin.after(1s, "\r")
-  Stdin.after(2s, "q")
+  Stdin.after(2s, "qy")
   expect main() == 0 and Stdout.out.contains("= 0, 36 to go")
 }
 
@@ -56,7 +65,7 @@ test "--seed chooses the game" with Env = FakeEnv { arguments: ["--seed", "3"] }
 fn drawn_by_short_run() -> List<u8> {
   start = Stdout.out.size
   Stdin.after(1s, "\r")
-  Stdin.after(2s, "q")
+  Stdin.after(2s, "qy")
   expect main() == 0
   copy Stdout.out[start..]
 }

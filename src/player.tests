@@ -18,7 +18,13 @@ pub table Stroke | keys: Str {
   new_game       | "n"
 }
 
-pub data Player { state: App, countdown: Countdown, session: ui.Session, frame: Frame }
+pub data Player {
+  state: App,
+  countdown: Countdown,
+  escaped_at: Duration? = none,
+  session: ui.Session,
+  frame: Frame,
+}
 
 pub fn Player.new(seed: u64) -> Player { Player.at(App.new(seed)) }
 
@@ -37,8 +43,9 @@ pub fn Player.at(state: App) -> Player {
 pub fn Player.look(edit self) {
   edit state = @state
   edit countdown = @countdown
+  edit escaped_at = @escaped_at
   @frame = @session.render((edit provider) => with ui.View = edit provider {
-    show(edit state, edit countdown)
+    show(edit state, edit countdown, edit escaped_at)
   })
 }
 

@@ -28,8 +28,17 @@ test "Q pauses a game and asks, and the same game then goes on" {
   player.expect_beat_after(1m / 70)
 }
 
-// The arrows, Home, End, Delete, F1, F2, Shift-F2 and the keypad's 1, and a letter that isn't
-// ASCII.
+test "a pause after the question is an ordinary one, in which Q quits at once" {
+  var player = after_first_beat()
+  player.press("qn{each("p", escape)}")
+  player.wait(100ms)
+  player.press("y")
+  expect player.screen().contains("Paused. Press P to go on.") and not player.session.has_quit()
+  player.press("q")
+  expect player.session.has_quit()
+}
+
+// The arrows, Home, End, Delete, F1, F2, Shift-F2, the keypad's 1 and a letter that isn't ASCII.
 const longer_keys = [
   "\x1b[A", "\x1b[B", "\x1b[C", "\x1b[D", "\x1b[H", "\x1b[F", "\x1b[3~", "\x1bOP", "\x1bOQ",
   "\x1b[1;2Q", "\x1bOq", "é",
@@ -60,4 +69,16 @@ fn ends_game(key: Str, gap: Duration) -> Bool {
 test "no one key but Ctrl-C ends the program during a game, however often it's pressed" {
   gap = each(0s, 30ms, 1s)
   expect all_keys().filter(key => ends_game(key, gap)) == []
+}
+
+test "the question takes no key but its answers" {
+  var player = after_first_beat()
+  player.press("q")
+  asked = player.screen()
+  others = all_keys().filter(key => not key.starts_with(escape) or longer_keys.has(key))
+  for key in others {
+    if key.lower_ascii() is "y" | "n" | "p" | "\r" { continue }
+    player.press(key)
+    expect player.screen() == asked and not player.session.has_quit()
+  }
 }

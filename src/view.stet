@@ -1,7 +1,7 @@
 // What each key does, when the beats come, and how the screen is put together.
 import extra/term_ui as ui
 import extra/tui { Frame, Key }
-import ./app { Action, App }
+import ./app { Action, App, ends_program }
 import ./banner
 import ./countdown { Countdown }
 import ./paint
@@ -17,11 +17,14 @@ table action_for(key: Key) -> Action? {
   :enter                            => :hurry
   :escape or :char('p')             => :pause
   :char('n')                        => :new_game
+  :char('q')                        => :quit
+  :char('y')                        => :yes
   else                              => none
 }
 
-// This runs again after every key or timer, so `state` changes only inside a handler.
-pub fn show(edit state: App, edit countdown: Countdown) {
+// This runs again after every key or timer, so `state` changes only inside a handler. `escaped_at`
+// is when Esc was last pressed during play.
+pub fn show(edit state: App, edit countdown: Countdown, edit escaped_at: Duration?) {
   // Only the timer brings a beat, and only a key makes a move.
   claim never uses App.beat except [keep_time]
   claim before App.act(_, action) { last action_for returned pressed and pressed == action }
@@ -33,7 +36,7 @@ pub fn show(edit state: App, edit countdown: Countdown) {
   ui.with_size((columns, rows) => {
     // The game waits while it can't be seen.
     is_visible = columns >= paint.columns and rows >= paint.rows
-    take_keys(edit state, is_visible)
+    take_keys(edit state, edit escaped_at, is_visible)
     if is_visible and state.phase is :playing {
       keep_time(edit state, edit countdown, ui.elapsed())
     } else {
@@ -50,7 +53,8 @@ pub fn show(edit state: App, edit countdown: Countdown) {
   })
 }
 
-fn take_keys(edit state: App, is_visible: Bool) {
+fn take_keys(edit state: App, edit escaped_at: Duration?, is_visible: Bool) {
+  now = ui.elapsed()
   ui.intercept_keys(event => {
     key: Key = match event {
       :key(:char(letter), :plain) => :char(letter.lower_ascii())
@@ -59,11 +63,17 @@ fn take_keys(edit state: App, is_visible: Bool) {
       else => return false
     }
 
-    if key is :char('q') {
-      ui.quit()
-    } else if is_visible {
-      state.act(action_for(key) else return false)
+    action = action_for(key) else return false
+    if not is_visible {
+      if action is :quit { ui.quit() }
+      return true
     }
+
+    // A terminal sends Alt-Q as Esc and Q together, which would pause the game and then quit.
+    if key is :escape and state.phase is :playing { escaped_at = now }
+    if action is :quit and state.phase is :paused and escaped_at == now { return true }
+
+    if ends_program(state.phase, action) { ui.quit() } else { state.act(action) }
 
     true
   })
@@ -99,6 +109,7 @@ fn picture(state: App) -> Frame {
   match state.phase {
     :ready => banner.draw_instructions(edit frame, "Press Enter to start.")
     :paused => banner.draw_instructions(edit frame, "Paused. Press P to go on.")
+    :asking_to_quit => banner.draw_instructions(edit frame, "Quit this game? Y quits, N goes on.")
     :playing => {
       draw_game(edit frame, state)
       panel.draw_order(edit frame, state.game)

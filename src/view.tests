@@ -40,15 +40,38 @@ test "the game comes back from a pause just as it was" {
   expect player.screen() == before
 }
 
-test "Q quits in every phase" {
-  var player = Player.new(1)
-  phase = each(Phase.all)
+fn in_phase(phase: Phase) -> Player {
+  var player = Player.new(3)
   if phase is not :ready { player.press("\r") }
   if phase is :paused { player.press("p") }
+  if phase is :asking_to_quit { player.press("q") }
   if phase is :over { _ = player.lose() }
   expect player.state.phase == phase and not player.session.has_quit()
+  player
+}
+
+test "Q quits at once before the start, in an ordinary pause and after a game" {
+  var player = in_phase(each(:ready, :paused, :over))
   player.press(each("q", "Q"))
   expect player.session.has_quit()
+}
+
+test "in a terminal that's too small, Q quits at once in every phase, and Y does nothing" {
+  var player = in_phase(each(Phase.all))
+  player.resize((79, 24))
+  player.press("y")
+  expect not player.session.has_quit()
+  player.press(each("q", "Q"))
+  expect player.session.has_quit()
+}
+
+test "Y quits when Q has asked, and does nothing at any other time" {
+  phase = each(Phase.all)
+  var player = in_phase(phase)
+  before = player.screen()
+  player.press(each("y", "Y"))
+  expect player.session.has_quit() == (phase is :asking_to_quit)
+  expect player.state.phase == phase and player.screen() == before
 }
 
 test "the chute slides, and stops at each end" {
@@ -168,7 +191,7 @@ test "tapping P, or shrinking the terminal, doesn't stall the game" {
 test "the beat goes on from where it was after a pause" {
   var player = started(1)
   player.wait(500ms)
-  player.press("p")
+  player.press(each("p", "q"))
   player.wait(each(1ms, 1h))
   player.press(each("p", "\r"))
   player.expect_beat_after(1m / 70 - 500ms)
@@ -290,7 +313,7 @@ test "the game waits while the terminal is too small" {
   player.resize((120, 40))
   player.wait_beats(1)
   expect player.screen().contains("×6") and player.state.game.cart.distance == start_distance - 1
-  player.press("q")
+  player.press("qy")
   expect player.session.has_quit()
 }
 

@@ -69,7 +69,12 @@ fn main() {
   fill_first_cart(terminal, edit screen)
 
   // The second Enter finds the row empty, so that cart rolls by at the usual pace.
-  for (awaited, keys) in [("✓ Enter", "\r"), ("Exactly", "\r"), ("one way was", "q")] {
+  for (awaited, keys) in [
+    ("✓ Enter", "\r"),
+    ("Exactly", "\r"),
+    ("one way was", "q"),
+    ("Quit this game?", "y"),
+  ] {
     _ = wait_until(terminal, edit screen, shown => shown.contains(awaited))
     terminal.add(keys.bytes)
   }
