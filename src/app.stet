@@ -105,6 +105,21 @@ pub fn App.beat(edit self) {
   }
 }
 
+// The proof that no one action ends the program during a game, however often it's taken, and
+// however many beats pass in between. The program never runs it.
+pub fn ends_by_repeating(take state: App, action: Action, beats_between: [Size]) -> Bool {
+  require state.phase is :playing
+  claim not result
+
+  for beats in beats_between {
+    if ends_program(state.phase, action) { return true }
+    state.act(action)
+    for _ in 0..beats { state.beat() }
+  }
+
+  false
+}
+
 spec fn phase_after(phase: Phase, action: Action) -> Phase {
   match (phase, action) {
     (:ready, :hurry | :drop_in) | (:paused, :pause | :hurry) | (:over, :new_game) => :playing

@@ -29,6 +29,7 @@ pub fn show(edit state: App, edit countdown: Countdown, edit escaped_at: Duratio
   claim never uses App.beat except [keep_time]
   claim before App.act(_, action) { last action_for returned pressed and pressed == action }
   claim App.act called or App.beat called or identical(state, old state)
+  claim never uses ui.quit except [take_keys]
 
   // Nothing of a beat is carried into the next game.
   if state.phase is :over { countdown = Countdown.new() }
@@ -54,6 +55,8 @@ pub fn show(edit state: App, edit countdown: Countdown, edit escaped_at: Duratio
 }
 
 fn take_keys(edit state: App, edit escaped_at: Duration?, is_visible: Bool) {
+  claim before ui.quit() { not is_visible or last ends_program returned true }
+
   now = ui.elapsed()
   ui.intercept_keys(event => {
     key: Key = match event {
