@@ -73,7 +73,9 @@ pub fn Screen.below(self, label: Str, rows: Int = 1) -> Text {
 pub fn Screen.hint(self) -> Text? {
   (x, y) = @find("THIS CART WANTS")
   if [1, 2, 3].all(row => @text_at(x + 12, y + row, 16).is_blank()) { return none }
-  @below("can be done")
+  lines = [1, 2, 3].map(row => @text_at(x + 12, y + row, 16)).join(" ")
+  words = lines.words().list().join(" ")
+  "{words.strip_prefix("can be done ") else panic("{words} isn't a hint")}"
 }
 
 pub fn Screen.large_number_below(self, label: Str) -> Int {
