@@ -223,35 +223,40 @@ fn expect_train(screen: Screen, state: Game) {
 // Whenever the hint shows, it's true of the preview and the top row as they are now.
 fn expect_hint(screen: Screen, state: Game) {
   hint = screen.hint() else return
-  drops = fewest_drops(state.cart.order.requests, state.rain.preview)
-  expect state.bricks.rows[0] == [0; 5] and hint == "in {drops.with_noun("drop", "drops")}"
+  (requests, numbers) = (state.cart.order.requests, state.rain.preview)
+  drops = fewest_drops(requests, numbers)
+  needs_clear = not can_fill(requests, drops, numbers, [0; 5], may_clear: false)
+  expect state.bricks.rows[0] == [0; 5]
+  expect hint
+    == "in {drops.with_noun("drop", "drops")}{if needs_clear { " with clearing" } else { "" }}"
 }
 
 fn fewest_drops(requests: [Int], numbers: [Digit]) -> Int {
   for drops in 0..=numbers.size {
-    if can_fill(requests, drops, numbers, [0; 5]) { return drops }
+    if can_fill(requests, drops, numbers, [0; 5], may_clear: true) { return drops }
   }
 
   panic("{requests} can't be made from {numbers}")
 }
 
 // Tries every way to meet the requests in turn, by dropping that many of the numbers into this row,
-// and clearing any bricks between one cart and the next.
-fn can_fill(requests: [Int], drops: Int, numbers: [Digit], top: [Int; 5]) -> Bool {
+// and perhaps clearing any bricks between one cart and the next.
+fn can_fill(requests: [Int], drops: Int, numbers: [Digit], top: [Int; 5], may_clear: Bool) -> Bool {
   request = requests.first() else return drops == 0
   total = top[0] + 4 * top[1] + 6 * top[2] + 4 * top[3] + top[4]
   if total == request {
-    if after_clears(top).any(row => can_fill(requests[1..], drops, numbers, row)) { return true }
+    rows: List<[Int; 5]> = if may_clear { after_clears(top) } else { [top] }
+    if rows.any(row => can_fill(requests[1..], drops, numbers, row, may_clear)) { return true }
   }
 
   if drops == 0 or drops > numbers.size { return false }
   for column in 0..5 {
     var after = top
     after[column] = numbers[0]
-    if can_fill(requests, drops - 1, numbers[1..], after) { return true }
+    if can_fill(requests, drops - 1, numbers[1..], after, may_clear) { return true }
   }
 
-  can_fill(requests, drops, numbers[1..], top)
+  can_fill(requests, drops, numbers[1..], top, may_clear)
 }
 
 // Every row that clears can leave of this one, including itself.
