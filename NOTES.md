@@ -24,7 +24,8 @@
 9. **Enter never costs me a life.** A cart that I hurry is filled, whatever I press afterward, unless
    the cart ahead of it ends the game.
 10. **The hint is true.** Whenever it shows, that many drops of the numbers in the preview can fill
-    the lone cart, or all the carts of the train, and fewer can't, even with clears.
+    the lone cart, or all the carts of the train, and fewer can't, even with clears. It speaks of
+    clearing just when its count can't be reached without a clear.
 11. **I can tell the carts apart.** On a terminal of 16 colors or more, a cart never has the color of
     the one before it.
 12. **A train never costs more than one life,** and pays its bonus only if every cart is filled.
@@ -63,7 +64,7 @@
 - The hint shows from when an arrival appears until a number leaves the chute, by a drop, a discard or
   a spill. It's then blank until the next arrival. One that appears just before the third life is lost
   has a hint too, though the game may end before it can be followed.
-- A clear isn't a drop, so a train's hint may count a way that needs one. No request is made with one.
+- A train's hint may count a way that needs a clear, but no request is made with one.
 - After a miss, "one way was" gives that cart's row, from left to right, in a way that has the hint's
   count of drops. That way has a clear only if it saves a drop. If the miss cost no life, the news says
   so, and leaves out the five numbers if the line has no room for both.

@@ -29,7 +29,7 @@ game ends when all three are lost.
 
 A hint gives the fewest drops that fill a new cart, or all of a new train, from the five numbers in
 the preview. It goes when the first of them leaves the chute. A clear isn't a drop, so a train's
-fewest may need one.
+fewest may need one. The hint says "with clearing" just when it does.
 
 ## Trains
 Carts arrive alone or in trains. The 4th arrival, and every third one after it, is a train: of two

@@ -7,7 +7,7 @@ import ./pace
 import ./paint { color_of, color_of_serial, faint, ink, on, plain, strong }
 import ./shortest { shortest_way }
 import ./triangle { Row, weight, width }
-import ./way { drops_in, row_for }
+import ./way { Way, drops_in, has_clear, row_for }
 
 pub const left = 52
 const news_y = 22
@@ -47,12 +47,7 @@ pub fn draw_order(edit frame: Frame, state: Game) {
   color = color_of(state.cart)
   frame.put(left, 2, "THIS CART WANTS", faint)
   draw_large(edit frame, 3, state.cart.request(), ink(color))
-  if state.rain.is_fresh {
-    drops = drops_in(shortest_way(state.cart.order))
-    frame.put(left + 13, 4, "can be done", faint)
-    frame.put(left + 13, 5, "in {drops.with_noun("drop", "drops")}", faint)
-  }
-
+  if state.rain.is_fresh { draw_hint(edit frame, 5, shortest_way(state.cart.order)) }
   if state.cart.order.requests.size > 1 { draw_train(edit frame, 6, state.cart) }
 
   frame.put(left, 7, "PREVIEW", faint)
@@ -71,6 +66,15 @@ pub fn draw_order(edit frame: Frame, state: Game) {
   frame.put(left, 15, "─".repeat(start_distance - flag_distance), faint)
   frame.put(left, 15, "━".repeat(beats), ink(if beats <= 3 { paint.bad } else { color }))
   frame.put(left + start_distance - flag_distance + 1, 15, "{beats}", strong)
+}
+
+// This goes beside the large digits, and grows upward, since a train's requests are below it.
+fn draw_hint(edit frame: Frame, last_y: Int, way: Way) {
+  var lines: List<Text> = ["can be done", "in {drops_in(way).with_noun("drop", "drops")}"]
+  if has_clear(way) { lines.push("with clearing") }
+  for row, line in lines {
+    frame.put(left + 13, last_y + 1 - lines.size + row, line, faint)
+  }
 }
 
 // Lists all the requests of the train, and highlights that of the next cart to pass the flag.

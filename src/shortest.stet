@@ -24,7 +24,7 @@ pub fn shortest_way(wanted: Order) -> Way {
     }
 
     if search(wanted, Progress {}, drops, may_clear: true) is some(way) {
-      // A way that needs no clear is plainer.
+      // The hint speaks of clearing if this way has a clear, so it has one only if it must.
       return search(wanted, Progress {}, drops, may_clear: false) else way
     }
 

@@ -1,11 +1,10 @@
 import ./order { order_for }
-
-fn clears_in(way: Way) -> Int { way.count(step => step is :clear(_)) }
+import ./way { has_clear }
 
 test "a way may clear several bricks, or clear one and then drop a number" {
   (requests, drops) = each(([22, 20], 2), ([44, 45], 3))
   way = shortest_way(order_for([2, 6, 9, 5, 3], requests, made_from: 3))
-  expect drops_in(way) == drops and clears_in(way) > 0
+  expect drops_in(way) == drops and has_clear(way)
 }
 
 test "a way has no clear if that wouldn't save a drop" {

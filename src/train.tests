@@ -257,7 +257,7 @@ fn meeting_24_and_12() -> Player {
 test "the hint counts a way in which a clear saves a drop, and that way fills the train" {
   var player = meeting_24_and_12()
   expect player.state.game.rain.preview == [3, 2, 6, 1, 1]
-  expect Screen.new(player.frame).hint() == "in 2 drops"
+  expect Screen.new(player.frame).hint() == "in 2 drops with clearing"
   for keys in ["a ", in_middle] {
     player.wait_beats(1)
     player.press(keys)

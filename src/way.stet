@@ -46,6 +46,8 @@ pub fn drops_in(way: [Step]) -> Size {
   way.count(step => step is :drop(_))
 }
 
+pub fn has_clear(way: [Step]) -> Bool { way.any(step => step is :clear(_)) }
+
 // Follows the order's plan, and waits for the flag whenever the row is exact.
 pub fn planned_way(wanted: Order) -> Way {
   claim fills(result, wanted) and follows(result, wanted.plan, 0)
