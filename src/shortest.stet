@@ -6,7 +6,8 @@ import ./order { Order }
 import ./rain { preview_size }
 import ./triangle { width }
 import ./way {
-  Progress, Step, Way, drops_in, fills, fills_from, is_legal, planned_way, progress_after,
+  Progress, Step, Way, drops_in, fills, fills_from, has_clear, is_legal, planned_way,
+  progress_after,
 }
 
 const number_steps: [Step; 6] = [:discard, :drop(0), :drop(1), :drop(2), :drop(3), :drop(4)]
@@ -17,6 +18,13 @@ pub fn shortest_way(wanted: Order) -> Way {
     if fills(way, wanted) { drops_in(result) <= drops_in(way) }
   }
 
+  // The hint speaks of clearing if this way has a clear, so it has one only if it must.
+  claim if has_clear(result) {
+    every way: Way {
+      if fills(way, wanted) and drops_in(way) <= drops_in(result) { has_clear(way) }
+    }
+  }
+
   planned = planned_way(wanted)
   for drops in 0..drops_in(planned) {
     invariant every way: Way {
@@ -24,8 +32,15 @@ pub fn shortest_way(wanted: Order) -> Way {
     }
 
     if search(wanted, Progress {}, drops, may_clear: true) is some(way) {
-      // The hint speaks of clearing if this way has a clear, so it has one only if it must.
-      return search(wanted, Progress {}, drops, may_clear: false) else way
+      if search(wanted, Progress {}, drops, may_clear: false) is some(plainer) { return plainer }
+
+      prove every other: Way {
+        if fills(other, wanted) and drops_in(other) <= drops { has_clear(other) }
+      } by {
+        search_covers_without_clears(other, wanted, Progress {}, drops)
+      }
+
+      return way
     }
 
     prove every way: Way {
@@ -48,7 +63,8 @@ fn search(
   clear_from: Size = width,
 ) -> Way? {
   claim if result is some(way) { fills_from(way, wanted, at) and drops_in(way) <= drops }
-  claim if result is none and may_clear { not can_fill(wanted, at, drops, clear_from) }
+  claim if result is some(way) and not may_clear and clear_from == width { not has_clear(way) }
+  claim if result is none { not can_fill(wanted, at, drops, may_clear, clear_from) }
 
   if at.filled >= wanted.requests.size { return [] }
 
@@ -77,21 +93,39 @@ fn search(
 }
 
 // There's a way on from `at` of the kind that `search` tries.
-spec fn can_fill(wanted: Order, at: Progress, drops: Int, clear_from: Int) -> Bool {
+spec fn can_fill(
+  wanted: Order,
+  at: Progress,
+  drops: Int,
+  may_clear: Bool,
+  clear_from: Int,
+) -> Bool {
   decreases (3 - at.filled, preview_size - at.used, max(width - clear_from, 0))
 
   at.filled >= wanted.requests.size
     or (is_legal(:wait_for_flag, wanted, at)
-      and can_fill(wanted, progress_after(:wait_for_flag, wanted, at), drops, 0))
+      and can_fill(
+        wanted,
+        progress_after(:wait_for_flag, wanted, at),
+        drops,
+        may_clear,
+        if may_clear { 0 } else { width },
+      ))
     or (at.used < preview_size
-      and can_fill(wanted, progress_after(:discard, wanted, at), drops, width))
+      and can_fill(wanted, progress_after(:discard, wanted, at), drops, may_clear, width))
     or (at.used < preview_size and drops > 0 and any column in 0..width {
-      can_fill(wanted, progress_after(:drop(column), wanted, at), drops - 1, width)
+      can_fill(wanted, progress_after(:drop(column), wanted, at), drops - 1, may_clear, width)
     })
     or any column in 0..width {
       column >= clear_from
         and at.top[column] > 0
-        and can_fill(wanted, progress_after(:clear(column), wanted, at), drops, column + 1)
+        and can_fill(
+          wanted,
+          progress_after(:clear(column), wanted, at),
+          drops,
+          may_clear,
+          column + 1,
+        )
     }
 }
 
@@ -119,7 +153,7 @@ proof fn search_covers(
   }
 
   claim if fills_from(way, wanted, played) and way.count(step => step is :drop(_)) <= drops {
-    can_fill(wanted, at, drops, clear_from)
+    can_fill(wanted, at, drops, may_clear: true, clear_from: clear_from)
   }
 
   decreases (way.size, width - clear_from)
@@ -142,4 +176,18 @@ proof fn search_covers(
     }
     else => search_covers(rest, wanted, later, progress_after(:discard, wanted, at), drops, width)
   }
+}
+
+// A way that has no clear is already of the kind that `search` tries.
+proof fn search_covers_without_clears(way: [Step], wanted: Order, at: Progress, drops: Int) {
+  claim if fills_from(way, wanted, at) and way.count(step => step is :drop(_)) <= drops {
+    way.any(step => step is :clear(_))
+      or can_fill(wanted, at, drops, may_clear: false, clear_from: width)
+  }
+
+  decreases way.size
+
+  step = way.first() else return
+  drops_left = if step is :drop(_) { drops - 1 } else { drops }
+  search_covers_without_clears(way[1..], wanted, progress_after(step, wanted, at), drops_left)
 }

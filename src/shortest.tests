@@ -1,5 +1,4 @@
 import ./order { order_for }
-import ./way { has_clear }
 
 test "a way may clear several bricks, or clear one and then drop a number" {
   (requests, drops) = each(([22, 20], 2), ([44, 45], 3))

@@ -50,7 +50,7 @@ pub fn has_clear(way: [Step]) -> Bool { way.any(step => step is :clear(_)) }
 
 // Follows the order's plan, and waits for the flag whenever the row is exact.
 pub fn planned_way(wanted: Order) -> Way {
-  claim fills(result, wanted) and follows(result, wanted.plan, 0)
+  claim fills(result, wanted) and follows(result, wanted.plan, 0) and not has_clear(result)
 
   planned_from(wanted, Progress {})
 }
@@ -61,7 +61,9 @@ fn planned_from(wanted: Order, at: Progress) -> Way {
     at.top[column] == brick_after(wanted.plan, wanted.numbers, at.used, column)
   }
 
-  claim fills_from(result, wanted, at) and follows(result, wanted.plan, at.used)
+  claim fills_from(result, wanted, at)
+    and follows(result, wanted.plan, at.used)
+    and not has_clear(result)
   decreases preview_size - at.used
 
   if at.filled == wanted.requests.size { return [] }
