@@ -1,7 +1,10 @@
 // These tests run the real main on a fake terminal. Time is simulated, so waiting takes no time.
 import sockets { FakeSignals }
 import system { FakeEnv, FakeLog, FakeStdin, FakeStdout }
+import tasks
 import unix { FakeTerminal }
+import extra/tui { Pane }
+import ./reader { Screen }
 
 with Env = FakeEnv.new(),
   Log = FakeLog.new(),
@@ -78,4 +81,67 @@ test "with no --seed, each run is a different game" {
 test "with a --seed, each run is the same" with Env = FakeEnv { arguments: ["--seed", "3"] } {
   run_as_written()
   expect drawn_by_short_run() == drawn_by_short_run()
+}
+
+// A terminal that takes no output between these times.
+type Stall { from: MonotonicTime, until: MonotonicTime }
+
+Stall is Stdout {
+  forward write, flush
+
+  fn write_unbuffered(self, data: [u8], more_ms: Int) -> Stdout.write_unbuffered {
+    now = Clock.monotonic()
+    if not @from <= now < @until { return Stdout.write_unbuffered(data, more_ms) }
+    match tasks.sleep(@until - now) {
+      :woke => Stdout.write_unbuffered(data, more_ms)
+      :timed_out => :timed_out
+      :canceled | :malformed => :canceled
+    }
+  }
+}
+
+const beat = 1m / 70
+
+// Starts a game of seed 3 at once, and returns what the terminal shows at each of the times.
+fn watch(times: [Duration], stall: (Duration, Duration) = (0s, 0s)) -> List<Screen> {
+  start = Clock.monotonic()
+  Env.arguments = ["--seed", "3"]
+  Stdin.after(0s, "\r")
+  Stdin.after(times[times.size - 1] + 1s, "\x03")
+  (exit_code, sizes) = tasks.all(
+    () => with Stdout = Stall { from: start + stall.0, until: start + stall.1 } { main() },
+    () => times.map(time => {
+      _ = tasks.sleep(start + time - Clock.monotonic())
+      Stdout.out.size
+    }),
+  )
+
+  expect exit_code == 130
+  sizes.map(size => {
+    var pane = Pane.new(80, 24, 0)
+    _ = pane.push(Stdout.out[..size])
+    Screen.new(pane.frame(0))
+  })
+}
+
+fn Screen.beats_to_flag(self) -> Int { @below("BEATS TO THE FLAG").count("━") }
+
+test "a P that's pressed while the terminal takes no output pauses the game as it was" {
+  run_as_written()
+  (stop, resume) = (beat + 10ms, beat + each(12s, 60s))
+  Stdin.after(stop + 1.5s, "p")
+  Stdin.after(resume + 1s, "p")
+  [paused, resumed] = watch([resume + 100ms, resume + 1.1s], (stop, resume)) else panic("two times")
+  expect paused.text_at(0, 22, 80).trim() == "Paused. Press P to go on."
+  expect resumed.text_at(1, 0, 5) == "♥ ♥ ♥" and resumed.text_at(24, 6, 7) == "▜▖ 2 ▗▛"
+  expect 16 <= resumed.beats_to_flag() <= 18
+}
+
+test "a Space that's pressed while the terminal takes no output drops the number that was shown" {
+  run_as_written()
+  (stop, resume) = (beat + 10ms, beat + each(12s, 60s))
+  Stdin.after(stop + 1.5s, " ")
+  screens = watch([0, 1, 2, 3].map(beats => resume + 100ms + beat * beats), (stop, resume))
+  expect screens[0].below("TOP ROW") == "2×6" and 16 <= screens[0].beats_to_flag() <= 18
+  expect screens.map(screen => screens[0].beats_to_flag() - screen.beats_to_flag()) == [0, 1, 2, 3]
 }
