@@ -1,4 +1,5 @@
 // These tests run the real main on a fake terminal. Time is simulated, so waiting takes no time.
+import sim
 import sockets { FakeSignals }
 import system { FakeEnv, FakeLog, FakeStdin, FakeStdout }
 import tasks
@@ -144,4 +145,31 @@ test "a Space that's pressed while the terminal takes no output drops the number
   screens = watch([0, 1, 2, 3].map(beats => resume + 100ms + beat * beats), (stop, resume))
   expect screens[0].below("TOP ROW") == "2×6" and 16 <= screens[0].beats_to_flag() <= 18
   expect screens.map(screen => screens[0].beats_to_flag() - screen.beats_to_flag()) == [0, 1, 2, 3]
+}
+
+type Percent = Int where 0 <= it <= 100
+type Millis = Int where 0 <= it <= 2000
+
+test "any stall costs two beats at most, and the tempo then goes on as it was" (
+  stop_within: Percent,
+  lasts: Millis,
+  slide_within: Percent?,
+) {
+  run_as_written()
+  sim.set_max_delay(0ms)  // It counts the beats between exact times.
+
+  // A hurry's beats are short enough for a brief stall to hide several.
+  (keys, length) = each((" ", beat), (" \r", 60ms))
+  Stdin.after(beat + 10ms, "x")
+  Stdin.after(beat * 2 + 10ms, keys)
+  stop = beat * 2 + 20ms + length * 3 * stop_within / 100
+  resume = stop + Duration.from_ms(lasts) * each(1, 60)
+  if slide_within is some(share) { Stdin.after(stop + (resume - stop) * share / 100, "a") }
+
+  // The fake clock rounds each wait up to a millisecond.
+  (after, margin) = (resume + 2ms, 3ms)
+  times = [stop, after, after + length * 3 - margin, after + length * 3 + margin]
+  left = watch(times, (stop, resume)).map(screen => screen.beats_to_flag())
+  expect 0 <= left[0] - left[1] <= 2
+  expect left[1] - left[2] <= 3 and left[1] - left[3] >= 3
 }
