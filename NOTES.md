@@ -33,6 +33,8 @@
 14. **Clearing never gives me a number back,** and never takes one from the chute or the preview.
 15. **No slip ends my game.** While I'm playing, no one key but Ctrl-C ends the program, however often
     I press it.
+16. **A stalled terminal doesn't play on.** One that stops taking output costs me two beats at most,
+    however long it stops, and none is made up afterward.
 
 ## Other rules
 - An arrival is a lone cart or a whole train. A game's 4th, and every third one after it, is a train:
@@ -80,6 +82,8 @@
   off the left edge. Each game starts the colors and the count of arrivals over.
 - The game waits while the terminal is too small, and no key makes a move. After that, a pause or
   Ctrl-Z, the current beat goes on from where it was, with no count-in.
+- Once a frame has waited 5 ms for the terminal, the game waits too, and the beat then goes on from
+  where it was. Keys that are pressed meanwhile, even Ctrl-C, act in order when the output goes on.
 - If the machine falls behind by a whole beat or more, one beat comes and the rest are skipped.
 - Space, S and ↓ also start the first game, and Enter also ends a pause. An Enter that starts or
   resumes never hurries too.

@@ -8,7 +8,9 @@ and 1 times. Carts roll underneath, each asking for an exact total.
     tmp/main
     tmp/main --seed 3    # the same play gives the same numbers and carts
 
-It needs a UTF-8 terminal of at least 80 by 24.
+It needs a UTF-8 terminal of at least 80 by 24. The game waits while the terminal is smaller, or takes
+no output. But it can't know of output that was taken and isn't shown yet, as when a slow connection
+buffers it, so the beats go on until that buffer is full.
 
 | Key | What it does |
 |-|-|

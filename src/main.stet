@@ -6,6 +6,7 @@ import terminal
 import extra/term_ui as ui
 import ./app { App }
 import ./countdown { Countdown }
+import ./stall { PlayClock, Stalls, Stopwatch, TimedScreen }
 import ./view
 
 // Catch falling numbers along the top of a brick triangle, so that its sums fill the carts below.
@@ -19,13 +20,20 @@ const time_to_stop = 5s
 // All that the view keeps from one event to the next.
 type ViewState { app: App, countdown: Countdown, escaped_at: Duration? = none }
 
-// Takes over the terminal, runs the view until it ends, and then puts the terminal back.
-fn run_on_screen(edit state: ViewState) -> ui.Ending {
-  (ending, received) = terminal.full_screen(time_to_stop, screen => with ScreenIo = screen.io() {
-    options = ui.Options { uses_mouse: false, uses_alt: false }
+// The view's timers go by a clock that stands still while the terminal takes no output.
+fn run_view(edit state: ViewState) -> ui.Ending {
+  options = ui.Options { uses_mouse: false, uses_alt: false }
+  with Clock = PlayClock { started: Clock.monotonic() } {
     ui.run(edit state, options, (edit draft, edit provider) => with ui.View = edit provider {
       view.show(edit draft.app, edit draft.countdown, edit draft.escaped_at)
     })
+  }
+}
+
+// Takes over the terminal, runs the view until it ends, and then puts the terminal back.
+fn run_on_screen(edit state: ViewState) -> ui.Ending {
+  (ending, received) = terminal.full_screen(time_to_stop, screen => with ScreenIo = screen.io() {
+    with Stalls = Stopwatch.new(), ScreenIo = TimedScreen {} { run_view(edit state) }
   })
 
   // If a signal stopped the program, it exits by that signal once main has returned.

@@ -147,6 +147,13 @@ test "a Space that's pressed while the terminal takes no output drops the number
   expect screens.map(screen => screens[0].beats_to_flag() - screen.beats_to_flag()) == [0, 1, 2, 3]
 }
 
+test "keys that are pressed while the terminal takes no output act in order" {
+  run_as_written()
+  for (time, keys) in [(2s, "a"), (3s, " "), (4s, "d"), (5s, "d")] { Stdin.after(time, keys) }
+  screen = watch([10.1s], (1s, 10s))[0]
+  expect screen.below("TOP ROW") == "2×4" and screen.find("▜▖").0 == 32
+}
+
 type Percent = Int where 0 <= it <= 100
 type Millis = Int where 0 <= it <= 2000
 
