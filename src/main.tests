@@ -180,3 +180,13 @@ test "any stall costs two beats at most, and the tempo then goes on as it was" (
   expect 0 <= left[0] - left[1] <= 2
   expect left[1] - left[2] <= 3 and left[1] - left[3] >= 3
 }
+
+test "with NO_COLOR, and only then, the preview's number that's in the chute is in reverse video" {
+  run_as_written()
+  has_color = each(false, true)
+  Env.vars["TERM"] = "xterm-256color"
+  if not has_color { Env.vars["NO_COLOR"] = "1" }
+  screen = watch([1s])[0]
+  expected: List<Int> = if has_color { [] } else { [2] }
+  expect screen.reversed_numbers(screen.find("PREVIEW").1 + 1) == expected
+}

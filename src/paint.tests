@@ -1,7 +1,9 @@
 import colors { ColorSupport }
 import extra/tui { Pane, format_runs }
-import ./game { Game }
-import ./player { started }
+import ./app { playing }
+import ./game { Game, game_with_order }
+import ./player { Player, started }
+import ./rain { rain_with }
 import ./reader { Screen }
 
 // What a terminal with this palette makes of a frame.
@@ -45,4 +47,24 @@ test "in any palette, no cart looks like the next, a verdict or an empty brick" 
   color = shade(cart_color(serial), palette)
   expect not is_red_or_green(color)
   for other in [cart_color(serial + 1), good, bad, stone] { expect color != shade(other, palette) }
+}
+
+// The train's requests and the preview's numbers that the player sees in reverse video.
+fn Player.reversed(self) -> (List<Int>, List<Int>) {
+  screen = shown(@frame, @palette)
+  (
+    screen.reversed_numbers(screen.find("TRAIN").1),
+    screen.reversed_numbers(screen.find("PREVIEW").1 + 1),
+  )
+}
+
+test "without color, the train's next request and the number in the chute are in reverse video" {
+  game = game_with_order(rain_with([3, 6, 6, 9, 3]), [12, 18], made_from: 1)
+  var player = Player.at(playing(game), :no_color)
+  player.wait_beats(1)
+  expect player.reversed() == ([12], [3])
+  player.press("a ")
+  expect player.reversed() == ([12], [])
+  player.wait_beats(19)
+  expect player.reversed() == ([18], [6])
 }

@@ -1,4 +1,5 @@
 // A player for tests, at a Session, which runs the view with no terminal.
+import colors { ColorSupport }
 import extra/term_ui as ui
 import extra/tui { Frame }
 import ./app { App }
@@ -22,16 +23,18 @@ pub data Player {
   state: App,
   countdown: Countdown,
   escaped_at: Duration? = none,
+  palette: ColorSupport,
   session: ui.Session,
   frame: Frame,
 }
 
 pub fn Player.new(seed: u64) -> Player { Player.at(App.new(seed)) }
 
-pub fn Player.at(state: App) -> Player {
+pub fn Player.at(state: App, palette: ColorSupport = :ansi256) -> Player {
   var player = Player {
     state,
     countdown: Countdown.new(),
+    palette,
     session: ui.Session.new((80, 24)),
     frame: Frame.new((0, 0)),
   }

@@ -69,6 +69,16 @@ pub fn Screen.below(self, label: Str, rows: Int = 1) -> Text {
   "{@text_at(x, y + rows, @rows[y + rows].size - x).trim()}"
 }
 
+// Those of the panel's numbers in this row that are in reverse video.
+pub fn Screen.reversed_numbers(self, y: Int) -> List<Int> {
+  var text = ""
+  for x in @find("PREVIEW").0..@rows[y].size {
+    text.push_char(if @styles[y][x].reverse { @rows[y][x] } else { ' ' })
+  }
+
+  text.words().filter_map(word => word.to_int())
+}
+
 // The words after "can be done", or none if all is blank beside the cart's request.
 pub fn Screen.hint(self) -> Text? {
   (x, y) = @find("THIS CART WANTS")
