@@ -1,8 +1,8 @@
 import colors { ColorSupport }
 import extra/tui { Pane, format_runs }
 import ./app { playing }
-import ./game { Game, game_with_order }
-import ./player { Player, started }
+import ./game { Game, game_with_order, game_with_train }
+import ./player { Player, Stroke, started }
 import ./rain { rain_with }
 import ./reader { Screen }
 
@@ -67,4 +67,28 @@ test "without color, the train's next request and the number in the chute are in
   expect player.reversed() == ([12], [])
   player.wait_beats(19)
   expect player.reversed() == ([18], [6])
+}
+
+test "in any palette, just the next request and the number in the chute stand out" (
+  strokes: [Stroke?; 8],
+) {
+  palette = each(ColorSupport.no_color, :ansi16, :ansi256, :true_color)
+  var player = Player.at(playing(game_with_train([36, 45, 27])), palette)
+  for stroke in strokes {
+    player.press(stroke?.keys else "")
+    if player.state.phase is :paused { player.press("p") }
+
+    (screen, game) = (shown(player.frame, palette), player.state.game)
+    (x, y) = screen.find("PREVIEW")
+    for place in 0..3 {
+      expect screen.stands_out(x + 7 + 5 * place, y - 1) == (place == game.cart.place)
+    }
+
+    for place in 0..5 {
+      expect screen.stands_out(x + 1 + 4 * place, y + 1)
+        == (place == 0 and game.rain.beats_left > 0)
+    }
+
+    player.wait_beats(4)
+  }
 }

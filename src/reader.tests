@@ -31,6 +31,11 @@ pub fn Screen.background(self, x: Int, y: Int) -> Color { @styles[y][x].backgrou
 
 pub fn Screen.color(self, x: Int, y: Int) -> Color { @styles[y][x].color }
 
+// The cell is a bar of ink with its character cut out, whether by a color or by reverse video.
+pub fn Screen.stands_out(self, x: Int, y: Int) -> Bool {
+  @styles[y][x].reverse or @background(x, y) is not :usual
+}
+
 // The middle of each brick in a row of the screen.
 pub fn Screen.brick_middles(self, y: Int) -> List<Int> {
   var middles = List<Int>()
