@@ -72,6 +72,7 @@
   so, and leaves out the five numbers if the line has no room for both.
 - The panel lists all of a train's requests, with arrows between them, until its last cart passes the
   flag, and highlights the one that's next.
+- Without color, that request and the preview's number that's in the chute are in reverse video.
 - Enter on a row that isn't exact does nothing, and isn't remembered. There's no way to give up on a
   cart.
 - A hurry is for just the cart that's next to pass the flag. It can't be undone, and its bonus is paid

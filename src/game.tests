@@ -246,7 +246,7 @@ test "whatever came before, the next arrival can be filled" (seed: u64, steps: L
 // The panel's hint for an order that appears with this rain, and was made from that many drops.
 fn hint_for(numbers: Rain, requests: [Int], made_from: DropCount) -> Text? {
   var frame = Frame.new((80, 24))
-  panel.draw_order(edit frame, game_with_order(numbers, requests, made_from))
+  panel.draw_order(edit frame, game_with_order(numbers, requests, made_from), :ansi256)
   Screen.new(frame).hint()
 }
 

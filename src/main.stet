@@ -23,9 +23,10 @@ type ViewState { app: App, countdown: Countdown, escaped_at: Duration? = none }
 // The view's timers go by a clock that stands still while the terminal takes no output.
 fn run_view(edit state: ViewState) -> ui.Ending {
   options = ui.Options { uses_mouse: false, uses_alt: false }
+  palette = ScreenIo.palette()
   with Clock = PlayClock { started: Clock.monotonic() } {
     ui.run(edit state, options, (edit draft, edit provider) => with ui.View = edit provider {
-      view.show(edit draft.app, edit draft.countdown, edit draft.escaped_at)
+      view.show(edit draft.app, edit draft.countdown, edit draft.escaped_at, palette)
     })
   }
 }

@@ -1,4 +1,5 @@
 // The colors and the drawing helpers that every part of the screen uses.
+import colors { ColorSupport }
 import extra/tui { Color, Frame, Style }
 import ./game { Cart }
 
@@ -28,6 +29,11 @@ pub fn color_of_serial(serial: Size) -> Color { cart_colors[serial % cart_colors
 pub fn ink(color: Color) -> Style { Style { color, bold: true } }
 
 pub fn on(background: Color) -> Style { Style { color: :numbered(16), background, bold: true } }
+
+// Picks one thing out from its neighbors. Without color, a background wouldn't show.
+pub fn highlight(color: Color, palette: ColorSupport) -> Style {
+  if palette is :no_color { Style { bold: true, reverse: true } } else { on(color) }
+}
 
 pub fn centered(edit frame: Frame, middle: Int, row: Int, text: Str, style: Style) {
   frame.put(middle - text.char_count() / 2, row, text, style)

@@ -89,6 +89,7 @@ test "in any palette, just the next request and the number in the chute stand ou
         == (place == 0 and game.rain.beats_left > 0)
     }
 
+    if palette is not :no_color { expect player.reversed() == ([], []) }
     player.wait_beats(4)
   }
 }

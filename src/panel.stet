@@ -1,10 +1,11 @@
 // Draws what's written around the scene: the score, the cart's order, and how the last cart did.
+import colors { ColorSupport }
 import extra/tui { Frame, Style }
 import ./app { App, lives }
 import ./delivery { Delivery }
 import ./game { Cart, Game, flag_distance, start_distance }
 import ./pace
-import ./paint { color_of, color_of_serial, faint, ink, on, plain, strong }
+import ./paint { color_of, color_of_serial, faint, highlight, ink, plain, strong }
 import ./shortest { shortest_way }
 import ./triangle { Row, weight, width }
 import ./way { Way, drops_in, has_clear, row_for }
@@ -43,17 +44,18 @@ pub fn draw_score(edit frame: Frame, state: App) {
   frame.put(left, 0, "{pace.tempo(played.filled)} beats a minute", plain)
 }
 
-pub fn draw_order(edit frame: Frame, state: Game) {
+pub fn draw_order(edit frame: Frame, state: Game, palette: ColorSupport) {
   color = color_of(state.cart)
   frame.put(left, 2, "THIS CART WANTS", faint)
   draw_large(edit frame, 3, state.cart.request(), ink(color))
   if state.rain.is_fresh { draw_hint(edit frame, 5, shortest_way(state.cart.order)) }
-  if state.cart.order.requests.size > 1 { draw_train(edit frame, 6, state.cart) }
+  if state.cart.order.requests.size > 1 { draw_train(edit frame, 6, state.cart, palette) }
 
   frame.put(left, 7, "PREVIEW", faint)
   for place, number in state.rain.preview {
     is_in_chute = place == 0 and state.rain.in_chute() is not none
-    frame.put(left + 4 * place, 8, " {number} ", if is_in_chute { on(color) } else { strong })
+    style = if is_in_chute { highlight(color, palette) } else { strong }
+    frame.put(left + 4 * place, 8, " {number} ", style)
   }
 
   if state.is_holding() { frame.put(left, 9, "Held: don't drop it yet", ink(color)) }
@@ -78,14 +80,14 @@ fn draw_hint(edit frame: Frame, last_y: Int, way: Way) {
 }
 
 // Lists all the requests of the train, and highlights that of the next cart to pass the flag.
-fn draw_train(edit frame: Frame, y: Int, next: Cart) {
+fn draw_train(edit frame: Frame, y: Int, next: Cart, palette: ColorSupport) {
   frame.put(left, y, "TRAIN", faint)
   var x = left + 6
   for place, request in next.order.requests {
     color = color_of_serial(next.serial - next.place + place)
     label = " {request} "
     if place > 0 { frame.put(x - 1, y, "→", faint) }
-    frame.put(x, y, label, if place == next.place { on(color) } else { ink(color) })
+    frame.put(x, y, label, if place == next.place { highlight(color, palette) } else { ink(color) })
     x += label.size + 1
   }
 }

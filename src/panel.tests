@@ -8,7 +8,9 @@ fn drawn(draw: fn(edit Frame)) -> Text {
   frame.text()
 }
 
-fn order_text(state: Game) -> Text { drawn((edit frame) => draw_order(edit frame, state)) }
+fn order_text(state: Game) -> Text {
+  drawn((edit frame) => draw_order(edit frame, state, :ansi256))
+}
 
 fn Game.drop_next(edit self, column: triangle.Column) {
   @beat()

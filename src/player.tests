@@ -47,8 +47,9 @@ pub fn Player.look(edit self) {
   edit state = @state
   edit countdown = @countdown
   edit escaped_at = @escaped_at
+  palette = @palette
   @frame = @session.render((edit provider) => with ui.View = edit provider {
-    show(edit state, edit countdown, edit escaped_at)
+    show(edit state, edit countdown, edit escaped_at, palette)
   })
 }
 

@@ -1,4 +1,5 @@
 // What each key does, when the beats come, and how the screen is put together.
+import colors { ColorSupport }
 import extra/term_ui as ui
 import extra/tui { Frame, Key }
 import ./app { Action, App, ends_program }
@@ -24,7 +25,12 @@ table action_for(key: Key) -> Action? {
 
 // This runs again after every key or timer, so `state` changes only inside a handler. `escaped_at`
 // is when Esc was last pressed during play.
-pub fn show(edit state: App, edit countdown: Countdown, edit escaped_at: Duration?) {
+pub fn show(
+  edit state: App,
+  edit countdown: Countdown,
+  edit escaped_at: Duration?,
+  palette: ColorSupport,
+) {
   // Only the timer brings a beat, and only a key makes a move.
   claim never uses App.beat except [keep_time]
   claim before App.act(_, action) { last action_for returned pressed and pressed == action }
@@ -49,7 +55,8 @@ pub fn show(edit state: App, edit countdown: Countdown, edit escaped_at: Duratio
     }
 
     ui.canvas((edit frame) => {
-      frame.put_frame((columns - paint.columns) / 2, (rows - paint.rows) / 2, picture(state))
+      (x, y) = ((columns - paint.columns) / 2, (rows - paint.rows) / 2)
+      frame.put_frame(x, y, picture(state, palette))
     })
   })
 }
@@ -107,7 +114,7 @@ fn keep_time(edit state: App, edit countdown: Countdown, now: Duration) {
   }
 }
 
-fn picture(state: App) -> Frame {
+fn picture(state: App, palette: ColorSupport) -> Frame {
   var frame = Frame.new((paint.columns, paint.rows))
   match state.phase {
     :ready => banner.draw_instructions(edit frame, "Press Enter to start.")
@@ -115,7 +122,7 @@ fn picture(state: App) -> Frame {
     :asking_to_quit => banner.draw_instructions(edit frame, "Quit this game? Y quits, N goes on.")
     :playing => {
       draw_game(edit frame, state)
-      panel.draw_order(edit frame, state.game)
+      panel.draw_order(edit frame, state.game, palette)
     }
     :over => {
       draw_game(edit frame, state)
