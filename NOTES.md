@@ -1,9 +1,9 @@
 # Notes
 
 ## Open questions
-- **Should C work during a hurry?** The ticket for clearing doesn't list a hurry among the times when
-  the key does nothing. But any clear would spoil the exact row, and break rule 9. So from a hurry
-  until that cart passes the flag, C does nothing, just like a drop.
+- **Is Alt-Q one key?** A terminal sends it as Esc and Q together, which would pause a game and then
+  quit, against rule 15. So a Q that arrives together with the Esc that pauses the game does nothing.
+  If Esc and Q are typed within 50 ms, or in one stall of the terminal, it takes another Q to quit.
 
 ## Rules that must always hold
 1. **The bricks add up.** On every beat, each lower brick becomes exactly the sum of its two parents
@@ -90,8 +90,6 @@
   resumes never hurries too.
 - Q's question takes no key but its answers, not even Q, and Y does nothing at any other time. Q quits
   at once before the start, in an ordinary pause, after a game, and whenever the terminal is too small.
-- A Q that arrives together with the Esc that pauses the game does nothing, since that's how a terminal
-  sends Alt-Q.
 - Ctrl-H clears too, since some terminals send it for Backspace.
 - N deals a different game: the one with the next seed.
 - The best score lasts until the program ends. Nothing is saved.

@@ -55,8 +55,10 @@ train, and the top row is *exact* when it's worth what the next cart to pass the
 **Bricks and moves**
 - On every beat, each lower brick becomes the sum of its two parents from the beat before. No move
   changes a lower brick.
-- Each action makes its one move and nothing else. Starting or pausing leaves the game just as it was
-  (src/app.stet).
+- Each action makes its one move and nothing else. Starting, pausing or being asked whether to quit
+  leaves the game just as it was (src/app.stet).
+- During a game, in a terminal that's large enough, no one action ends the program, however often it's
+  taken. It's only tested that no key stands for two actions that together would.
 - During a game, only a slide moves the chute, by one brick, and it stops at each end.
 - The preview keeps its order and loses only the number in the chute. A drop puts that number in the
   brick under the chute.
@@ -89,8 +91,10 @@ train, and the top row is *exact* when it's worth what the next cart to pass the
 - Playing that way fills every cart in time, whatever happened before (src/solvable.stet).
 - The hint's count is the fewest drops that fill all of the arrival's carts from the numbers in the
   preview. No series of drops, discards, clears and waits has fewer (src/shortest.stet).
+- The way that the hint counts has a clear just when every way with that few drops has one.
 - From when the arrival appears until a number leaves the chute, there's still time to fill every cart
-  in that many drops. It's only tested that the panel shows the hint just then, with that count.
+  in that many drops. It's only tested that the panel shows the hint just then, with that count, and
+  says "with clearing" just when that way has a clear.
 
 "In time" assumes a player who can slide, clear and play a number within one beat, however short it
 is. It leaves out an arrival that appears just before the third life is lost.
@@ -106,16 +110,21 @@ is. It leaves out an arrival that appears just before the third life is lost.
 The proofs stop at the terminal: they don't cover reading a key, keeping time or drawing.
 
 - **Keys:** which action each one stands for, that it's taken once, and that none makes a move while
-  the terminal is too small.
+  the terminal is too small. Also when Q and Y do quit, and that no ASCII key but Ctrl-C ends a game,
+  with Alt or without.
 - **Time:** that the timer runs just while a game is being played and can be seen, that no key or
   resize makes a beat last longer, and that an arrival's first cart has 20 beats. Beats are timed to
   the microsecond on a simulated clock, at tempos from 0 to 1,000 filled carts. No test times them on
   a real one.
+- **A terminal that takes no output:** that it costs two beats at most, that none is made up, and that
+  keys then act in order. src/main.tests tries stalls of up to two minutes on a simulated terminal, and
+  test/stall.py tries one on a real terminal.
 - **The screen:** src/screen.tests plays generated and long games. After each step it reads the
   bricks, their labels, the chute, the rain, the carts and their couplings, the panel, the news and
   the final score off the screen, and compares them with the game, and the hint with a search of its
   own. Of the colors, it checks those of the carts, of the sums that are bound for them, of a train's
-  requests in the panel and of the preview's highlight.
+  requests in the panel and of the preview's highlight. src/paint.tests checks that the panel's two
+  highlights show in every palette, and without color.
 - **The carts' colors:** that in 16 colors, 256 or more, each differs from the one before it, and from
   the green and the red that mean filled and missed.
 - **Chance and difficulty:** that different seeds deal different games, that plans vary from cart to
@@ -123,7 +132,8 @@ The proofs stop at the terminal: they don't cover reading a key, keeping time or
   more drops.
 - **The news of a miss:** that the way it shows has no clear unless that saves a drop.
 - **Whole games:** src/model.tests plays generated games beside a plain model of the rules, and
-  src/train.tests and src/clear.tests play worked examples through the keys and the screen.
+  src/train.tests and src/clear.tests play worked examples through the keys and the screen. A player who
+  holds each number just while the panel says "don't drop it yet" fills generated trains.
 - **The built program:** test/run.stet plays its first two carts on a terminal, using only what the
   screen shows.
 
