@@ -1,11 +1,12 @@
 // What C and Backspace do, as a player sees it. Seed 3 begins with 2 6 9 5 3 and a cart for 36.
+import ./playable { Playable }
 import ./player { Player, started }
 import ./reader { Screen }
 
 const backspace = "\x7f"
 
 // Presses each of these after a beat of its own.
-fn Player.play(edit self, turns: [Str]) {
+fn Player.play_turns(edit self, turns: [Str]) {
   for keys in turns {
     @wait_beats(1)
     @press(keys)
@@ -14,7 +15,7 @@ fn Player.play(edit self, turns: [Str]) {
 
 fn after(turns: [Str]) -> Player {
   var player = started(3)
-  player.play(turns)
+  player.play_turns(turns)
   player
 }
 
@@ -30,7 +31,7 @@ fn Player.chute(self) -> (Int, Int)? { (try @state.game.rain.in_chute(), @screen
 fn made_exact_by_a_clear() -> Player {
   var player = after(["aa ", "dd "])
   expect player.screen().contains("= 38, 2 too many")
-  player.play(["aac"])
+  player.play_turns(["aac"])
   expect player.screen().contains("= 36 ✓ Enter for +16") and player.chute() == (9, 4)
   player
 }
@@ -91,7 +92,7 @@ test "a clear does nothing over an empty brick, or in a pause" {
   expect player.screen() == before and player.chute() == (2, 8)
   expect Screen.new(player.frame).hint() == "in 1 drop"
   player.press("x")
-  player.play([" "])
+  player.play_turns([" "])
   player.press(each("pcp", "p{backspace}p", "ac"))
   expect player.state.phase is :playing and player.row(0) == [0, 0, 6, 0, 0]
 }
@@ -106,7 +107,7 @@ test "a clear does nothing before the start" {
 test "a clear does nothing after the game is over" {
   var player = started(3)
   player.wait_beats(60)
-  player.play([" "])
+  player.play_turns([" "])
   player.wait_beats(2)
   expect player.state.phase is :over and player.row(0)[2] > 0
   before = player.screen()

@@ -1,6 +1,7 @@
 import extra/tui { Frame }
-import ./order { DropCount, Move, order_for }
+import ./order { DropCount, order_for }
 import ./panel
+import ./playable { Playable, moves_for }
 import ./reader { Screen }
 
 // A game that begins with the preview 2 6 9 5 3, and a train that has these requests.
@@ -15,62 +16,11 @@ pub fn game_with_order(numbers: Rain, requests: [Int], made_from: DropCount) -> 
   Game { ..Game.new(1), rain: numbers, cart }
 }
 
-// The part of its order's plan that's played for this cart. A coupled cart's ends with its last
-// drop.
-pub fn moves_for(cart: Cart) -> List<Move> {
-  plan = cart.order.plan
-  var ends = List<Int>()
-  for at, move in plan {
-    if move is :drop(_) { ends.push(at + 1) }
-  }
-
-  cuts = [0] + ends[ends.size - cart.order.requests.size..ends.size - 1] + [plan.size]
-  copy plan[cuts[cart.place]..cuts[cart.place + 1]]
-}
-
-// How many beats the top row is this cart's for.
-pub fn turn_beats(cart: Cart) -> Int {
-  if cart.place == 0 { 20 } else { 6 }
-}
-
-fn Game.wait(edit self, beats: Int) {
-  for _ in 0..beats { @beat() }
-}
-
-// Plays the next cart's part of the plan, one number on each beat.
-fn Game.follow_plan(edit self) {
-  plan = moves_for(@cart)
-  for move in plan {
-    @beat()
-    match move {
-      :drop(column) => {
-        @slide_to(column)
-        @drop_in()
-      }
-      :discard => @discard()
-    }
-  }
-}
-
-fn Game.wait_for_next_cart(edit self) { @wait(@cart.distance - flag_distance + 1) }
-
-fn Game.wait_for_next_arrival(edit self) {
-  @wait_for_next_cart()
-  while @cart.place > 0 { @wait_for_next_cart() }
-}
-
-fn Game.fill_arrival(edit self) {
-  for _ in 0..@cart.order.requests.size {
-    @follow_plan()
-    @wait_for_next_cart()
-  }
-}
-
 test "a cart that gets its total is filled when it's under the tip" (seed: u64) {
   var game = Game.new(seed)
   request = game.cart.request()
   game.follow_plan()
-  game.wait(game.cart.distance - 1)
+  game.wait_beats(game.cart.distance - 1)
   expect game.filled == 0 and game.deliveries.latest() is none
   game.beat()
   expect game.filled == 1 and game.lives_lost == 0 and game.deliveries.latest()?.received == request
@@ -85,7 +35,7 @@ test "a cart that gets nothing, or too much, is missed" (seed: u64) {
     game.drop_in()
   }
 
-  game.wait(game.cart.distance)
+  game.wait_beats(game.cart.distance)
   expect game.filled == 0 and game.lives_lost == 1
 }
 
@@ -93,21 +43,21 @@ test "a number that's dropped at the flag counts, and one that's later is for th
   var game = Game.new(1)
   game.beat()
   game.discard()  // Left alone, the rain has a gap on the very beat of the flag.
-  game.wait(game.cart.distance - flag_distance)
+  game.wait_beats(game.cart.distance - flag_distance)
   in_time = game.rain.in_chute() else panic("the chute is empty")
   game.drop_in()
-  game.wait(2)
+  game.wait_beats(2)
   late = game.rain.in_chute() else panic("the chute is empty")
   game.drop_in()
-  game.wait(2)
+  game.wait_beats(2)
   expect game.deliveries.latest()?.received == 6 * in_time
-  game.wait(game.cart.distance)
+  game.wait_beats(game.cart.distance)
   expect game.deliveries.latest()?.received == 6 * late
 }
 
 test "no number is lost if the chute is empty at the flag" {
   var game = Game.new(1)
-  game.wait(game.cart.distance - flag_distance)
+  game.wait_beats(game.cart.distance - flag_distance)
   expect game.rain.in_chute() is none
   shown = game.rain.preview
   game.beat()
@@ -149,7 +99,7 @@ test "filled carts speed the game up and bring longer plans, and a missed one do
     if filled > 0 { expect game.beat_length() < before }
   }
 
-  game.wait(game.cart.distance - 1)
+  game.wait_beats(game.cart.distance - 1)
   fastest = game.beat_length()
   game.beat()
   expect game.lives_lost == 1 and game.beat_length() == fastest
@@ -204,7 +154,7 @@ test "hurrying lasts until the flag, and scores a point for each beat saved" (se
   expect game.beat_length() == 60ms
   game.wait_for_next_cart()
   expect game.beat_length() == pace.beat_length(0)
-  game.wait(3)
+  game.wait_beats(3)
   expect game.score == 10 + 14
 }
 
@@ -212,7 +162,7 @@ test "a cart with an empty row can't be hurried, and scores nothing" {
   var game = Game.new(1)
   game.hurry()
   expect game.beat_length() == pace.beat_length(0)
-  game.wait(start_distance)
+  game.wait_beats(start_distance)
   expect game.lives_lost == 1 and game.score == 0
 }
 
@@ -225,7 +175,7 @@ fn Game.take_step(edit self, step: Step) {
     :discard => @discard()
     :clear => @clear()
     :hurry => @hurry()
-    :wait(beats) => @wait(beats + 1)
+    :wait(beats) => @wait_beats(beats + 1)
   }
 }
 
@@ -238,7 +188,7 @@ test "whatever came before, the next arrival can be filled" (seed: u64, steps: L
   first = game.cart
   expect first.order.numbers == game.rain.preview
   game.fill_arrival()
-  game.wait(3)
+  game.wait_beats(3)
   expect game.deliveries.made[0].cart.serial == first.serial
   expect game.deliveries.made.map(made => made.received) == first.order.requests
 }

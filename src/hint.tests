@@ -3,6 +3,7 @@
 import ./app { playing }
 import ./game { game_with_order }
 import ./order { DropCount }
+import ./playable { Playable }
 import ./player { Player, Stroke, started }
 import ./rain { Preview, rain_with }
 import ./reader { Screen }

@@ -1,5 +1,6 @@
 // What Enter does, as a player sees it. Seed 3 begins with 2 6 9 5 3 and a cart for 36.
 import ./game { flag_distance, start_distance }
+import ./playable { Playable }
 import ./player { Player, Stroke, started }
 
 const ordinary_beat = 1m / 70

@@ -1,7 +1,8 @@
 // Plays the game beside a plain model of its rules, which keeps time by the number of the beat. The
 // model takes nothing from the game but what's random: the numbers and the requests.
-import ./game { Game, moves_for }
+import ./game { Cart, Game }
 import ./order { Move }
+import ./playable { Playable }
 import ./triangle { Column }
 
 data ModelCart {
@@ -85,28 +86,30 @@ fn Pair.compare(self) {
   expect game.score == model.score
 }
 
-fn Pair.beat(edit self) {
-  @game.beat()
-  @model.tick(@game.cart.order.requests)
-  @compare()
-}
+Pair is Playable {
+  fn next_cart(self) -> Cart { @game.cart }
 
-fn Pair.play(edit self, move: Move) {
-  number = @game.rain.preview[0]
-  is_hurried = @model.carts[@model.next_cart()].beats_saved is not none
-  match move {
-    :discard => {
-      @game.discard()
-      @model.dots = 0
-    }
-    :drop(column) => {
-      @game.slide_to(column)
-      @game.drop_in()
-      if @model.dots > 0 and not is_hurried { (@model.top[column], @model.dots) = (number, 0) }
+  fn wait_beats(edit self, beats: Int) {
+    for _ in 0..beats {
+      @game.beat()
+      @model.tick(@game.cart.order.requests)
+      @compare()
     }
   }
 
-  @compare()
+  fn play(edit self, move: Move) {
+    number = @game.rain.preview[0]
+    is_hurried = @model.carts[@model.next_cart()].beats_saved is not none
+    @game.play(move)
+    match move {
+      :discard => @model.dots = 0
+      :drop(column) => if @model.dots > 0 and not is_hurried {
+        (@model.top[column], @model.dots) = (number, 0)
+      }
+    }
+
+    @compare()
+  }
 }
 
 fn Pair.clear(edit self, column: Column) {
@@ -141,22 +144,16 @@ test "the game agrees with a plain model of its rules" (seed: u64, turns: [Turn;
   pair.model.arrive(pair.game.cart.order.requests)
   for turn in turns {
     cart = pair.game.cart
-    if turn.skips_plan != 3 {
-      for move in moves_for(cart) {
-        pair.beat()
-        pair.play(move)
-      }
-    }
-
+    if turn.skips_plan != 3 { pair.follow_plan() }
     for step in turn.steps {
       match step else continue {
         :play(move) => pair.play(move)
         :clear(column) => pair.clear(column)
         :hurry => pair.hurry()
-        :wait(beats) => for _ in 0..=min(beats, pair.game.cart.distance - 4) { pair.beat() }
+        :wait(beats) => pair.wait_beats(min(beats, pair.game.cart.distance - 4) + 1)
       }
     }
 
-    while pair.game.cart.serial == cart.serial { pair.beat() }
+    while pair.game.cart.serial == cart.serial { pair.wait_beats(1) }
   }
 }

@@ -2,6 +2,7 @@ import colors { ColorSupport }
 import extra/tui { Pane, format_runs }
 import ./app { playing }
 import ./game { Game, game_with_order, game_with_train }
+import ./playable { Playable }
 import ./player { Player, Stroke, started }
 import ./rain { rain_with }
 import ./reader { Screen }

@@ -2,10 +2,11 @@
 import colors { ColorSupport }
 import extra/term_ui as ui
 import extra/tui { Frame }
-import ./app { App }
+import ./app { App, playing }
 import ./countdown { Countdown }
-import ./game { flag_distance, moves_for, turn_beats }
+import ./game { Cart, Game, flag_distance }
 import ./order { Move }
+import ./playable { Playable, turn_beats }
 import ./view { show }
 
 pub table Stroke | keys: Str {
@@ -70,12 +71,16 @@ pub fn Player.wait(edit self, time: Duration) {
   @look()
 }
 
-pub fn Player.wait_beats(edit self, beats: Int) {
-  for _ in 0..beats { @wait(@state.game.beat_length()) }
-}
+pub Player is Playable {
+  fn next_cart(self) -> Cart { @state.game.cart }
 
-pub fn Player.wait_for_next_cart(edit self) {
-  @wait_beats(@state.game.cart.distance - flag_distance + 1)
+  fn wait_beats(edit self, beats: Int) {
+    for _ in 0..beats { @wait(@state.game.beat_length()) }
+  }
+
+  fn play(edit self, move: Move) {
+    @press(if move is :drop(column) { "aaaa{"d".repeat(column)} " } else { "x" })
+  }
 }
 
 // Expects the next beat to come after exactly this long, and to move the cart once.
@@ -88,18 +93,6 @@ pub fn Player.expect_beat_after(edit self, length: Duration) {
   expect cart.distance == before - 1 + if before == flag_distance { turn_beats(cart) } else { 0 }
 }
 
-pub fn keys_for(move: Move) -> Text {
-  if move is :drop(column) { "aaaa{"d".repeat(column)} " } else { "x" }
-}
-
-pub fn Player.follow_plan(edit self) {
-  plan = moves_for(@state.game.cart)
-  for move in plan {
-    @wait_beats(1)
-    @press(keys_for(move))
-  }
-}
-
 pub fn started(seed: u64) -> Player {
   var player = Player.new(seed)
   player.press("\r")
@@ -108,23 +101,8 @@ pub fn started(seed: u64) -> Player {
 
 // Fills carts with no screen, which is much quicker. The last has just passed the flag.
 pub fn after_filling(carts: Int) -> Player {
-  var state = App.new(1)
-  state.act(:hurry)
-  for _ in 0..carts {
-    (plan, beats) = (moves_for(state.game.cart), turn_beats(state.game.cart))
-    for move in plan {
-      state.beat()
-      if move is :drop(column) {
-        for _ in 0..4 { state.act(:left) }
-        for _ in 0..column { state.act(:right) }
-      }
-
-      state.act(if move is :discard { :discard } else { :drop_in })
-    }
-
-    for _ in plan.size..beats { state.beat() }
-  }
-
-  expect state.game.cart.serial == carts and state.game.lives_lost == 0
-  Player.at(state)
+  var game = Game.new(1)
+  game.fill_carts(carts)
+  expect game.cart.serial == carts and game.lives_lost == 0
+  Player.at(playing(game, seed: 1))
 }

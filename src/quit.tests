@@ -1,4 +1,5 @@
 // What Q does, as a player sees it. Seed 3 begins with 2 6 9 5 3 and a cart for 36.
+import ./playable { Playable }
 import ./player { Player, started }
 import ./reader { Screen }
 

@@ -3,12 +3,11 @@ import random
 import extra/tui { Color }
 import ./app { App, playing }
 import ./delivery { Delivery }
-import ./game {
-  Cart, Game, game_with_order, game_with_train, moves_for, start_distance, turn_beats,
-}
+import ./game { Cart, Game, game_with_order, game_with_train, start_distance }
 import ./order { Move, Order }
 import ./paint
-import ./player { Player, Stroke, after_filling, keys_for, started }
+import ./playable { Playable, moves_for, turn_beats }
+import ./player { Player, Stroke, after_filling, started }
 import ./rain { Rain }
 import ./reader { Screen }
 import ./triangle { Digit }
@@ -306,45 +305,57 @@ fn expect_top_row(screen: Screen, state: Game) {
   expect screen.below("PREVIEW", 2) == if is_held { "Held: don't drop it yet" } else { "" }
 }
 
-type Beats = Int where 1 <= it <= 20
-type Step = press(Stroke) | wait(Beats) | play(Move)
+// A player whose screen is checked after every move, key and wait.
+data Watched { player: Player }
 
-fn Player.take_step(edit self, step: Step) {
-  match step {
-    :press(stroke) => @press(stroke.keys)
-    :wait(beats) => @wait_beats(beats)
-    :play(move) => {
-      @take_step(:wait(1))
-      @press(keys_for(move))
+Watched is Playable {
+  fn next_cart(self) -> Cart { @player.next_cart() }
+
+  fn wait_beats(edit self, beats: Int) {
+    for _ in 0..beats {
+      @player.wait_beats(1)
+      expect_true_screen(@player)
     }
   }
 
-  expect_true_screen(self)
+  fn play(edit self, move: Move) {
+    @player.play(move)
+    expect_true_screen(@player)
+  }
 }
 
-fn Player.watch_filling(edit self, is_hurried: Bool) {
-  (plan, beats) = (moves_for(@state.game.cart), turn_beats(@state.game.cart))
-  for move in plan { @take_step(:play(move)) }
-  if is_hurried { @take_step(:press(:hurry)) }
-  for _ in plan.size..beats { @take_step(:wait(1)) }
+type Beats = Int where 1 <= it <= 20
+type Input = press(Stroke) | wait(Beats) | play(Move)
+
+fn Watched.give(edit self, input: Input) {
+  match input {
+    :press(stroke) => @player.press(stroke.keys)
+    :wait(beats) => @player.wait_beats(beats)
+    :play(move) => {
+      @wait_beats(1)
+      @player.play(move)
+    }
+  }
+
+  expect_true_screen(@player)
 }
 
-fn Player.watch_losing(edit self) {
+fn Watched.lose(edit self) {
   // One of the first two arrivals may be a train.
-  for _ in 0..start_distance + 2 * 20 + 2 * 6 { @take_step(:wait(1)) }
-  expect @state.phase is :over
+  @wait_beats(start_distance + 2 * 20 + 2 * 6)
+  expect @player.state.phase is :over
 }
 
-test "the screen is true whatever the player does" (seed: u64, steps: List<Step>) {
-  var player = started(seed)
-  if each(false, true) { player.follow_plan() }  // Random steps seldom make a row exact.
-  for step in steps { player.take_step(step) }
+test "the screen is true whatever the player does" (seed: u64, inputs: List<Input>) {
+  var watched = Watched { player: started(seed) }
+  if each(false, true) { watched.player.follow_plan() }  // Random inputs seldom make a row exact.
+  for input in inputs { watched.give(input) }
 }
 
-test "the screen is true whatever the player does with a train" (steps: List<Step>) {
-  var player = Player.at(playing(game_with_train([36, 45, 27][..each(2, 3)])))
-  opening: List<Step> = [:play(:discard), :play(:drop(2)), :wait(12)]
-  for step in opening + steps { player.take_step(step) }
+test "the screen is true whatever the player does with a train" (inputs: List<Input>) {
+  var watched = Watched { player: Player.at(playing(game_with_train([36, 45, 27][..each(2, 3)]))) }
+  opening: List<Input> = [:play(:discard), :play(:drop(2)), :wait(12)]
+  for input in opening + inputs { watched.give(input) }
 }
 
 test "the hint of any train counts a way that may have clears" (rain_seed: u64, seed: u64) {
@@ -355,25 +366,29 @@ test "the hint of any train counts a way that may have clears" (rain_seed: u64, 
 }
 
 test "the screen is true all through a long game, and a worse one after it" {
-  var player = started(1)
-  var beats_saved = 0
+  var watched = Watched { player: started(1) }, beats_saved = 0
   for serial in 0..30 {
-    cart = player.state.game.cart
-    is_hurried = serial % 2 == 0
-    if is_hurried { beats_saved += turn_beats(cart) - 1 - moves_for(cart).size }
-    player.watch_filling(is_hurried)
+    cart = watched.next_cart()
+    watched.follow_plan()
+    if serial % 2 == 0 {
+      beats_saved += turn_beats(cart) - 1 - moves_for(cart).size
+      watched.give(:press(:hurry))
+    }
+
+    watched.wait_for_next_cart()
   }
 
-  player.watch_losing()
-  player.take_step(:press(:new_game))
-  player.watch_filling(is_hurried: false)
-  player.watch_losing()
-  expect player.state.game.score == 10
-    and player.state.best == 30 * 10 + beats_saved + 3 * 20 + 3 * 30
+  watched.lose()
+  watched.give(:press(:new_game))
+  watched.fill_carts(1)
+  watched.lose()
+  expect watched.player.state.game.score == 10
+  expect watched.player.state.best == 30 * 10 + beats_saved + 3 * 20 + 3 * 30
 }
 
 test "the screen is true with a full top row, in a game that has gone on very long" {
-  var player = after_filling(1000)
-  for beat in 0..start_distance + 2 * 20 + 2 * 6 { player.take_step(:play(:drop(beat % 5))) }
-  expect player.state.phase is :over and player.state.game.score == 10_000 + 3 * 20 + 197 * 30
+  var watched = Watched { player: after_filling(1000) }
+  for beat in 0..start_distance + 2 * 20 + 2 * 6 { watched.give(:play(:drop(beat % 5))) }
+  expect watched.player.state.phase is :over
+  expect watched.player.state.game.score == 10_000 + 3 * 20 + 197 * 30
 }

@@ -3,7 +3,8 @@ import random
 import ./app { playing }
 import ./game { game_with_order, game_with_train, start_distance }
 import ./order { Order }
-import ./player { Player, keys_for }
+import ./playable { Playable }
+import ./player { Player }
 import ./rain { Rain, rain_with }
 import ./reader { Screen }
 
@@ -323,7 +324,7 @@ test "playing each number as soon as the panel doesn't forbid it fills any train
     player.wait_beats(1)
     while player.screen().contains("don't drop") { player.wait_beats(1) }
     if player.state.game.cart.is_last() and player.screen().contains("✓ Enter") { break }
-    player.press(keys_for(move))
+    player.play(move)
   }
 
   player.wait_until(17 + 6 * wanted.requests.size)

@@ -1,6 +1,7 @@
 import ./app { Phase }
-import ./game { moves_for, start_distance, turn_beats }
-import ./player { Player, Stroke, after_filling, keys_for, started }
+import ./game { start_distance }
+import ./playable { Playable, moves_for, turn_beats }
+import ./player { Player, Stroke, after_filling, started }
 import ./rain { Preview }
 
 const left = "\x1b[D"
@@ -145,7 +146,7 @@ test "each beat takes its exact time, at slow and fast tempos, hurried or not" {
         is_racing = is_hurried and is_played and beat >= plan.size
         usual = 1m / (70 + 4 * player.state.game.filled)
         player.expect_beat_after(if is_racing { min(usual, 60ms) } else { usual })
-        if is_played and plan.get(beat) is some(move) { player.press(keys_for(move)) }
+        if is_played and plan.get(beat) is some(move) { player.play(move) }
       }
     }
   }
