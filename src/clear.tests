@@ -1,17 +1,6 @@
 // What C and Backspace do, as a player sees it. Seed 3 begins with 2 6 9 5 3 and a cart for 36.
 import ./playable { Playable }
-import ./player { Player, started }
-import ./reader { Screen }
-
-const backspace = "\x7f"
-
-// Presses each of these after a beat of its own.
-fn Player.play_turns(edit self, turns: [Str]) {
-  for keys in turns {
-    @wait_beats(1)
-    @press(keys)
-  }
-}
+import ./player { Player, backspace, opened, started }
 
 fn after(turns: [Str]) -> Player {
   var player = started(3)
@@ -19,13 +8,7 @@ fn after(turns: [Str]) -> Player {
   player
 }
 
-// Discards the 2 after beat 1, and drops the 6 in the middle after beat 2.
-fn opened() -> Player { after(["x", " "]) }
-
 fn Player.row(self, row: Int) -> List<Int> { copy @state.game.bricks.rows[row][..5 - row] }
-
-// The number in the chute, and its dots.
-fn Player.chute(self) -> (Int, Int)? { (try @state.game.rain.in_chute(), @screen().count("•")) }
 
 // The 2 is at the left edge and the 6 in the middle, until the 2 is cleared after beat 3.
 fn made_exact_by_a_clear() -> Player {
@@ -64,7 +47,7 @@ test "a number that's cleared at once is gone, and the hint stays away" {
   var player = after([" c"])
   expect player.chute() is none and player.state.game.rain.preview[..4] == [6, 9, 5, 3]
   for _ in 0..6 {
-    expect player.state.game.bricks.rows == [[0; 5]; 5] and Screen.new(player.frame).hint() is none
+    expect player.state.game.bricks.rows == [[0; 5]; 5] and player.hint() is none
     player.wait_beats(1)
   }
 }
@@ -75,7 +58,7 @@ test "a clear doesn't bring back a covered number" {
 
 test "a clear at the flag counts, and one that's a beat later doesn't" {
   (beat, received, hearts) = each((19, 0, "♥ ♥ ♡"), (20, 36, "♥ ♥ ♥"))
-  var player = opened()
+  var player = opened(started(3))
   player.wait_beats(beat - 2)
   player.press("c")
   player.wait_beats(22 - beat)
@@ -90,7 +73,7 @@ test "a clear does nothing over an empty brick, or in a pause" {
   before = player.screen()
   player.press("c")
   expect player.screen() == before and player.chute() == (2, 8)
-  expect Screen.new(player.frame).hint() == "in 1 drop"
+  expect player.hint() == "in 1 drop"
   player.press("x")
   player.play_turns([" "])
   player.press(each("pcp", "p{backspace}p", "ac"))
@@ -116,7 +99,7 @@ test "a clear does nothing after the game is over" {
 }
 
 test "a clear does nothing while the terminal is too small" {
-  var player = opened()
+  var player = opened(started(3))
   player.resize((79, 24))
   player.press(each("c", backspace))
   player.resize((80, 24))

@@ -2,18 +2,14 @@ import extra/tui { Frame }
 import ./order { DropCount, order_for }
 import ./panel
 import ./playable { Playable, moves_for }
+import ./rain { rain_with }
 import ./reader { Screen }
 
-// A game that begins with the preview 2 6 9 5 3, and a train that has these requests.
-pub fn game_with_train(requests: [Int], lives_lost: Size = 0) -> Game {
-  cart = Cart { serial: 0, order: order_for([2, 6, 9, 5, 3], requests) }
-  Game { ..Game.new(3), cart, lives_lost }
-}
-
-// A game that begins with this rain, and an order that was made from that many of its numbers.
-pub fn game_with_order(numbers: Rain, requests: [Int], made_from: DropCount) -> Game {
-  cart = Cart { serial: 0, order: order_for(numbers.preview, requests, made_from) }
-  Game { ..Game.new(1), rain: numbers, cart }
+// A game that begins with this rain, and an arrival that has these requests. The first was made
+// from `made_from` drops.
+pub fn game_with(requests: [Int], rain: Rain, made_from: DropCount, lives_lost: Size) -> Game {
+  cart = Cart { serial: 0, order: order_for(rain.preview, requests, made_from) }
+  Game { ..Game.new(3), rain, cart, lives_lost }
 }
 
 test "a cart that gets its total is filled when it's under the tip" (seed: u64) {
@@ -196,20 +192,17 @@ test "whatever came before, the next arrival can be filled" (seed: u64, steps: L
 // The panel's hint for an order that appears with this rain, and was made from that many drops.
 fn hint_for(numbers: Rain, requests: [Int], made_from: DropCount) -> Text? {
   var frame = Frame.new((80, 24))
-  panel.draw_order(edit frame, game_with_order(numbers, requests, made_from), :ansi256)
+  panel.draw_order(edit frame, game_with(requests, numbers, made_from, 0), :ansi256)
   Screen.new(frame).hint()
 }
 
 test "the hint has the fewest drops, even if the cart was made from more" {
-  (low, high) = (Rain.new(53775), Rain.new(49112))
-  expect low.preview == [3, 2, 6, 1, 1] and high.preview == [9, 8, 7, 5, 2]
-  expect hint_for(low, [24], made_from: 2) == "in 1 drop"
-  expect hint_for(high, [73], made_from: 4) == "in 3 drops"
+  expect hint_for(rain_with([3, 2, 6, 1, 1]), [24], made_from: 2) == "in 1 drop"
+  expect hint_for(rain_with([9, 8, 7, 5, 2]), [73], made_from: 4) == "in 3 drops"
 }
 
 test "a train's hint has the fewest drops that fill all its carts" {
-  numbers = Rain.new(53775)
-  expect numbers.preview == [3, 2, 6, 1, 1]
+  numbers = rain_with([3, 2, 6, 1, 1])
   expect hint_for(numbers, [24, 30], made_from: each(1, 2)) == "in 2 drops"
   expect hint_for(numbers, [24, 48], made_from: 2) == "in 3 drops"
 }

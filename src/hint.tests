@@ -1,14 +1,9 @@
 // When the hint shows, and when it speaks of clearing. screen.tests checks all that it says.
 // Seed 3 begins with 2 6 9 5 3 and a cart for 36.
-import ./app { playing }
-import ./game { game_with_order }
-import ./order { DropCount }
 import ./playable { Playable }
-import ./player { Player, Stroke, started }
-import ./rain { Preview, rain_with }
+import ./player { Stroke, meeting, started }
+import ./rain { rain_with }
 import ./reader { Screen }
-
-fn Player.hint(self) -> Text? { Screen.new(@frame).hint() }
 
 test "the hint stays through moves that use no number, goes at a drop, and comes with the next cart" {
   var player = started(3)
@@ -68,12 +63,8 @@ test "the hint shows from a cart's arrival until a number leaves" (
   }
 }
 
-fn meeting(preview: Preview, requests: [Int], made_from: DropCount) -> Player {
-  Player.at(playing(game_with_order(rain_with(preview), requests, made_from)))
-}
-
 test "the hint says that its count needs a clear, and those words go with it" {
-  var player = meeting([2, 5, 1, 9, 5], [6, 9], made_from: 2)
+  var player = meeting([6, 9], rain_with([2, 5, 1, 9, 5]), made_from: 2)
   expect player.hint() == "in 2 drops with clearing" and player.screen().contains("TRAIN  6 → 9")
   expect Screen.new(player.frame).large_number_below("THIS CART WANTS") == 6
   player.wait_beats(1)
@@ -82,5 +73,5 @@ test "the hint says that its count needs a clear, and those words go with it" {
 }
 
 test "the hint doesn't speak of clearing if a number can cover another" {
-  expect meeting([4, 1, 9, 5, 3], [24, 6], made_from: 1).hint() == "in 2 drops"
+  expect meeting([24, 6], rain_with([4, 1, 9, 5, 3])).hint() == "in 2 drops"
 }

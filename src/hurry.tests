@@ -1,20 +1,7 @@
 // What Enter does, as a player sees it. Seed 3 begins with 2 6 9 5 3 and a cart for 36.
 import ./game { flag_distance, start_distance }
 import ./playable { Playable }
-import ./player { Player, Stroke, started }
-
-const ordinary_beat = 1m / 70
-
-// Discards the 2, presses `keys_between`, and drops the 6 in the middle on the next beat.
-fn with_exact_row(keys_between: Str = "") -> Player {
-  var player = started(3)
-  player.wait(ordinary_beat)
-  player.press("x{keys_between}")
-  player.expect_beat_after(ordinary_beat)
-  player.press(" ")
-  expect player.screen().contains("= 36 ✓ Enter for +17")
-  player
-}
+import ./player { Player, Stroke, first_beat, opened, started }
 
 fn Player.expect_filled(edit self, score: Int) {
   while @state.game.deliveries.latest() is none { @wait_beats(1) }
@@ -34,15 +21,15 @@ test "holding Enter down from the start hurries nothing, and costs no life" {
 }
 
 test "an early Enter isn't remembered, and one on an exact row hurries the cart" {
-  var player = with_exact_row(keys_between: "\r")
-  player.wait(ordinary_beat - 1ms)
+  var player = opened(started(3), keys_between: "\r")
+  player.wait(first_beat - 1ms)
   expect player.screen().contains("= 36 ✓ Enter for +17") and not player.screen().contains("≡")
   player.press("\r")
   player.expect_filled(score: 27)
 }
 
 test "during a hurry the panel shows the bonus, and doesn't offer Enter" {
-  var player = with_exact_row()
+  var player = opened(started(3))
   player.press("\r")
   for _ in 0..18 {
     expect player.screen().contains("= 36 ✓ +17") and not player.screen().contains("Enter for")
@@ -53,25 +40,25 @@ test "during a hurry the panel shows the bonus, and doesn't offer Enter" {
 }
 
 test "Space can't spoil a hurried row, and leaves the number in the chute" {
-  var player = with_exact_row()
+  var player = opened(started(3))
   player.press("\r")
   while player.state.game.cart.distance > flag_distance {
     player.expect_beat_after(60ms)
     before = player.screen()
     player.press(" ")
-    expect player.state.game.bricks.rows[0] == [0, 0, 6, 0, 0] and player.screen() == before
+    expect player.top_row() == [0, 0, 6, 0, 0] and player.screen() == before
   }
 
   player.expect_filled(score: 27)
 }
 
 test "C can't spoil a hurried row" {
-  var player = with_exact_row()
+  var player = opened(started(3))
   player.press("\r")
   while player.state.game.cart.serial == 0 {
     before = player.screen()
     player.press("c")
-    expect player.state.game.bricks.rows[0] == [0, 0, 6, 0, 0] and player.screen() == before
+    expect player.top_row() == [0, 0, 6, 0, 0] and player.screen() == before
     player.expect_beat_after(60ms)
   }
 
@@ -79,24 +66,24 @@ test "C can't spoil a hurried row" {
 }
 
 test "Enter doesn't hurry a row that was exact and now has too much" {
-  var player = with_exact_row()
+  var player = opened(started(3))
   player.wait_beats(1)
   player.press("a \r")
   expect player.screen().contains("= 72, 36 too many")
-  player.expect_beat_after(ordinary_beat)
+  player.expect_beat_after(first_beat)
 }
 
 test "the Enter that ends a pause doesn't hurry, and the next one does" {
-  var player = with_exact_row()
+  var player = opened(started(3))
   player.press("p\r")
-  player.expect_beat_after(ordinary_beat)
+  player.expect_beat_after(first_beat)
   player.press("\r")
   player.expect_beat_after(60ms)
   player.expect_filled(score: 26)
 }
 
 test "sliding, discarding, spilling and pausing work in a hurry, and dropping does after it" {
-  var player = with_exact_row()
+  var player = opened(started(3))
   player.press("\r")
   player.wait_beats(1)
   player.press("ax")
@@ -112,7 +99,7 @@ test "sliding, discarding, spilling and pausing work in a hurry, and dropping do
   player.wait_beats(1)
   number = player.state.game.rain.preview[0]
   player.press(" ")
-  expect player.state.game.bricks.rows[0] == [0, number, 0, 0, 0]
+  expect player.top_row() == [0, number, 0, 0, 0]
 }
 
 // There are two strokes for each beat from the hurry to the tip.

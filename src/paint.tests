@@ -1,9 +1,8 @@
 import colors { ColorSupport }
 import extra/tui { Pane, format_runs }
-import ./app { playing }
-import ./game { Game, game_with_order, game_with_train }
+import ./game { Game }
 import ./playable { Playable }
-import ./player { Player, Stroke, started }
+import ./player { Player, Stroke, meeting, started }
 import ./rain { rain_with }
 import ./reader { Screen }
 
@@ -60,8 +59,7 @@ fn Player.reversed(self) -> (List<Int>, List<Int>) {
 }
 
 test "without color, the train's next request and the number in the chute are in reverse video" {
-  game = game_with_order(rain_with([3, 6, 6, 9, 3]), [12, 18], made_from: 1)
-  var player = Player.at(playing(game), :no_color)
+  var player = meeting([12, 18], rain_with([3, 6, 6, 9, 3]), palette: :no_color)
   player.wait_beats(1)
   expect player.reversed() == ([12], [3])
   player.press("a ")
@@ -74,7 +72,7 @@ test "in any palette, just the next request and the number in the chute stand ou
   strokes: [Stroke?; 8],
 ) {
   palette = each(ColorSupport.no_color, :ansi16, :ansi256, :true_color)
-  var player = Player.at(playing(game_with_train([36, 45, 27])), palette)
+  var player = meeting([36, 45, 27], palette: palette)
   for stroke in strokes {
     player.press(stroke?.keys else "")
     if player.state.phase is :paused { player.press("p") }

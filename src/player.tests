@@ -4,10 +4,22 @@ import extra/term_ui as ui
 import extra/tui { Frame }
 import ./app { App, playing }
 import ./countdown { Countdown }
-import ./game { Cart, Game, flag_distance }
-import ./order { Move }
+import ./game { Cart, Game, flag_distance, game_with }
+import ./order { DropCount, Move }
 import ./playable { Playable, turn_beats }
+import ./rain { Rain }
+import ./reader { Screen }
 import ./view { show }
+
+pub const escape = "\x1b"
+pub const backspace = "\x7f"
+
+// These slide the chute from wherever it is, and drop its number.
+pub const at_left_edge = "aaaa "
+pub const in_middle = "aaaadd "
+
+// How long a beat lasts until a cart is filled.
+pub const first_beat = 1m / 70
 
 pub table Stroke | keys: Str {
   left           | "a"
@@ -56,6 +68,13 @@ pub fn Player.look(edit self) {
 
 pub fn Player.screen(self) -> Text { @frame.text() }
 
+pub fn Player.hint(self) -> Text? { Screen.new(@frame).hint() }
+
+// The number in the chute, and its dots.
+pub fn Player.chute(self) -> (Int, Int)? { (try @state.game.rain.in_chute(), @screen().count("•")) }
+
+pub fn Player.top_row(self) -> [Int; 5] { @state.game.bricks.rows[0] }
+
 pub fn Player.press(edit self, keys: Str) {
   @session.send_keys(keys, uses_alt: false)  // as in main
   @look()
@@ -83,6 +102,14 @@ pub Player is Playable {
   }
 }
 
+// Presses each of these after a beat of its own.
+pub fn Player.play_turns(edit self, turns: [Str]) {
+  for keys in turns {
+    @wait_beats(1)
+    @press(keys)
+  }
+}
+
 // Expects the next beat to come after exactly this long, and to move the cart once.
 pub fn Player.expect_beat_after(edit self, length: Duration) {
   before = @state.game.cart.distance
@@ -96,6 +123,33 @@ pub fn Player.expect_beat_after(edit self, length: Duration) {
 pub fn started(seed: u64) -> Player {
   var player = Player.new(seed)
   player.press("\r")
+  player
+}
+
+// A player at the start of a game whose first arrival has these requests. The rain is seed 3's,
+// with the preview 2 6 9 5 3, unless another is given.
+pub fn meeting(
+  requests: [Int],
+  rain: Rain? = none,
+  made_from: DropCount = 1,
+  lives_lost: Size = 0,
+  palette: ColorSupport = :ansi256,
+) -> Player {
+  Player.at(
+    playing(game_with(requests, rain else Game.new(3).rain, made_from, lives_lost)),
+    palette,
+  )
+}
+
+// Makes 36 from 2 6 9 5 3: discards the 2 after beat 1, presses `keys_between`, and drops the 6 in
+// the middle after beat 2.
+pub fn opened(take player: Player, keys_between: Str = "") -> Player {
+  for keys in ["x{keys_between}", " "] {
+    player.expect_beat_after(first_beat)
+    player.press(keys)
+  }
+
+  expect player.screen().contains("= 36 ✓ Enter for +17")
   player
 }
 

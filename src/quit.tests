@@ -1,9 +1,8 @@
 // What Q does, as a player sees it. Seed 3 begins with 2 6 9 5 3 and a cart for 36.
 import ./playable { Playable }
-import ./player { Player, started }
+import ./player { Player, escape, first_beat, started }
 import ./reader { Screen }
 
-const escape = "\x1b"
 const question = "Quit this game? Y quits, N goes on."
 
 fn after_first_beat() -> Player {
@@ -26,7 +25,7 @@ test "Q pauses a game and asks, and the same game then goes on" {
   player.press(each("n", "N", "p", "P", escape, "\r"))
   expect player.screen() == before and not player.session.has_quit()
   expect Screen.new(player.frame).below("BEATS TO THE FLAG").ends_with(" 18")
-  player.expect_beat_after(1m / 70)
+  player.expect_beat_after(first_beat)
 }
 
 test "a pause after the question is an ordinary one, in which Q quits at once" {

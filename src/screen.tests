@@ -1,13 +1,13 @@
 // Plays through the view, and after each step compares what a player would read with the state.
 import random
 import extra/tui { Color }
-import ./app { App, playing }
+import ./app { App }
 import ./delivery { Delivery }
-import ./game { Cart, Game, game_with_order, game_with_train, start_distance }
+import ./game { Cart, Game, start_distance }
 import ./order { Move, Order }
 import ./paint
 import ./playable { Playable, moves_for, turn_beats }
-import ./player { Player, Stroke, after_filling, started }
+import ./player { Player, Stroke, after_filling, meeting, started }
 import ./rain { Rain }
 import ./reader { Screen }
 import ./triangle { Digit }
@@ -353,7 +353,7 @@ test "the screen is true whatever the player does" (seed: u64, inputs: List<Inpu
 }
 
 test "the screen is true whatever the player does with a train" (inputs: List<Input>) {
-  var watched = Watched { player: Player.at(playing(game_with_train([36, 45, 27][..each(2, 3)]))) }
+  var watched = Watched { player: meeting([36, 45, 27][..each(2, 3)]) }
   opening: List<Input> = [:play(:discard), :play(:drop(2)), :wait(12)]
   for input in opening + inputs { watched.give(input) }
 }
@@ -362,7 +362,7 @@ test "the hint of any train counts a way that may have clears" (rain_seed: u64, 
   var rng = random.new(seed)
   (numbers, drops) = (Rain.new(rain_seed), each(2, 3))
   requests = Order.new(numbers.preview, drops, edit rng, cart_count: each(2, 3)).requests
-  expect_true_screen(Player.at(playing(game_with_order(numbers, requests, drops))))
+  expect_true_screen(meeting(requests, numbers, made_from: drops))
 }
 
 test "the screen is true all through a long game, and a worse one after it" {

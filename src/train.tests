@@ -1,31 +1,11 @@
 // Trains, as a player meets them. Most appear with the preview 2 6 9 5 3.
 import random
-import ./app { playing }
-import ./game { game_with_order, game_with_train, start_distance }
+import ./game { start_distance }
 import ./order { Order }
 import ./playable { Playable }
-import ./player { Player }
+import ./player { Player, at_left_edge, first_beat, in_middle, meeting, opened }
 import ./rain { Rain, rain_with }
 import ./reader { Screen }
-
-const at_left_edge = "aaaa "
-const in_middle = "aaaadd "
-
-fn meeting(requests: [Int]) -> Player { Player.at(playing(game_with_train(requests))) }
-
-// Discards the 2 after beat 1, and drops the 6 in the middle after beat 2.
-fn opened(requests: [Int]) -> Player {
-  var player = meeting(requests)
-  for keys in ["x", in_middle] {
-    player.wait_beats(1)
-    player.press(keys)
-  }
-
-  player
-}
-
-// The number in the chute, and its dots.
-fn Player.chute(self) -> (Int, Int)? { (try @state.game.rain.in_chute(), @screen().count("•")) }
 
 // Waits until this many beats have passed since the train appeared.
 fn Player.wait_until(edit self, beat: Int) {
@@ -50,10 +30,8 @@ fn Player.expect_on_beat(edit self, beat: Int, pays: Int = 0, costs: Int = 0) {
   expect @state.game.lives_lost == before.lives_lost + costs
 }
 
-fn Player.top_row(self) -> [Int; 5] { @state.game.bricks.rows[0] }
-
 test "a number is held while the row is exact, and the row is swept after the last cart" {
-  var player = opened([36, 45])
+  var player = opened(meeting([36, 45]))
   for _ in 3..=20 {
     player.wait_beats(1)
     expect player.chute() == (9, 4)
@@ -69,7 +47,7 @@ test "a number is held while the row is exact, and the row is swept after the la
 }
 
 test "a held number can be discarded, and the next is held in its turn" {
-  var player = opened([36, 45])
+  var player = opened(meeting([36, 45]))
   player.wait_beats(1)
   player.press("x")
   player.wait_beats(10)
@@ -88,7 +66,7 @@ test "nothing is held for a row that isn't exact, and only a train's first numbe
 }
 
 test "a held number loses its dots again once a clear has spoiled the row" {
-  var player = opened([36, 45])
+  var player = opened(meeting([36, 45]))
   player.wait_until(10)
   expect player.screen().contains("Held") and player.screen().contains("36 → 45")
   player.press("c")
@@ -104,17 +82,13 @@ test "a held number loses its dots again once a clear has spoiled the row" {
 
 test "a row that a clear makes exact holds the number in the chute" {
   var player = meeting([36, 45])
-  for keys in [at_left_edge, in_middle, "", "aac"] {
-    player.wait_beats(1)
-    player.press(keys)
-  }
-
+  player.play_turns([at_left_edge, in_middle, "", "aac"])
   player.wait_until(19)
   expect player.screen().contains("Held") and player.chute() == (9, 3)
 }
 
 test "a clear works again once a hurried cart has passed the flag, and that cart is filled" {
-  var player = opened([36, 45])
+  var player = opened(meeting([36, 45]))
   player.press("\r")
   player.wait_until(20)
   player.press("c")
@@ -123,7 +97,7 @@ test "a clear works again once a hurried cart has passed the flag, and that cart
 }
 
 test "nothing is held for a train's last cart" {
-  var player = opened([36, 45])
+  var player = opened(meeting([36, 45]))
   player.wait_beats(18)
   player.press(at_left_edge)
   player.wait_beats(4)
@@ -131,7 +105,7 @@ test "nothing is held for a train's last cart" {
 }
 
 test "Enter hurries one cart of a train at a time" {
-  var player = opened([36, 45])
+  var player = opened(meeting([36, 45]))
   player.press("\r")
   for beat in 3..=20 {
     player.wait(60ms)
@@ -139,7 +113,7 @@ test "Enter hurries one cart of a train at a time" {
     expect player.top_row() == [0, 0, 6, 0, 0] and player.chute() == (9, 4)
   }
 
-  expect player.state.game.cart.place == 1 and player.state.game.beat_length() == 1m / 70
+  expect player.state.game.cart.place == 1 and player.state.game.beat_length() == first_beat
   player.press("{at_left_edge}\r")
   expect player.screen().contains("= 45 ✓ +5")
   player.expect_beat_after(60ms)
@@ -148,7 +122,7 @@ test "Enter hurries one cart of a train at a time" {
 }
 
 test "a whole train of two pays 20 more with its last cart" {
-  var player = opened([36, 45])
+  var player = opened(meeting([36, 45]))
   player.wait_until(20)
   player.press(at_left_edge)
   player.expect_on_beat(23, pays: 10)
@@ -159,7 +133,7 @@ test "a whole train of two pays 20 more with its last cart" {
 }
 
 test "a drop that's too soon costs the first cart and the bonus, but fills the second" {
-  var player = opened([36, 45])
+  var player = opened(meeting([36, 45]))
   player.wait_until(19)
   player.press(at_left_edge)
   player.expect_on_beat(23, costs: 1)
@@ -169,7 +143,7 @@ test "a drop that's too soon costs the first cart and the bonus, but fills the s
 }
 
 test "a number that's held and never dropped spills, and the second cart costs a life" {
-  var player = opened([36, 45])
+  var player = opened(meeting([36, 45]))
   player.expect_on_beat(23, pays: 10)
   expect player.chute() == (9, 1)
   player.wait_beats(1)
@@ -181,7 +155,7 @@ test "a number that's held and never dropped spills, and the second cart costs a
 }
 
 test "a whole train of three pays 30 more, and its last drop may cover another" {
-  var player = opened([36, 45, 27])
+  var player = opened(meeting([36, 45, 27]))
   player.wait_until(20)
   player.press(at_left_edge)
   player.wait_until(21)
@@ -217,9 +191,8 @@ test "a train that's left alone costs one life, at its first cart" {
 }
 
 test "a train's later miss shows the shortest way, and not the one that it was made from" {
-  var player = Player.at(playing(game_with_order(Rain.new(53775), [24, 30], made_from: 2)))
+  var player = meeting([24, 30], rain_with([3, 2, 6, 1, 1]), made_from: 2)
   wanted = player.state.game.cart.order
-  expect wanted.numbers == [3, 2, 6, 1, 1]
   expect wanted.plan is [:drop(1 | 3), :drop(2), :drop(0 | 4), :discard, :discard]
   player.expect_on_beat(23, costs: 1)
   player.expect_on_beat(29)
@@ -229,13 +202,13 @@ test "a train's later miss shows the shortest way, and not the one that it was m
 }
 
 test "on the last life, a train's first miss ends the game" {
-  var player = Player.at(playing(game_with_train([36, 45, 27], lives_lost: 2)))
+  var player = meeting([36, 45, 27], lives_lost: 2)
   player.expect_on_beat(23, costs: 1)
   expect player.state.phase is :over
 }
 
 test "a cart that's filled between two misses doesn't put a second life at stake" {
-  var player = opened([36, 45, 27])
+  var player = opened(meeting([36, 45, 27]))
   player.wait_until(19)
   player.press(at_left_edge)
   player.expect_on_beat(23, costs: 1)
@@ -245,25 +218,18 @@ test "a cart that's filled between two misses doesn't put a second life at stake
 
 test "the panel lists a train's requests, and gives one hint for them all" {
   (pair, trio) = (meeting([36, 45]), meeting([36, 45, 27]))
-  expect pair.screen().contains("TRAIN  36 → 45") and Screen.new(pair.frame).hint() == "in 2 drops"
+  expect pair.screen().contains("TRAIN  36 → 45") and pair.hint() == "in 2 drops"
   expect trio.screen().contains("TRAIN  36 → 45 → 27")
-  expect Screen.new(trio.frame).hint() == "in 3 drops"
+  expect trio.hint() == "in 3 drops"
 }
 
 // It's made from 3 drops. But 3×4 + 2×6 is 24, and clearing either of those leaves 12.
-fn meeting_24_and_12() -> Player {
-  Player.at(playing(game_with_order(Rain.new(53775), [24, 12], made_from: 2)))
-}
+fn meeting_24_and_12() -> Player { meeting([24, 12], rain_with([3, 2, 6, 1, 1]), made_from: 2) }
 
 test "the hint counts a way in which a clear saves a drop, and that way fills the train" {
   var player = meeting_24_and_12()
-  expect player.state.game.rain.preview == [3, 2, 6, 1, 1]
-  expect Screen.new(player.frame).hint() == "in 2 drops with clearing"
-  for keys in ["a ", in_middle] {
-    player.wait_beats(1)
-    player.press(keys)
-  }
-
+  expect player.hint() == "in 2 drops with clearing"
+  player.play_turns(["a ", in_middle])
   player.wait_until(20)
   player.press("c")
   player.expect_on_beat(23, pays: 10)
@@ -279,7 +245,7 @@ test "after a miss, the news gives the rows of a way in which a clear saves a dr
 }
 
 test "the panel says to wait while a number is held, and then turns to the next cart" {
-  var player = opened([36, 45])
+  var player = opened(meeting([36, 45]))
   expect not player.screen().contains("Held")
   for _ in 3..=19 {
     player.wait_beats(1)
@@ -295,7 +261,7 @@ test "the panel says to wait while a number is held, and then turns to the next 
 }
 
 test "the panel says not to drop a held number, even with the cart on the flag" {
-  var player = Player.at(playing(game_with_order(rain_with([3, 6, 6, 9, 3]), [12, 18], 1)))
+  var player = meeting([12, 18], rain_with([3, 6, 6, 9, 3]))
   player.wait_beats(1)
   player.press("a ")
   for _ in 2..=19 {
@@ -319,7 +285,7 @@ test "playing each number as soon as the panel doesn't forbid it fills any train
   var rng = random.new(seed)
   (numbers, drops) = (Rain.new(rain_seed), 1 + rng.below(3))
   wanted = Order.new(numbers.preview, drops, edit rng, cart_count: each(2, 3))
-  var player = Player.at(playing(game_with_order(numbers, wanted.requests, drops)))
+  var player = meeting(wanted.requests, numbers, made_from: drops)
   for move in copy player.state.game.cart.order.plan {
     player.wait_beats(1)
     while player.screen().contains("don't drop") { player.wait_beats(1) }
@@ -332,7 +298,7 @@ test "playing each number as soon as the panel doesn't forbid it fills any train
 }
 
 test "carts are drawn coupled, even in a hurry, and each keeps its verdict" {
-  var player = opened([36, 45, 27])
+  var player = opened(meeting([36, 45, 27]))
   player.press("\r")
   player.wait_until(15)
   expect player.screen().contains("▜  36   ▛═══▜  45   ▛═══▜  27   ▛\n")

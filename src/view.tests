@@ -1,14 +1,13 @@
 import ./app { Phase }
 import ./game { start_distance }
 import ./playable { Playable, moves_for, turn_beats }
-import ./player { Player, Stroke, after_filling, started }
+import ./player { Player, Stroke, after_filling, escape, first_beat, started }
 import ./rain { Preview }
 
 const left = "\x1b[D"
 const right = "\x1b[C"
 const up = "\x1b[A"
 const down = "\x1b[B"
-const escape = "\x1b"
 
 test "nothing moves until the game is started, or while it's paused" {
   var player = Player.new(1)
@@ -92,7 +91,7 @@ test "one key drops a number in, and another discards it" {
   player.press(each(up, "w", "x"))
   player.wait_beats(1)
   player.press(each(down, "s", " "))
-  expect player.state.game.bricks.rows[0] == [0, 0, shown[1], 0, 0]
+  expect player.top_row() == [0, 0, shown[1], 0, 0]
 }
 
 test "a letter with Ctrl makes no move" {
@@ -159,7 +158,7 @@ test "a move doesn't delay the beat" {
   player.wait_beats(1)
   player.wait(500ms)
   player.press(each("a", "d", " ", "x", "c", "n"))
-  player.expect_beat_after(1m / 70 - 500ms)
+  player.expect_beat_after(first_beat - 500ms)
 }
 
 test "a hurry late in a beat doesn't delay it" {
@@ -195,7 +194,7 @@ test "the beat goes on from where it was after a pause" {
   player.press(each("p", "q"))
   player.wait(each(1ms, 1h))
   player.press(each("p", "\r"))
-  player.expect_beat_after(1m / 70 - 500ms)
+  player.expect_beat_after(first_beat - 500ms)
 }
 
 test "a new game's first beat is a whole one, however fast the last game was" {
@@ -203,7 +202,7 @@ test "a new game's first beat is a whole one, however fast the last game was" {
   _ = player.lose()
   player.wait(each(0s, 1h))
   player.press("n")
-  player.expect_beat_after(1m / 70)
+  player.expect_beat_after(first_beat)
 }
 
 type Percent = Int where 0 <= it < 100
