@@ -1,9 +1,5 @@
-import extra/tui { Frame }
 import ./order { DropCount, order_for }
-import ./panel
 import ./playable { Playable, moves_for }
-import ./rain { rain_with }
-import ./reader { Screen }
 
 // A game that begins with this rain, and an arrival that has these requests. The first was made
 // from `made_from` drops.
@@ -141,27 +137,6 @@ test "plans differ from cart to cart, and from game to game" {
   expect in_one_game.size == 25 and in_first_carts.size == 25
 }
 
-test "hurrying lasts until the flag, and scores a point for each beat saved" (seed: u64) {
-  var game = Game.new(seed)
-  game.follow_plan()
-  game.hurry()
-  game.beat()
-  game.hurry()
-  expect game.beat_length() == 60ms
-  game.wait_for_next_cart()
-  expect game.beat_length() == pace.beat_length(0)
-  game.wait_beats(3)
-  expect game.score == 10 + 14
-}
-
-test "a cart with an empty row can't be hurried, and scores nothing" {
-  var game = Game.new(1)
-  game.hurry()
-  expect game.beat_length() == pace.beat_length(0)
-  game.wait_beats(start_distance)
-  expect game.lives_lost == 1 and game.score == 0
-}
-
 type Step = slide(Column) | drop_in | discard | clear | hurry | wait(Column)
 
 fn Game.take_step(edit self, step: Step) {
@@ -187,22 +162,4 @@ test "whatever came before, the next arrival can be filled" (seed: u64, steps: L
   game.wait_beats(3)
   expect game.deliveries.made[0].cart.serial == first.serial
   expect game.deliveries.made.map(made => made.received) == first.order.requests
-}
-
-// The panel's hint for an order that appears with this rain, and was made from that many drops.
-fn hint_for(numbers: Rain, requests: [Int], made_from: DropCount) -> Text? {
-  var frame = Frame.new((80, 24))
-  panel.draw_order(edit frame, game_with(requests, numbers, made_from, 0), :ansi256)
-  Screen.new(frame).hint()
-}
-
-test "the hint has the fewest drops, even if the cart was made from more" {
-  expect hint_for(rain_with([3, 2, 6, 1, 1]), [24], made_from: 2) == "in 1 drop"
-  expect hint_for(rain_with([9, 8, 7, 5, 2]), [73], made_from: 4) == "in 3 drops"
-}
-
-test "a train's hint has the fewest drops that fill all its carts" {
-  numbers = rain_with([3, 2, 6, 1, 1])
-  expect hint_for(numbers, [24, 30], made_from: each(1, 2)) == "in 2 drops"
-  expect hint_for(numbers, [24, 48], made_from: 2) == "in 3 drops"
 }

@@ -1,9 +1,12 @@
-// When the hint shows, and when it speaks of clearing. screen.tests checks all that it says.
-// Seed 3 begins with 2 6 9 5 3 and a cart for 36.
+// When the hint shows, what it counts, and how the news of a miss shows the hint's way. Seed 3
+// begins with 2 6 9 5 3 and a cart for 36.
+import random
+import ./order { Order }
 import ./playable { Playable }
-import ./player { Stroke, meeting, started }
-import ./rain { rain_with }
+import ./player { Player, Stroke, in_middle, meeting, started }
+import ./rain { Rain, rain_with }
 import ./reader { Screen }
+import ./screen { expect_true_screen }
 
 test "the hint stays through moves that use no number, goes at a drop, and comes with the next cart" {
   var player = started(3)
@@ -74,4 +77,61 @@ test "the hint says that its count needs a clear, and those words go with it" {
 
 test "the hint doesn't speak of clearing if a number can cover another" {
   expect meeting([24, 6], rain_with([4, 1, 9, 5, 3])).hint() == "in 2 drops"
+}
+
+test "the hint has the fewest drops, even if the cart was made from more" {
+  expect meeting([24], rain_with([3, 2, 6, 1, 1]), made_from: 2).hint() == "in 1 drop"
+  expect meeting([73], rain_with([9, 8, 7, 5, 2]), made_from: 4).hint() == "in 3 drops"
+}
+
+test "a train's hint has the fewest drops that fill all its carts" {
+  rain = rain_with([3, 2, 6, 1, 1])
+  expect meeting([24, 30], rain, made_from: each(1, 2)).hint() == "in 2 drops"
+  expect meeting([24, 48], rain, made_from: 2).hint() == "in 3 drops"
+}
+
+test "the panel lists a train's requests, and gives one hint for them all" {
+  (pair, trio) = (meeting([36, 45]), meeting([36, 45, 27]))
+  expect pair.screen().contains("TRAIN  36 → 45") and pair.hint() == "in 2 drops"
+  expect trio.screen().contains("TRAIN  36 → 45 → 27")
+  expect trio.hint() == "in 3 drops"
+}
+
+// It's made from 3 drops. But 3×4 + 2×6 is 24, and clearing either of those leaves 12.
+fn meeting_24_and_12() -> Player { meeting([24, 12], rain_with([3, 2, 6, 1, 1]), made_from: 2) }
+
+test "the hint counts a way in which a clear saves a drop, and that way fills the train" {
+  var player = meeting_24_and_12()
+  expect player.hint() == "in 2 drops with clearing"
+  player.play_turns(["a ", in_middle])
+  player.wait_until(20)
+  player.press("c")
+  player.expect_on_beat(23, pays: 10)
+  player.expect_on_beat(29, pays: 30)
+}
+
+test "after a miss, the news gives the rows of a way in which a clear saves a drop" {
+  var player = meeting_24_and_12()
+  player.wait_until(23)
+  expect player.screen().contains("Wanted 24, got 0. From 3 2 6 1 1, one way was 3×4 + 2×6.")
+  player.wait_until(29)
+  expect ["2×6", "3×4"].any(way => player.screen().contains("one way was {way}."))
+}
+
+test "a train's later miss shows the shortest way, and not the one that it was made from" {
+  var player = meeting([24, 30], rain_with([3, 2, 6, 1, 1]), made_from: 2)
+  wanted = player.state.game.cart.order
+  expect wanted.plan is [:drop(1 | 3), :drop(2), :drop(0 | 4), :discard, :discard]
+  player.expect_on_beat(23, costs: 1)
+  player.expect_on_beat(29)
+  expect ["6×4 + 1×6", "1×6 + 6×4"].any(way => {
+    player.screen().contains("Wanted 30, got 0. No life lost. From 3 2 6 1 1, one way was {way}.")
+  })
+}
+
+test "the hint of any train counts a way that may have clears" (rain_seed: u64, seed: u64) {
+  var rng = random.new(seed)
+  (numbers, drops) = (Rain.new(rain_seed), each(2, 3))
+  requests = Order.new(numbers.preview, drops, edit rng, cart_count: each(2, 3)).requests
+  expect_true_screen(meeting(requests, numbers, made_from: drops))
 }

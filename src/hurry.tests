@@ -1,5 +1,6 @@
 // What Enter does, as a player sees it. Seed 3 begins with 2 6 9 5 3 and a cart for 36.
-import ./game { flag_distance, start_distance }
+import ./game { Game, flag_distance, start_distance }
+import ./pace
 import ./playable { Playable }
 import ./player { Player, Stroke, first_beat, opened, started }
 
@@ -114,4 +115,25 @@ test "a hurried cart is filled, whatever is pressed" (seed: u64, strokes: [[Stro
   }
 
   expect player.screen().contains("♥ ♥ ♥    Score 24 ")
+}
+
+test "hurrying lasts until the flag, and scores a point for each beat saved" (seed: u64) {
+  var game = Game.new(seed)
+  game.follow_plan()
+  game.hurry()
+  game.beat()
+  game.hurry()
+  expect game.beat_length() == 60ms
+  game.wait_for_next_cart()
+  expect game.beat_length() == pace.beat_length(0)
+  game.wait_beats(3)
+  expect game.score == 10 + 14
+}
+
+test "a cart with an empty row can't be hurried, and scores nothing" {
+  var game = Game.new(1)
+  game.hurry()
+  expect game.beat_length() == pace.beat_length(0)
+  game.wait_beats(start_distance)
+  expect game.lives_lost == 1 and game.score == 0
 }

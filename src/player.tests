@@ -2,12 +2,12 @@
 import colors { ColorSupport }
 import extra/term_ui as ui
 import extra/tui { Frame }
-import ./app { App, playing }
+import ./app { App, Phase, playing }
 import ./countdown { Countdown }
-import ./game { Cart, Game, flag_distance, game_with }
+import ./game { Cart, Game, flag_distance, game_with, start_distance }
 import ./order { DropCount, Move }
 import ./playable { Playable, turn_beats }
-import ./rain { Rain }
+import ./rain { Preview, Rain }
 import ./reader { Screen }
 import ./view { show }
 
@@ -120,6 +120,29 @@ pub fn Player.expect_beat_after(edit self, length: Duration) {
   expect cart.distance == before - 1 + if before == flag_distance { turn_beats(cart) } else { 0 }
 }
 
+// Waits until this many beats have passed since the train appeared.
+pub fn Player.wait_until(edit self, beat: Int) {
+  while @beats_passed() < beat and @state.phase is :playing { @wait_beats(1) }
+}
+
+// This holds for the train and the arrival after it.
+pub fn Player.beats_passed(self) -> Int {
+  cart = @state.game.cart
+  earlier_carts = cart.serial - cart.place
+  appeared_on = if earlier_carts == 0 { 0 } else { 20 + 6 * (earlier_carts - 1) }
+  appeared_on + start_distance + 6 * cart.place - cart.distance
+}
+
+// Expects the score and the lives to change on just this beat, and by this much.
+pub fn Player.expect_on_beat(edit self, beat: Int, pays: Int = 0, costs: Int = 0) {
+  before = @state.game
+  @wait_until(beat - 1)
+  expect @state.game.score == before.score and @state.game.lives_lost == before.lives_lost
+  @wait_beats(1)
+  expect @state.game.score == before.score + pays
+  expect @state.game.lives_lost == before.lives_lost + costs
+}
+
 pub fn started(seed: u64) -> Player {
   var player = Player.new(seed)
   player.press("\r")
@@ -159,4 +182,29 @@ pub fn after_filling(carts: Int) -> Player {
   game.fill_carts(carts)
   expect game.cart.serial == carts and game.lives_lost == 0
   Player.at(playing(game, seed: 1))
+}
+
+// Misses three arrivals, and returns the preview that each appeared with.
+pub fn Player.lose(edit self) -> List<Preview> {
+  var previews = List<Preview>()
+  for lives_left in reverse 0..3 {
+    previews.push(@state.game.rain.preview)
+    @wait_beats(20)
+    while lives_left > 0 and @state.game.cart.place > 0 { @wait_beats(6) }
+  }
+
+  @wait_beats(3)
+  expect @state.phase is :over
+  previews
+}
+
+// A player of seed 3 who has just reached this phase.
+pub fn in_phase(phase: Phase) -> Player {
+  var player = Player.new(3)
+  if phase is not :ready { player.press("\r") }
+  if phase is :paused { player.press("p") }
+  if phase is :asking_to_quit { player.press("q") }
+  if phase is :over { _ = player.lose() }
+  expect player.state.phase == phase and not player.session.has_quit()
+  player
 }

@@ -1,6 +1,7 @@
 // What Q does, as a player sees it. Seed 3 begins with 2 6 9 5 3 and a cart for 36.
+import ./app { Phase }
 import ./playable { Playable }
-import ./player { Player, escape, first_beat, started }
+import ./player { Player, escape, first_beat, in_phase, started }
 import ./reader { Screen }
 
 const question = "Quit this game? Y quits, N goes on."
@@ -36,6 +37,30 @@ test "a pause after the question is an ordinary one, in which Q quits at once" {
   expect player.screen().contains("Paused. Press P to go on.") and not player.session.has_quit()
   player.press("q")
   expect player.session.has_quit()
+}
+
+test "Q quits at once before the start, in an ordinary pause and after a game" {
+  var player = in_phase(each(:ready, :paused, :over))
+  player.press(each("q", "Q"))
+  expect player.session.has_quit()
+}
+
+test "in a terminal that's too small, Q quits at once in every phase, and Y does nothing" {
+  var player = in_phase(each(Phase.all))
+  player.resize((79, 24))
+  player.press("y")
+  expect not player.session.has_quit()
+  player.press(each("q", "Q"))
+  expect player.session.has_quit()
+}
+
+test "Y quits when Q has asked, and does nothing at any other time" {
+  phase = each(Phase.all)
+  var player = in_phase(phase)
+  before = player.screen()
+  player.press(each("y", "Y"))
+  expect player.session.has_quit() == (phase is :asking_to_quit)
+  expect player.state.phase == phase and player.screen() == before
 }
 
 // The arrows, Home, End, Delete, F1, F2, Shift-F2, the keypad's 1 and a letter that isn't ASCII.

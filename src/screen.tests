@@ -1,14 +1,12 @@
 // Plays through the view, and after each step compares what a player would read with the state.
-import random
 import extra/tui { Color }
 import ./app { App }
 import ./delivery { Delivery }
 import ./game { Cart, Game, start_distance }
-import ./order { Move, Order }
+import ./order { Move }
 import ./paint
 import ./playable { Playable, moves_for, turn_beats }
 import ./player { Player, Stroke, after_filling, meeting, started }
-import ./rain { Rain }
 import ./reader { Screen }
 import ./triangle { Digit }
 
@@ -20,7 +18,7 @@ const tip_y = 16
 const cart_y = 19
 const scene_columns = 52
 
-fn expect_true_screen(player: Player) {
+pub fn expect_true_screen(player: Player) {
   state = player.state
   if state.phase is :ready | :paused { return }
 
@@ -356,13 +354,6 @@ test "the screen is true whatever the player does with a train" (inputs: List<In
   var watched = Watched { player: meeting([36, 45, 27][..each(2, 3)]) }
   opening: List<Input> = [:play(:discard), :play(:drop(2)), :wait(12)]
   for input in opening + inputs { watched.give(input) }
-}
-
-test "the hint of any train counts a way that may have clears" (rain_seed: u64, seed: u64) {
-  var rng = random.new(seed)
-  (numbers, drops) = (Rain.new(rain_seed), each(2, 3))
-  requests = Order.new(numbers.preview, drops, edit rng, cart_count: each(2, 3)).requests
-  expect_true_screen(meeting(requests, numbers, made_from: drops))
 }
 
 test "the screen is true all through a long game, and a worse one after it" {

@@ -7,29 +7,6 @@ import ./player { Player, at_left_edge, first_beat, in_middle, meeting, opened }
 import ./rain { Rain, rain_with }
 import ./reader { Screen }
 
-// Waits until this many beats have passed since the train appeared.
-fn Player.wait_until(edit self, beat: Int) {
-  while @beats_passed() < beat and @state.phase is :playing { @wait_beats(1) }
-}
-
-// This holds for the train and the arrival after it.
-fn Player.beats_passed(self) -> Int {
-  cart = @state.game.cart
-  earlier_carts = cart.serial - cart.place
-  appeared_on = if earlier_carts == 0 { 0 } else { 20 + 6 * (earlier_carts - 1) }
-  appeared_on + start_distance + 6 * cart.place - cart.distance
-}
-
-// Expects the score and the lives to change on just this beat, and by this much.
-fn Player.expect_on_beat(edit self, beat: Int, pays: Int = 0, costs: Int = 0) {
-  before = @state.game
-  @wait_until(beat - 1)
-  expect @state.game.score == before.score and @state.game.lives_lost == before.lives_lost
-  @wait_beats(1)
-  expect @state.game.score == before.score + pays
-  expect @state.game.lives_lost == before.lives_lost + costs
-}
-
 test "a number is held while the row is exact, and the row is swept after the last cart" {
   var player = opened(meeting([36, 45]))
   for _ in 3..=20 {
@@ -190,17 +167,6 @@ test "a train that's left alone costs one life, at its first cart" {
   expect player.state.game.lives_lost == 2
 }
 
-test "a train's later miss shows the shortest way, and not the one that it was made from" {
-  var player = meeting([24, 30], rain_with([3, 2, 6, 1, 1]), made_from: 2)
-  wanted = player.state.game.cart.order
-  expect wanted.plan is [:drop(1 | 3), :drop(2), :drop(0 | 4), :discard, :discard]
-  player.expect_on_beat(23, costs: 1)
-  player.expect_on_beat(29)
-  expect ["6×4 + 1×6", "1×6 + 6×4"].any(way => {
-    player.screen().contains("Wanted 30, got 0. No life lost. From 3 2 6 1 1, one way was {way}.")
-  })
-}
-
 test "on the last life, a train's first miss ends the game" {
   var player = meeting([36, 45, 27], lives_lost: 2)
   player.expect_on_beat(23, costs: 1)
@@ -214,34 +180,6 @@ test "a cart that's filled between two misses doesn't put a second life at stake
   player.expect_on_beat(23, costs: 1)
   player.expect_on_beat(29, pays: 10)
   player.expect_on_beat(35)
-}
-
-test "the panel lists a train's requests, and gives one hint for them all" {
-  (pair, trio) = (meeting([36, 45]), meeting([36, 45, 27]))
-  expect pair.screen().contains("TRAIN  36 → 45") and pair.hint() == "in 2 drops"
-  expect trio.screen().contains("TRAIN  36 → 45 → 27")
-  expect trio.hint() == "in 3 drops"
-}
-
-// It's made from 3 drops. But 3×4 + 2×6 is 24, and clearing either of those leaves 12.
-fn meeting_24_and_12() -> Player { meeting([24, 12], rain_with([3, 2, 6, 1, 1]), made_from: 2) }
-
-test "the hint counts a way in which a clear saves a drop, and that way fills the train" {
-  var player = meeting_24_and_12()
-  expect player.hint() == "in 2 drops with clearing"
-  player.play_turns(["a ", in_middle])
-  player.wait_until(20)
-  player.press("c")
-  player.expect_on_beat(23, pays: 10)
-  player.expect_on_beat(29, pays: 30)
-}
-
-test "after a miss, the news gives the rows of a way in which a clear saves a drop" {
-  var player = meeting_24_and_12()
-  player.wait_until(23)
-  expect player.screen().contains("Wanted 24, got 0. From 3 2 6 1 1, one way was 3×4 + 2×6.")
-  player.wait_until(29)
-  expect ["2×6", "3×4"].any(way => player.screen().contains("one way was {way}."))
 }
 
 test "the panel says to wait while a number is held, and then turns to the next cart" {

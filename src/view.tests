@@ -1,4 +1,3 @@
-import ./app { Phase }
 import ./game { start_distance }
 import ./playable { Playable, moves_for, turn_beats }
 import ./player { Player, Stroke, after_filling, escape, first_beat, started }
@@ -38,40 +37,6 @@ test "the game comes back from a pause just as it was" {
   player.wait(1h)
   player.press(each("p", escape, "\r"))
   expect player.screen() == before
-}
-
-fn in_phase(phase: Phase) -> Player {
-  var player = Player.new(3)
-  if phase is not :ready { player.press("\r") }
-  if phase is :paused { player.press("p") }
-  if phase is :asking_to_quit { player.press("q") }
-  if phase is :over { _ = player.lose() }
-  expect player.state.phase == phase and not player.session.has_quit()
-  player
-}
-
-test "Q quits at once before the start, in an ordinary pause and after a game" {
-  var player = in_phase(each(:ready, :paused, :over))
-  player.press(each("q", "Q"))
-  expect player.session.has_quit()
-}
-
-test "in a terminal that's too small, Q quits at once in every phase, and Y does nothing" {
-  var player = in_phase(each(Phase.all))
-  player.resize((79, 24))
-  player.press("y")
-  expect not player.session.has_quit()
-  player.press(each("q", "Q"))
-  expect player.session.has_quit()
-}
-
-test "Y quits when Q has asked, and does nothing at any other time" {
-  phase = each(Phase.all)
-  var player = in_phase(phase)
-  before = player.screen()
-  player.press(each("y", "Y"))
-  expect player.session.has_quit() == (phase is :asking_to_quit)
-  expect player.state.phase == phase and player.screen() == before
 }
 
 test "the chute slides, and stops at each end" {
@@ -266,20 +231,6 @@ test "the third miss ends the game, and only N starts another" {
   expect player.state.phase is :playing and player.state.game.score == 0
   player.wait_beats(start_distance + 2 * 20)
   expect player.state.phase is :over and player.state.best == 10
-}
-
-// Misses three arrivals, and returns the preview that each appeared with.
-fn Player.lose(edit self) -> List<Preview> {
-  var previews = List<Preview>()
-  for lives_left in reverse 0..3 {
-    previews.push(@state.game.rain.preview)
-    @wait_beats(20)
-    while lives_left > 0 and @state.game.cart.place > 0 { @wait_beats(6) }
-  }
-
-  @wait_beats(3)
-  expect @state.phase is :over
-  previews
 }
 
 test "N deals a game that hasn't been played yet" (seed: u64) {
