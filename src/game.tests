@@ -137,10 +137,10 @@ test "plans differ from cart to cart, and from game to game" {
   expect in_one_game.size == 25 and in_first_carts.size == 25
 }
 
-type Step = slide(Column) | drop_in | discard | clear | hurry | wait(Column)
+type Input = slide(Column) | drop_in | discard | clear | hurry | wait(Column)
 
-fn Game.take_step(edit self, step: Step) {
-  match step {
+fn Game.give(edit self, input: Input) {
+  match input {
     :slide(column) => @slide_to(column)
     :drop_in => @drop_in()
     :discard => @discard()
@@ -150,11 +150,11 @@ fn Game.take_step(edit self, step: Step) {
   }
 }
 
-test "whatever came before, the next arrival can be filled" (seed: u64, steps: List<Step>) {
+test "whatever came before, the next arrival can be filled" (seed: u64, inputs: List<Input>) {
   var game = Game.new(seed)
   for _ in 0..each(0, 2, 3, 11, 20) { game.fill_arrival() }
-  if each(false, true) { game.follow_plan() }  // Random steps seldom make a row exact.
-  for step in steps { game.take_step(step) }
+  if each(false, true) { game.follow_plan() }  // Random inputs seldom make a row exact.
+  for input in inputs { game.give(input) }
   game.wait_for_next_arrival()
   first = game.cart
   expect first.order.numbers == game.rain.preview

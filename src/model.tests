@@ -133,11 +133,11 @@ fn Pair.hurry(edit self) {
   @compare()
 }
 
-type Step = play(Move) | clear(Column) | hurry | wait(Column)
+type Input = play(Move) | clear(Column) | hurry | wait(Column)
 
 // What's done for one cart. Most begin by following the plan, since chance seldom makes a row
 // exact.
-data Turn { skips_plan: Column, steps: [Step?; 4] }
+data Turn { skips_plan: Column, inputs: [Input?; 4] }
 
 test "the game agrees with a plain model of its rules" (seed: u64, turns: [Turn; 32]) {
   var pair = Pair { game: Game.new(seed), model: Model {} }
@@ -145,8 +145,8 @@ test "the game agrees with a plain model of its rules" (seed: u64, turns: [Turn;
   for turn in turns {
     cart = pair.game.cart
     if turn.skips_plan != 3 { pair.follow_plan() }
-    for step in turn.steps {
-      match step else continue {
+    for input in turn.inputs {
+      match input else continue {
         :play(move) => pair.play(move)
         :clear(column) => pair.clear(column)
         :hurry => pair.hurry()

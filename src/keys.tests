@@ -1,0 +1,94 @@
+// What each key does. Q, Enter in play, C and N have quit.tests, hurry.tests, clear.tests and
+// new_game.tests.
+import ./game { start_distance }
+import ./playable { Playable }
+import ./player { Player, escape, started }
+
+const left = "\x1b[D"
+const right = "\x1b[C"
+const up = "\x1b[A"
+const down = "\x1b[B"
+
+test "nothing moves until the game is started, or while it's paused" {
+  var player = Player.new(1)
+  player.wait_beats(3)
+  player.press("\r")
+  player.wait_beats(1)
+  expect player.state.game.cart.distance == start_distance - 1
+  player.press("p")
+  paused = player.state.game
+  player.press(" xa")
+  player.wait_beats(3)
+  now = player.state.game
+  expect now.cart == paused.cart and now.bricks == paused.bricks and now.chute == paused.chute
+  expect now.rain.in_chute() == paused.rain.in_chute()
+  player.press("p")
+  player.wait_beats(1)
+  expect player.state.game.cart.distance == start_distance - 2
+}
+
+test "the game comes back from a pause just as it was" {
+  var player = started(1)
+  player.follow_plan()
+  player.wait_beats(1)
+  before = player.screen()
+  player.press(each("p", escape))
+  expect player.screen().contains("Paused")
+  player.press("ad xn")
+  player.wait(1h)
+  player.press(each("p", escape, "\r"))
+  expect player.screen() == before
+}
+
+test "the chute slides, and stops at each end" {
+  var player = started(1)
+  player.press(each(left, "a", "A"))
+  expect player.state.game.chute == 1
+  player.press(left.repeat(5))
+  expect player.state.game.chute == 0
+  player.press(each(right, "d").repeat(9))
+  expect player.state.game.chute == 4
+}
+
+test "one key drops a number in, and another discards it" {
+  var player = started(1)
+  shown = player.state.game.rain.preview
+  player.wait_beats(1)
+  player.press(each(up, "w", "x"))
+  player.wait_beats(1)
+  player.press(each(down, "s", " "))
+  expect player.top_row() == [0, 0, shown[1], 0, 0]
+}
+
+test "a letter with Ctrl makes no move" {
+  var player = started(1)
+  player.wait_beats(1)
+  before = player.screen()
+
+  // A, D, P, Q, S, W and X
+  player.press(each("\x01", "\x04", "\x10", "\x11", "\x13", "\x17", "\x18"))
+  expect player.screen() == before and not player.session.has_quit()
+}
+
+test "the keys can fill cart after cart" (seed: u64) {
+  var player = started(seed)
+  for _ in 0..5 {
+    player.follow_plan()
+    player.press("\r")
+    player.wait_for_next_cart()
+  }
+
+  // The last two are a train, whose five moves take 5 of the 19 + 5 beats that hurrying could save.
+  player.wait_beats(3)
+  expect player.state.game.filled == 5 and player.state.game.score == 3 * 24 + 2 * 10 + 19 + 20
+}
+
+test "no key makes a move while the terminal is too small" {
+  var player = started(1)
+  player.wait_beats(1)
+  before = player.screen()
+  player.resize((79, 24))
+  player.press(each("a", " ", "x", "\r"))
+  player.resize((80, 24))
+  expect player.screen() == before
+}

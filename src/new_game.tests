@@ -1,0 +1,42 @@
+// How a game ends, and what N then does.
+import ./game { start_distance }
+import ./playable { Playable }
+import ./player { after_filling, started }
+import ./rain { Preview }
+
+test "the third miss ends the game, and only N starts another" {
+  var player = started(1)
+  player.follow_plan()
+  player.wait_beats(start_distance - 5 + 3 * 20 - 1)
+  expect player.state.phase is :playing
+  player.wait_beats(1)
+  player.press("\r xp")
+  expect player.state.phase is :over and player.state.best == 10
+  player.press("n")
+  expect player.state.phase is :playing and player.state.game.score == 0
+  player.wait_beats(start_distance + 2 * 20)
+  expect player.state.phase is :over and player.state.best == 10
+}
+
+test "N deals a game that hasn't been played yet" (seed: u64) {
+  var player = started(seed), dealt = List<List<Preview>>()
+  for _ in 0..4 {
+    previews = player.lose()
+    expect not dealt.has(previews)
+    dealt.push(previews)
+    player.press("n")
+  }
+}
+
+test "after N, the first train is again the 4th arrival" {
+  var player = after_filling(each(0, 5, 6))
+  _ = player.lose()
+  player.press("n")
+  for _ in 1..=3 {
+    expect not player.screen().contains("TRAIN")
+    player.follow_plan()
+    player.wait_for_next_cart()
+  }
+
+  expect player.screen().contains("TRAIN") and player.state.game.cart.order.requests.size == 2
+}
