@@ -1,5 +1,5 @@
 import ./order { DropCount, order_for }
-import ./playable { Playable, moves_for }
+import ./playable { Playable, moves_for, score_for }
 
 // A game that begins with this rain, and an arrival that has these requests. The first was made
 // from `made_from` drops.
@@ -78,8 +78,7 @@ test "filled carts speed the game up and bring longer plans, and a missed one do
   var game = Game.new(seed)
   for filled in 0..30 {
     before = game.beat_length()
-    game.follow_plan()
-    game.wait_for_next_cart()
+    game.fill_carts(1)
     expect game.filled == filled
     drops = if game.cart.place > 0 {
       1
@@ -95,7 +94,7 @@ test "filled carts speed the game up and bring longer plans, and a missed one do
   fastest = game.beat_length()
   game.beat()
   expect game.lives_lost == 1 and game.beat_length() == fastest
-  expect game.score == 300 + 3 * 20 + 3 * 30
+  expect game.score == score_for(30, pairs: 3, trios: 3)
 }
 
 test "every third arrival from the 4th is a train, of three once 12 carts are filled" (seed: u64) {

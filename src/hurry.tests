@@ -1,7 +1,7 @@
 // What Enter does, as a player sees it. Seed 3 begins with 2 6 9 5 3 and a cart for 36.
 import ./game { Game, flag_distance, start_distance }
 import ./pace
-import ./playable { Playable }
+import ./playable { Playable, score_for }
 import ./player { Player, Stroke, first_beat, opened, started }
 
 fn Player.expect_filled(edit self, score: Int) {
@@ -127,7 +127,7 @@ test "hurrying lasts until the flag, and scores a point for each beat saved" (se
   game.wait_for_next_cart()
   expect game.beat_length() == pace.beat_length(0)
   game.wait_beats(3)
-  expect game.score == 10 + 14
+  expect game.score == score_for(1, beats_saved: 14)
 }
 
 test "a cart with an empty row can't be hurried, and scores nothing" {

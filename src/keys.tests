@@ -1,7 +1,7 @@
 // What each key does. Q, Enter in play, C and N have quit.tests, hurry.tests, clear.tests and
 // new_game.tests.
 import ./game { start_distance }
-import ./playable { Playable }
+import ./playable { Playable, score_for }
 import ./player { Player, escape, started }
 
 const left = "\x1b[D"
@@ -78,9 +78,11 @@ test "the keys can fill cart after cart" (seed: u64) {
     player.wait_for_next_cart()
   }
 
-  // The last two are a train, whose five moves take 5 of the 19 + 5 beats that hurrying could save.
+  // Five moves leave 14 of a lone cart's 19 beats to save, and 19 of the train's 24.
+  beats_saved = 3 * 14 + 19
   player.wait_beats(3)
-  expect player.state.game.filled == 5 and player.state.game.score == 3 * 24 + 2 * 10 + 19 + 20
+  expect player.state.game.filled == 5
+  expect player.state.game.score == score_for(5, beats_saved, pairs: 1)
 }
 
 test "no key makes a move while the terminal is too small" {

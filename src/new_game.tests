@@ -1,20 +1,19 @@
 // How a game ends, and what N then does.
-import ./game { start_distance }
-import ./playable { Playable }
+import ./playable { Playable, beats_until_judged }
 import ./player { after_filling, started }
 import ./rain { Preview }
 
 test "the third miss ends the game, and only N starts another" {
   var player = started(1)
-  player.follow_plan()
-  player.wait_beats(start_distance - 5 + 3 * 20 - 1)
+  player.fill_carts(1)
+  player.wait_beats(beats_until_judged(arrivals: 2) - 1)
   expect player.state.phase is :playing
   player.wait_beats(1)
   player.press("\r xp")
   expect player.state.phase is :over and player.state.best == 10
   player.press("n")
   expect player.state.phase is :playing and player.state.game.score == 0
-  player.wait_beats(start_distance + 2 * 20)
+  player.wait_beats(beats_until_judged(arrivals: 2))
   expect player.state.phase is :over and player.state.best == 10
 }
 
@@ -34,8 +33,7 @@ test "after N, the first train is again the 4th arrival" {
   player.press("n")
   for _ in 1..=3 {
     expect not player.screen().contains("TRAIN")
-    player.follow_plan()
-    player.wait_for_next_cart()
+    player.fill_carts(1)
   }
 
   expect player.screen().contains("TRAIN") and player.state.game.cart.order.requests.size == 2

@@ -26,8 +26,7 @@ test "in 16 colors, each of the first six carts differs from the last, and isn't
     color = screen.background(x, 19)
     expect seen.last() != color and not is_red_or_green(color)
     seen.push(color)
-    player.follow_plan()
-    player.wait_for_next_cart()
+    player.fill_carts(1)
   }
 
   player.wait_beats(3)

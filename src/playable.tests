@@ -1,6 +1,6 @@
 // How tests follow a plan and wait for carts, whether they play a bare Game, press keys or watch a
-// model.
-import ./game { Cart, Game, flag_distance }
+// model, and the sums of beats and points that they expect.
+import ./game { Cart, Game, flag_distance, start_distance }
 import ./order { Move }
 
 pub trait Playable {
@@ -67,7 +67,25 @@ pub fn moves_for(cart: Cart) -> List<Move> {
   copy plan[cuts[cart.place]..cuts[cart.place + 1]]
 }
 
+// These numbers come from the rules and not from the code, so that a slip there is noticed.
+pub const first_turn = 20
+pub const coupled_turn = 6
+
 // How many beats the top row is this cart's for.
 pub fn turn_beats(cart: Cart) -> Int {
-  if cart.place == 0 { 20 } else { 6 }
+  if cart.place == 0 { first_turn } else { coupled_turn }
 }
+
+// How long after an arrival appears a cart is judged, if that many whole arrivals and that many
+// coupled carts pass the flag in between.
+pub fn beats_until_judged(arrivals: Int = 0, coupled: Int = 0) -> Int {
+  start_distance + arrivals * first_turn + coupled * coupled_turn
+}
+
+// What that many filled carts pay, with their hurries, and the whole trains of two and three.
+pub fn score_for(carts: Int, beats_saved: Int = 0, pairs: Int = 0, trios: Int = 0) -> Int {
+  10 * carts + beats_saved + 20 * pairs + 30 * trios
+}
+
+// The length of a beat that isn't hurried.
+pub fn usual_beat(filled: Int) -> Duration { 1m / (70 + 4 * filled) }

@@ -4,9 +4,9 @@ import extra/term_ui as ui
 import extra/tui { Frame }
 import ./app { App, Phase, playing }
 import ./countdown { Countdown }
-import ./game { Cart, Game, flag_distance, game_with, start_distance }
+import ./game { Cart, Game, flag_distance, game_with }
 import ./order { DropCount, Move }
-import ./playable { Playable, turn_beats }
+import ./playable { Playable, beats_until_judged, coupled_turn, first_turn, turn_beats }
 import ./rain { Preview, Rain }
 import ./reader { Screen }
 import ./view { show }
@@ -129,8 +129,8 @@ pub fn Player.wait_until(edit self, beat: Int) {
 pub fn Player.beats_passed(self) -> Int {
   cart = @state.game.cart
   earlier_carts = cart.serial - cart.place
-  appeared_on = if earlier_carts == 0 { 0 } else { 20 + 6 * (earlier_carts - 1) }
-  appeared_on + start_distance + 6 * cart.place - cart.distance
+  appeared_on = if earlier_carts == 0 { 0 } else { first_turn + coupled_turn * (earlier_carts - 1) }
+  appeared_on + beats_until_judged(coupled: cart.place) - cart.distance
 }
 
 // Expects the score and the lives to change on just this beat, and by this much.
@@ -189,8 +189,8 @@ pub fn Player.lose(edit self) -> List<Preview> {
   var previews = List<Preview>()
   for lives_left in reverse 0..3 {
     previews.push(@state.game.rain.preview)
-    @wait_beats(20)
-    while lives_left > 0 and @state.game.cart.place > 0 { @wait_beats(6) }
+    @wait_beats(first_turn)
+    while lives_left > 0 and @state.game.cart.place > 0 { @wait_beats(coupled_turn) }
   }
 
   @wait_beats(3)

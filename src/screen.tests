@@ -5,7 +5,7 @@ import ./delivery { Delivery }
 import ./game { Cart, Game, start_distance }
 import ./order { Move }
 import ./paint
-import ./playable { Playable, moves_for, turn_beats }
+import ./playable { Playable, beats_until_judged, moves_for, score_for, turn_beats }
 import ./player { Player, Stroke, after_filling, meeting, started }
 import ./reader { Screen }
 import ./triangle { Digit }
@@ -338,9 +338,11 @@ fn Watched.give(edit self, input: Input) {
   expect_true_screen(@player)
 }
 
+// The third miss has come by then, even if one of the first two arrivals is a train of three.
+const beats_to_lose = beats_until_judged(arrivals: 2, coupled: 2)
+
 fn Watched.lose(edit self) {
-  // One of the first two arrivals may be a train.
-  @wait_beats(start_distance + 2 * 20 + 2 * 6)
+  @wait_beats(beats_to_lose)
   expect @player.state.phase is :over
 }
 
@@ -374,12 +376,12 @@ test "the screen is true all through a long game, and a worse one after it" {
   watched.fill_carts(1)
   watched.lose()
   expect watched.player.state.game.score == 10
-  expect watched.player.state.best == 30 * 10 + beats_saved + 3 * 20 + 3 * 30
+  expect watched.player.state.best == score_for(30, beats_saved, pairs: 3, trios: 3)
 }
 
 test "the screen is true with a full top row, in a game that has gone on very long" {
   var watched = Watched { player: after_filling(1000) }
-  for beat in 0..start_distance + 2 * 20 + 2 * 6 { watched.give(:play(:drop(beat % 5))) }
+  for beat in 0..beats_to_lose { watched.give(:play(:drop(beat % 5))) }
   expect watched.player.state.phase is :over
-  expect watched.player.state.game.score == 10_000 + 3 * 20 + 197 * 30
+  expect watched.player.state.game.score == score_for(1000, pairs: 3, trios: 197)
 }

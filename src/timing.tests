@@ -1,6 +1,6 @@
 // When the beats come. main.tests has the stalls, which need a terminal.
 import ./game { start_distance }
-import ./playable { Playable, moves_for, turn_beats }
+import ./playable { Playable, moves_for, turn_beats, usual_beat }
 import ./player { Player, Stroke, after_filling, first_beat, started }
 
 test "the beat after a hurry is a whole one, and a filled cart shortens the next" {
@@ -29,7 +29,7 @@ test "each beat takes its exact time, at slow and fast tempos, hurried or not" {
       for beat in 0..beats {
         if is_hurried and beat == plan.size { player.press("\r") }
         is_racing = is_hurried and is_played and beat >= plan.size
-        usual = 1m / (70 + 4 * player.state.game.filled)
+        usual = usual_beat(player.state.game.filled)
         player.expect_beat_after(if is_racing { min(usual, 60ms) } else { usual })
         if is_played and plan.get(beat) is some(move) { player.play(move) }
       }
@@ -113,7 +113,7 @@ type Input =
   | finish(Beats)
 
 fn Player.whole_beat(self) -> Duration {
-  usual = 1m / (70 + 4 * @state.game.filled)
+  usual = usual_beat(@state.game.filled)
   if @state.game.cart.beats_saved is none { usual } else { min(usual, 60ms) }
 }
 

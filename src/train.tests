@@ -2,7 +2,7 @@
 import random
 import ./game { start_distance }
 import ./order { Order }
-import ./playable { Playable }
+import ./playable { Playable, beats_until_judged, score_for }
 import ./player { Player, at_left_edge, first_beat, in_middle, meeting, opened }
 import ./rain { Rain, rain_with }
 import ./reader { Screen }
@@ -95,7 +95,7 @@ test "Enter hurries one cart of a train at a time" {
   expect player.screen().contains("= 45 ✓ +5")
   player.expect_beat_after(60ms)
   player.expect_on_beat(23, pays: 27)
-  player.expect_on_beat(29, pays: 15 + 20)
+  player.expect_on_beat(29, pays: score_for(1, beats_saved: 5, pairs: 1))
 }
 
 test "a whole train of two pays 20 more with its last cart" {
@@ -231,7 +231,7 @@ test "playing each number as soon as the panel doesn't forbid it fills any train
     player.play(move)
   }
 
-  player.wait_until(17 + 6 * wanted.requests.size)
+  player.wait_until(beats_until_judged(coupled: wanted.requests.size - 1))
   expect player.state.game.deliveries.made.map(made => made.received) == wanted.requests
 }
 

@@ -1,5 +1,5 @@
 // How the screen is laid out. screen.tests checks that what it says is true.
-import ./playable { Playable }
+import ./playable { Playable, beats_until_judged, first_turn }
 import ./player { Player, started }
 
 test "a larger terminal has the whole picture in its middle" {
@@ -23,10 +23,10 @@ test "each phase says what to press next, and a pause hides the numbers" {
   player.press("p")
   expect player.screen().contains("Paused") and not player.screen().contains("PREVIEW")
   player.press("p")
-  player.follow_plan()
-  player.wait_beats(18 + 20)
+  player.fill_carts(1)
+  player.wait_beats(beats_until_judged())
   expect player.screen().contains("♥ ♥ ♡    Score 10      Carts 1")
   expect player.screen().contains("74 beats a minute")
-  player.wait_beats(40)
+  player.wait_beats(2 * first_turn)
   expect player.screen().contains("1 cart filled") and player.screen().contains("Press N")
 }
