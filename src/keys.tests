@@ -9,6 +9,15 @@ const right = "\x1b[C"
 const up = "\x1b[A"
 const down = "\x1b[B"
 
+test "Space, S and the down arrow start the game too, and make no move" {
+  var player = Player.new(3)
+  player.press(each("axcpny", "AXCPNY"))
+  expect player.screen().contains("Press Enter to start.")
+  player.press(each(" ", "s", "S", down))
+  expect player.beats_to_flag() == 19 and player.order() == (36, "2 6 9 5 3")
+  expect player.top_row() == [0; 5] and player.chute() is none and player.state.game.chute == 2
+}
+
 test "nothing moves until the game is started, or while it's paused" {
   var player = Player.new(1)
   player.wait_beats(3)

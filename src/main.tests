@@ -46,6 +46,16 @@ test "Alt-Q doesn't end a game" {
   expect main() == 130
 }
 
+test "a Q one second after Alt-Q ends the program"
+    with Env = FakeEnv { arguments: ["--seed", "3"] } {
+  run_as_written()
+  Stdin.after(0s, "\r")
+  Stdin.after(1s, "\x1bq")
+  Stdin.after(2s, "q")
+  start = Clock.monotonic()
+  expect main() == 0 and Clock.monotonic() - start >= 2s and Stdout.out.contains("Paused")
+}
+
 test "the terminal is put back after SIGTERM" {
   run_as_written()  // If the signal were lost, the program would rightly keep running.
   Signals.after(1s, :term)
@@ -63,6 +73,26 @@ test "--seed chooses the game" with Env = FakeEnv { arguments: ["--seed", "3"] }
   Stdin.after(1s, "\r")
   Stdin.after(2s, "qy")
   expect main() == 0 and Stdout.out.contains("= 0, 36 to go")
+}
+
+test "a bad --seed is refused before the terminal is taken over" {
+  (seed, problem) = each(
+    ("x", "has to be an integer"),
+    ("-1", "is out of range"),
+    ("18446744073709551616", "is out of range"),
+  )
+
+  Env.arguments = ["--seed", seed]
+  expect main() == 2 and Log.lines == ["avalanche: --seed {problem} (see --help)"]
+  expect Stdout.out.is_empty() and Terminal.mode is :normal
+}
+
+test "--help names --seed, and doesn't take over the terminal" {
+  Env.arguments = ["--help"]
+  tasks.each_index(1, _ => { _ = main() })  // It quits from inside main, which would end the test.
+  expect tasks.Exit.quit.calls.map(call => call.args.code) == [0]
+  expect Stdout.out.contains("--seed") and not Stdout.out.contains("\x1b")
+  expect Terminal.mode is :normal
 }
 
 // Starts a game and quits, and returns all that was drawn.
@@ -125,8 +155,6 @@ fn watch(times: [Duration], stall: (Duration, Duration) = (0s, 0s)) -> List<Scre
   })
 }
 
-fn Screen.beats_to_flag(self) -> Int { @below("BEATS TO THE FLAG").count("━") }
-
 test "a P that's pressed while the terminal takes no output pauses the game as it was" {
   run_as_written()
   (stop, resume) = (beat + 10ms, beat + each(12s, 60s))
@@ -152,6 +180,17 @@ test "keys that are pressed while the terminal takes no output act in order" {
   for (time, keys) in [(2s, "a"), (3s, " "), (4s, "d"), (5s, "d")] { Stdin.after(time, keys) }
   screen = watch([10.1s], (1s, 10s))[0]
   expect screen.below("TOP ROW") == "2×4" and screen.find("▜▖").0 == 32
+}
+
+test "a Ctrl-C that's pressed while the terminal takes no output ends the program afterward" {
+  run_as_written()
+  Env.arguments = ["--seed", "3"]
+  Stdin.after(0s, "\r")
+  Stdin.after(beat + 1.5s, "\x03")
+  start = Clock.monotonic()
+  stall = Stall { from: start + beat + 10ms, until: start + beat + 12s }
+  exit_code = with Stdout = stall { main() }
+  expect exit_code == 130 and Clock.monotonic() >= stall.until and Terminal.mode is :normal
 }
 
 type Percent = Int where 0 <= it <= 100

@@ -38,3 +38,12 @@ test "after N, the first train is again the 4th arrival" {
 
   expect player.screen().contains("TRAIN") and player.state.game.cart.order.requests.size == 2
 }
+
+test "after the largest seed, N deals the game of seed 0" {
+  var player = started(18446744073709551615)
+  expect player.order() == (9, "9 8 8 4 9")
+  _ = player.lose()
+  player.press("n")
+  expect player.order() == (8, "3 3 5 1 8") and player.order() == started(0).order()
+  expect player.screen().lines()[22].is_blank()
+}

@@ -70,6 +70,14 @@ pub fn Player.screen(self) -> Text { @frame.text() }
 
 pub fn Player.hint(self) -> Text? { Screen.new(@frame).hint() }
 
+// The request and the preview, as the panel shows them.
+pub fn Player.order(self) -> (Int, Text) {
+  screen = Screen.new(@frame)
+  (screen.large_number_below("THIS CART WANTS"), screen.below("PREVIEW").words().list().join(" "))
+}
+
+pub fn Player.beats_to_flag(self) -> Int { Screen.new(@frame).beats_to_flag() }
+
 // The number in the chute, and its dots.
 pub fn Player.chute(self) -> (Int, Int)? { (try @state.game.rain.in_chute(), @screen().count("•")) }
 

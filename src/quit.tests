@@ -1,7 +1,7 @@
 // What Q does, as a player sees it. Seed 3 begins with 2 6 9 5 3 and a cart for 36.
 import ./app { Phase }
 import ./playable { Playable }
-import ./player { Player, escape, first_beat, in_phase, started }
+import ./player { Player, escape, first_beat, in_phase, opened, started }
 import ./reader { Screen }
 
 const question = "Quit this game? Y quits, N goes on."
@@ -27,6 +27,36 @@ test "Q pauses a game and asks, and the same game then goes on" {
   expect player.screen() == before and not player.session.has_quit()
   expect Screen.new(player.frame).below("BEATS TO THE FLAG").ends_with(" 18")
   player.expect_beat_after(first_beat)
+}
+
+test "a hurry goes on after the question" {
+  var player = opened(started(3))
+  player.press("\rq")
+  player.wait(5s)
+  player.press("n")
+  expect player.screen().contains("= 36 ✓ +17")
+  player.expect_beat_after(60ms)
+  player.expect_on_beat(23, pays: 27)
+}
+
+test "the question can't be answered while the terminal is too small" {
+  var player = after_first_beat()
+  player.press("q")
+  player.resize((79, 24))
+  player.press(each("n", "y", "ny"))
+  player.resize((80, 24))
+  expect player.screen().contains(question) and not player.session.has_quit()
+  player.press("n")
+  expect player.beats_to_flag() == 18
+}
+
+test "Alt-Q only pauses a game, and a Q that comes later quits" {
+  var player = after_first_beat()
+  player.press("{escape}q")
+  expect player.screen().contains("Paused. Press P to go on.") and not player.session.has_quit()
+  player.wait(1s)
+  player.press("q")
+  expect player.session.has_quit()
 }
 
 test "a pause after the question is an ordinary one, in which Q quits at once" {

@@ -74,6 +74,8 @@ pub fn Screen.below(self, label: Str, rows: Int = 1) -> Text {
   "{@text_at(x, y + rows, @rows[y + rows].size - x).trim()}"
 }
 
+pub fn Screen.beats_to_flag(self) -> Int { @below("BEATS TO THE FLAG").count("━") }
+
 // Those of the panel's numbers in this row that are in reverse video.
 pub fn Screen.reversed_numbers(self, y: Int) -> List<Int> {
   var text = ""

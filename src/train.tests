@@ -3,7 +3,7 @@ import random
 import ./game { start_distance }
 import ./order { Order }
 import ./playable { Playable, beats_until_judged, score_for }
-import ./player { Player, at_left_edge, first_beat, in_middle, meeting, opened }
+import ./player { Player, at_left_edge, first_beat, in_middle, meeting, opened, started }
 import ./rain { Rain, rain_with }
 import ./reader { Screen }
 
@@ -243,4 +243,26 @@ test "carts are drawn coupled, even in a hurry, and each keeps its verdict" {
   expect player.screen().contains("≡≡≡")
   player.wait_until(32)
   expect player.screen().contains("✓ +27     ✗ missed")
+}
+
+// Expects the cart's request and the preview, plays the turns, and waits for the next cart.
+fn Player.fill(edit self, request: Int, preview: Str, turns: [Str]) {
+  expect @order() == (request, preview)
+  @play_turns(turns)
+  @wait_for_next_cart()
+}
+
+test "seed 3 deals the same three carts and train as it always has" {
+  var player = started(3)
+  player.fill(36, "2 6 9 5 3", ["x", in_middle])
+  player.fill(12, "8 6 4 9 3", ["x", "x", "x", "x", "a "])
+  player.fill(24, "6 6 3 6 6", [" "])
+  expect player.screen().contains("TRAIN  12 → 18")
+  player.fill(12, "3 6 6 9 3", [" "])
+  player.press(at_left_edge)
+  player.wait_for_next_cart()
+  expect player.order() == (15, "9 3 6 6 6")
+  player.wait_beats(3)
+  expect player.screen().lines()[0].words().list().join(" ")
+    == "♥ ♥ ♥ Score 70 Carts 5 Best 70 90 beats a minute"
 }
