@@ -1,8 +1,8 @@
+import ./cart { Cart, is_next_cart, is_one_beat_on }
+
 // How the carts of one arrival are judged: which miss costs a life, and when a train pays its
 // bonus.
 must only panic explicitly
-
-import ./game { Cart, is_next_cart, is_one_beat_on }
 
 const bonus_per_cart = 10
 

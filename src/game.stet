@@ -3,64 +3,20 @@
 must only panic explicitly
 
 import random { Rng }
+import ./cart {
+  Cart, coupling_distance, flag_distance, is_next_cart, is_one_beat_on, start_distance,
+}
 import ./delivery { Deliveries, has_rolled_on, is_next_delivery }
 import ./order { Order }
 import ./pace
 import ./rain { Rain, has_moved_up }
 import ./triangle { Column, Triangle, adds_up, bound_for_tip, depth, has_same_lower_bricks, width }
 
-// A cart's distance is the number of beats until it's under the tip.
-pub const start_distance = 23
-
-// The flag marks the last moment at which a number can still reach the tip in time.
-pub const flag_distance = depth
-
-// An arrival is a lone cart or a train. Its first cart has 20 beats until it passes the flag.
-expect start_distance - flag_distance + 1 == 20
-
-// How far each cart of a train is behind the one ahead.
-const coupling_distance = 6
-
 // An arrival's first number waits longer in the chute, to leave time to think.
 pub const first_hold_beats = 8
 const hold_beats = 4
 
 const hurried_beat = 60ms
-const points_per_cart = 10
-
-pub type BeatsSaved = Int where 0 <= it <= start_distance - flag_distance
-
-pub data Cart {
-  // How many carts came before this one.
-  serial: Size,
-  order: Order,
-  // How many carts of its train are ahead of it.
-  place: Size = 0,
-  distance: Int = start_distance,
-  // How far it was from the flag when the player hurried it, if they did.
-  beats_saved: BeatsSaved? = none,
-} where place < order.requests.size and distance <= start_distance + coupling_distance * place
-
-pub fn Cart.request(self) -> Int { @order.requests[@place] }
-
-pub fn Cart.is_last(self) -> Bool { @place == @order.requests.size - 1 }
-
-// The cart that's coupled behind this one, as it is until this one has passed the flag.
-pub fn Cart.behind(self) -> Cart? {
-  if @is_last() { return none }
-
-  distance = @distance + coupling_distance
-  var next = Cart { serial: @serial, order: @order, place: @place + 1, distance }
-  next.serial += 1
-  next
-}
-
-// What the cart scores if it's filled.
-pub fn Cart.points(self) -> Int {
-  claim result == 10 + (@beats_saved else 0)
-
-  points_per_cart + (@beats_saved else 0)
-}
 
 // A cart that has passed the flag, and the total that's tumbling toward it.
 pub data Loading { cart: Cart, load: Int }
@@ -153,7 +109,7 @@ pub fn Game.drop_in(edit self) {
       }
   }
 
-  if @is_hurrying() { return }
+  if @cart.is_hurried() { return }
   if @rain.empty_chute() is some(number) { @bricks.place(@chute, number) }
 }
 
@@ -179,7 +135,7 @@ pub fn Game.clear(edit self) {
       }
   }
 
-  if not @is_hurrying() { @bricks.clear(@chute) }
+  if not @cart.is_hurried() { @bricks.clear(@chute) }
 }
 
 // If the top row is exact, makes the beats race until this cart has passed the flag. None is
@@ -195,16 +151,15 @@ pub fn Game.hurry(edit self) {
     identical(self, old self)
   }
 
-  if not @is_hurrying() and @bricks.top_total() == @cart.request() {
-    @cart.beats_saved = @cart.distance - flag_distance
-  }
+  if @is_exact() and not @cart.is_hurried() { @cart.beats_saved = @cart.beats_to_flag() }
 }
 
-fn Game.is_hurrying(self) -> Bool { @cart.beats_saved is not none }
+// The top row is worth what the next cart to pass the flag wants.
+pub fn Game.is_exact(self) -> Bool { @bricks.top_total() == @cart.request() }
 
 // The number in the chute is being held for the cart behind, and loses no dot on the next beat.
 pub fn Game.is_holding(self) -> Bool {
-  @rain.in_chute() is not none and not @cart.is_last() and @bricks.top_total() == @cart.request()
+  @rain.in_chute() is not none and not @cart.is_last() and @is_exact()
 }
 
 pub fn Game.beat_length(self) -> Duration {
@@ -214,7 +169,7 @@ pub fn Game.beat_length(self) -> Duration {
   claim result <= pace.beat_length(@filled)
 
   usual = pace.beat_length(@filled)
-  if @is_hurrying() { min(hurried_beat, usual) } else { usual }
+  if @cart.is_hurried() { min(hurried_beat, usual) } else { usual }
 }
 
 // A filled cart never makes a beat longer, even in a hurry or past the thousandth cart.
@@ -340,8 +295,7 @@ pub fn Game.beat(edit self) {
       @arrivals += 1
       carts = pace.cart_count(@arrivals, @filled)
       order = Order.new(@rain.preview, pace.drop_count(@filled, carts), edit @rng, carts)
-      @cart = Cart { serial: @cart.serial, order }
-      @cart.serial += 1
+      @cart = Cart { serial: @cart.next_serial(), order }
     }
   }
 }
@@ -352,20 +306,6 @@ spec fn is_due(order: Order, arrival: Int, filled: Size) -> Bool {
   carts = if not is_train { 1 } else if filled < 12 { 2 } else { 3 }
   order.requests.size == carts
     and order.plan.count(move => move is :drop(_)) == pace.drop_count(filled, carts) + carts - 1
-}
-
-pub spec fn is_one_beat_on(now: Cart, before: Cart) -> Bool {
-  now == Cart { ..before, distance: now.distance } and now.distance == before.distance - 1
-}
-
-// It either begins an arrival, or is coupled behind the other.
-pub spec fn is_next_cart(cart: Cart, ahead: Cart) -> Bool {
-  cart.serial == ahead.serial + 1
-    and if ahead.is_last() {
-      cart.place == 0
-    } else {
-      cart.place == ahead.place + 1 and cart.order == ahead.order
-    }
 }
 
 // The number that was in the chute has gone, if there was one, and the others are still in line.

@@ -1,5 +1,6 @@
 // What Enter does, as a player sees it. Seed 3 begins with 2 6 9 5 3 and a cart for 36.
-import ./game { Game, flag_distance, start_distance }
+import ./cart { flag_distance, start_distance }
+import ./game { Game }
 import ./pace
 import ./playable { Playable, score_for }
 import ./player { Player, Stroke, first_beat, opened, started }

@@ -1,6 +1,6 @@
 // What each key does. Q, Enter in play, C and N have quit.tests, hurry.tests, clear.tests and
 // new_game.tests.
-import ./game { start_distance }
+import ./cart { start_distance }
 import ./playable { Playable, score_for }
 import ./player { Player, escape, started }
 

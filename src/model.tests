@@ -1,6 +1,7 @@
 // Plays the game beside a plain model of its rules, which keeps time by the number of the beat. The
 // model takes nothing from the game but what's random: the numbers and the requests.
-import ./game { Cart, Game }
+import ./cart { Cart }
+import ./game { Game }
 import ./order { Move }
 import ./playable { Playable }
 import ./triangle { Column }

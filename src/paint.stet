@@ -1,7 +1,8 @@
+import ./cart { Cart }
+
 // The colors and the drawing helpers that every part of the screen uses.
 import colors { ColorSupport }
 import extra/tui { Color, Frame, Style }
-import ./game { Cart }
 
 // The picture's size. It's centered in a larger terminal.
 pub const columns = 80

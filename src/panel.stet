@@ -2,8 +2,9 @@
 import colors { ColorSupport }
 import extra/tui { Frame, Style }
 import ./app { App, lives }
+import ./cart { Cart, max_beats_to_flag }
 import ./delivery { Delivery }
-import ./game { Cart, Game, flag_distance, start_distance }
+import ./game { Game }
 import ./pace
 import ./paint { color_of, color_of_serial, faint, highlight, ink, plain, strong }
 import ./shortest { shortest_way }
@@ -63,11 +64,11 @@ pub fn draw_order(edit frame: Frame, state: Game, palette: ColorSupport) {
   frame.put(left, 10, "TOP ROW", faint)
   draw_progress(edit frame, 11, state)
 
-  beats = state.cart.distance - flag_distance
+  beats = state.cart.beats_to_flag()
   frame.put(left, 14, "BEATS TO THE FLAG", faint)
-  frame.put(left, 15, "─".repeat(start_distance - flag_distance), faint)
+  frame.put(left, 15, "─".repeat(max_beats_to_flag), faint)
   frame.put(left, 15, "━".repeat(beats), ink(if beats <= 3 { paint.bad } else { color }))
-  frame.put(left + start_distance - flag_distance + 1, 15, "{beats}", strong)
+  frame.put(left + max_beats_to_flag + 1, 15, "{beats}", strong)
 }
 
 // This goes beside the large digits, and grows upward, since a train's requests are below it.
@@ -97,15 +98,14 @@ fn draw_progress(edit frame: Frame, y: Int, state: Game) {
   frame.put(left, y, if total == 0 { "empty" } else { as_sum(state.bricks.rows[0]) }, plain)
 
   short = state.cart.request() - total
-  if short > 0 {
-    frame.put(left, y + 1, "= {total}, {short} to go", strong)
-  } else if short < 0 {
-    frame.put(left, y + 1, "= {total}, {-short} too many", ink(paint.bad))
-  } else if state.cart.beats_saved is some(bonus) {
+  if state.cart.beats_saved is some(bonus) {
     frame.put(left, y + 1, "= {total} ✓ +{bonus}", ink(paint.good))
+  } else if state.is_exact() {
+    frame.put(left, y + 1, "= {total} ✓ Enter for +{state.cart.beats_to_flag()}", ink(paint.good))
+  } else if short > 0 {
+    frame.put(left, y + 1, "= {total}, {short} to go", strong)
   } else {
-    bonus = state.cart.distance - flag_distance
-    frame.put(left, y + 1, "= {total} ✓ Enter for +{bonus}", ink(paint.good))
+    frame.put(left, y + 1, "= {total}, {-short} too many", ink(paint.bad))
   }
 }
 

@@ -1,6 +1,7 @@
 // How tests follow a plan and wait for carts, whether they play a bare Game, press keys or watch a
 // model, and the sums of beats and points that they expect.
-import ./game { Cart, Game, flag_distance, start_distance }
+import ./cart { Cart, flag_distance, start_distance }
+import ./game { Game }
 import ./order { Move }
 
 pub trait Playable {

@@ -3,8 +3,9 @@ import colors { ColorSupport }
 import extra/term_ui as ui
 import extra/tui { Frame }
 import ./app { App, Phase, playing }
+import ./cart { Cart, flag_distance }
 import ./countdown { Countdown }
-import ./game { Cart, Game, flag_distance, game_with }
+import ./game { Game, game_with }
 import ./order { DropCount, Move }
 import ./playable { Playable, beats_until_judged, coupled_turn, first_turn, turn_beats }
 import ./rain { Preview, Rain }

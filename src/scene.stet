@@ -1,7 +1,8 @@
 // Draws the rain, the chute, the triangle and the track.
 import extra/tui { Color, Frame, Style }
+import ./cart { Cart, flag_distance }
 import ./delivery { Delivery }
-import ./game { Cart, Game, flag_distance }
+import ./game { Game }
 import ./paint { centered, color_of, faint, ink, on, strong }
 import ./triangle { depth, weight, width }
 
@@ -120,7 +121,7 @@ fn draw_cart(edit frame: Frame, cart: Cart, color: Color) {
   wheels = if cart.distance % 2 == 0 { "⊕───⊕" } else { "⊗───⊗" }
   centered(edit frame, x, cart_y + 1, wheels, paint.plain)
   if not cart.is_last() { frame.put(x + 5, cart_y, "═══", paint.plain) }
-  if cart.beats_saved is not none and cart.distance >= flag_distance {
+  if cart.is_hurried() and cart.distance >= flag_distance {
     // The streaks go above a coupling, so as not to hide it.
     frame.put(x + 6, if cart.is_last() { cart_y } else { cart_y - 1 }, "≡≡≡", faint)
   }

@@ -1,8 +1,9 @@
 // Plays through the view, and after each step compares what a player would read with the state.
 import extra/tui { Color }
 import ./app { App }
+import ./cart { Cart, start_distance }
 import ./delivery { Delivery }
-import ./game { Cart, Game, start_distance }
+import ./game { Game }
 import ./order { Move }
 import ./paint
 import ./playable { Playable, beats_until_judged, moves_for, score_for, turn_beats }

@@ -1,7 +1,8 @@
 // The proofs that no cart or train asks the impossible, and that the hint can be followed. They
 // play a way with nothing but the player's actions and the beat. The program never runs them.
 import ./app { App, lives }
-import ./game { Cart, Game, flag_distance, start_distance }
+import ./cart { Cart, flag_distance, start_distance }
+import ./game { Game }
 import ./rain { preview_size }
 import ./shortest { shortest_way }
 import ./triangle { Column, bound_for_tip }

@@ -1,5 +1,5 @@
 // When the beats come. main.tests has the stalls, which need a terminal.
-import ./game { start_distance }
+import ./cart { start_distance }
 import ./playable { Playable, moves_for, turn_beats, usual_beat }
 import ./player { Player, Stroke, after_filling, first_beat, started }
 

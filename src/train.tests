@@ -1,6 +1,6 @@
 // Trains, as a player meets them. Most appear with the preview 2 6 9 5 3.
 import random
-import ./game { start_distance }
+import ./cart { start_distance }
 import ./order { Order }
 import ./playable { Playable, beats_until_judged, score_for }
 import ./player { Player, at_left_edge, first_beat, in_middle, meeting, opened, started }
