@@ -15,7 +15,7 @@ pub type App {
   pub readonly best: Int = 0,
   seed: u64,
 }
-  claim @game.lives_lost <= 3 and (@phase is :over) == (@game.lives_lost == 3)
+  claim @game.tally.lives_lost <= 3 and (@phase is :over) == (@game.tally.lives_lost == 3)
 
 pub fn App.new(seed: u64) -> App {
   claim result.phase is :ready and result.best == 0
@@ -28,8 +28,8 @@ pub fn App.act(edit self, action: Action) {
   // No key changes a lower brick, judges a cart or ends a game.
   claim if old @phase is not :over {
     has_same_lower_bricks(@game.bricks, (old @game).bricks)
-      and @game.filled == (old @game).filled
-      and @game.lives_lost == (old @game).lives_lost
+      and @game.tally.filled == (old @game).tally.filled
+      and @game.tally.lives_lost == (old @game).tally.lives_lost
   }
 
   // A key makes its one move and nothing else, so all that's claimed of Game holds for the player.
@@ -91,7 +91,7 @@ pub fn App.beat(edit self) {
     adds_up(@game.bricks, (old @game).bricks)
       and identical(@game, after_beat(old @game))
       and @phase is :playing | :over
-      and @best == (if @phase is :over { max(old @best, @game.score) } else { old @best })
+      and @best == (if @phase is :over { max(old @best, @game.tally.score) } else { old @best })
       and @seed == old @seed
   } else {
     identical(self, old self)
@@ -99,9 +99,9 @@ pub fn App.beat(edit self) {
 
   if @phase is not :playing { return }
   @game.beat()
-  if @game.lives_lost == lives {
+  if @game.tally.lives_lost == lives {
     @phase = :over
-    @best = max(@best, @game.score)
+    @best = max(@best, @game.tally.score)
   }
 }
 

@@ -65,10 +65,10 @@ pub fn draw_keys(edit frame: Frame) {
 }
 
 pub fn draw_game_over(edit frame: Frame, state: App) {
-  played = state.game
+  tally = state.game.tally
   frame.put(panel.left, 4, "  G A M E   O V E R  ", on(paint.bad))
-  frame.put(panel.left, 6, "{played.filled.with_noun("cart", "carts")} filled. Score:", plain)
-  panel.draw_large(edit frame, 7, played.score, ink(paint.accent))
+  frame.put(panel.left, 6, "{tally.filled.with_noun("cart", "carts")} filled. Score:", plain)
+  panel.draw_large(edit frame, 7, tally.score, ink(paint.accent))
   frame.put(panel.left, 11, "Press N for a new game,", strong)
   frame.put(panel.left, 12, "or Q to quit.", strong)
 }

@@ -22,7 +22,7 @@ fn made_exact_by_a_clear() -> Player {
 test "a row that a clear makes exact fills the cart" {
   var player = made_exact_by_a_clear()
   player.wait_beats(19)
-  expect player.state.game.score == 0
+  expect player.state.game.tally.score == 0
   player.wait_beats(1)
   expect player.screen().contains("♥ ♥ ♥    Score 10 ")
 }

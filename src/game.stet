@@ -2,14 +2,16 @@
 // or the clock.
 must only panic explicitly
 
-import random { Rng }
+import random
 import ./cart {
   Cart, coupling_distance, flag_distance, is_next_cart, is_one_beat_on, start_distance,
 }
+import ./dealer { Dealer }
 import ./delivery { Deliveries, has_rolled_on, is_next_delivery }
 import ./order { Order }
 import ./pace
 import ./rain { Rain, has_moved_up }
+import ./tally { Tally }
 import ./triangle { Column, Triangle, adds_up, bound_for_tip, depth, has_same_lower_bricks, width }
 
 // An arrival's first number waits longer in the chute, to leave time to think.
@@ -29,17 +31,11 @@ pub type Game {
   pub readonly cart: Cart,
   pub readonly loading: Loading? = none,
   pub readonly deliveries: Deliveries = Deliveries.new(),
-  // How many lone carts and trains have appeared.
-  pub readonly arrivals: Size = 1,
-  pub readonly filled: Size = 0,
-  pub readonly lives_lost: Size = 0,
-  pub readonly score: Int = 0,
-  rng: Rng,
+  pub readonly tally: Tally = Tally.new(),
+  pub readonly dealer: Dealer,
 }
   claim flag_distance <= @cart.distance <= start_distance
   claim if @cart.place > 0 { @cart.distance < flag_distance + coupling_distance }
-  // A cart pays 10, up to 19 for a hurry, and up to 30 if it's the last of a whole train.
-  claim 0 <= @score <= @filled * (10 + 19 + 30)
   // A train's carts are judged in their order, and none is left out.
   claim if @loading is some(ahead) {
     is_next_delivery(ahead.cart, @deliveries) and is_next_cart(@cart, ahead.cart)
@@ -70,16 +66,19 @@ pub type Game {
   }
 
 pub fn Game.new(seed: u64) -> Game {
-  claim result.cart.distance == start_distance and result.filled == 0 and result.lives_lost == 0
+  claim result.cart.distance == start_distance
+    and result.tally.filled == 0
+    and result.tally.lives_lost == 0
   claim result.loading is none and result.deliveries.made.is_empty()
-  claim result.score == 0 and result.cart.beats_saved is none
-  claim result.arrivals == 1 and result.cart.order.requests.size == 1
+  claim result.tally.score == 0 and result.cart.beats_saved is none
+  claim result.dealer.arrivals == 1 and result.cart.order.requests.size == 1
   claim result.bricks.rows == [[0; width]; width]
 
   var rng = random.new(seed)
-  numbers = Rain.new(rng.next())
-  cart = Cart { serial: 0, order: Order.new(numbers.preview, pace.drop_count(0, 1), edit rng) }
-  Game { bricks: Triangle.new(), rain: numbers, chute: width / 2, cart, rng }
+  rain = Rain.new(rng.next())
+  var dealer = Dealer.new(rng)
+  cart = Cart { serial: 0, order: dealer.deal(rain.preview, filled: 0) }
+  Game { bricks: Triangle.new(), rain, chute: width / 2, cart, dealer }
 }
 
 pub fn Game.slide_to(edit self, column: Column) {
@@ -163,18 +162,22 @@ pub fn Game.is_holding(self) -> Bool {
 }
 
 pub fn Game.beat_length(self) -> Duration {
-  claim if @cart.beats_saved is none { result == pace.beat_length(@filled) } else { result <= 60ms }
+  claim if @cart.beats_saved is none {
+    result == pace.beat_length(@tally.filled)
+  } else {
+    result <= 60ms
+  }
 
   // A hurry never slows the game down.
-  claim result <= pace.beat_length(@filled)
+  claim result <= pace.beat_length(@tally.filled)
 
-  usual = pace.beat_length(@filled)
+  usual = pace.beat_length(@tally.filled)
   if @cart.is_hurried() { min(hurried_beat, usual) } else { usual }
 }
 
 // A filled cart never makes a beat longer, even in a hurry or past the thousandth cart.
 pub proof fn filling_never_slows_the_beat(before: Game, after: Game) {
-  require before.filled <= after.filled
+  require before.tally.filled <= after.tally.filled
   require (before.cart.beats_saved is none) == (after.cart.beats_saved is none)
 
   claim after.beat_length() <= before.beat_length()
@@ -216,13 +219,13 @@ pub fn Game.beat(edit self) {
   claim if old @cart.distance > flag_distance or not (old @cart).is_last() {
     @bricks.rows[0] == (old @bricks).rows[0]
       and @cart.order == (old @cart).order
-      and @arrivals == old @arrivals
+      and @dealer.arrivals == old @dealer.arrivals
       and @cart.place == old @cart.place + if old @cart.distance > flag_distance { 0 } else { 1 }
   } else {
     @cart.distance == start_distance
       and @cart.place == 0
-      and @arrivals == old @arrivals + 1
-      and is_due(@cart.order, @arrivals, @filled)
+      and @dealer.arrivals == old @dealer.arrivals + 1
+      and is_due(@cart.order, @dealer.arrivals, @tally.filled)
   }
 
   claim if old @loading is some(before) and before.cart.distance > 1 {
@@ -239,26 +242,27 @@ pub fn Game.beat(edit self) {
       and has_rolled_on(@deliveries, old @deliveries, ahead.cart.place)
       and made.received == ahead.load
       and made.received == @bricks.rows[depth][0]
-      and @filled == old @filled + (if ahead.load == ahead.cart.request() { 1 } else { 0 })
-      and @lives_lost == old @lives_lost + (if made.costs_life() { 1 } else { 0 })
+      and @tally.filled
+        == old @tally.filled + (if ahead.load == ahead.cart.request() { 1 } else { 0 })
+      and @tally.lives_lost == old @tally.lives_lost + (if made.costs_life() { 1 } else { 0 })
   } else {
-    @filled == old @filled
-      and @lives_lost == old @lives_lost
+    @tally.filled == old @tally.filled
+      and @tally.lives_lost == old @tally.lives_lost
       and @deliveries.made.size == (old @deliveries).made.size
       and has_rolled_on(@deliveries, old @deliveries, @deliveries.made.size)
   }
 
   // A hurried cart never costs a life.
-  claim if @lives_lost > old @lives_lost {
+  claim if @tally.lives_lost > old @tally.lives_lost {
     @deliveries.latest() is some(made) and made.cart.beats_saved is none
   }
 
   // Only a filled cart scores.
-  claim if @filled > old @filled {
+  claim if @tally.filled > old @tally.filled {
     @deliveries.latest() is some(made)
-      and @score == old @score + made.cart.points() + made.train_bonus()
+      and @tally.score == old @tally.score + made.cart.points() + made.train_bonus()
   } else {
-    @score == old @score
+    @tally.score == old @tally.score
   }
 
   is_holding = @is_holding()
@@ -275,13 +279,7 @@ pub fn Game.beat(edit self) {
   @deliveries.roll_on()
 
   if @loading is some(ahead) and ahead.cart.distance == 0 {
-    made = @deliveries.add(ahead.cart, @bricks.tip())
-    if made.is_exact() {
-      @filled += 1
-      @score += made.cart.points() + made.train_bonus()
-    }
-
-    if made.costs_life() { @lives_lost += 1 }
+    @tally.add(@deliveries.add(ahead.cart, @bricks.tip()))
     @loading = none
   }
 
@@ -292,15 +290,13 @@ pub fn Game.beat(edit self) {
     } else {
       @bricks.sweep_top()
       @rain.mark_fresh()
-      @arrivals += 1
-      carts = pace.cart_count(@arrivals, @filled)
-      order = Order.new(@rain.preview, pace.drop_count(@filled, carts), edit @rng, carts)
+      order = @dealer.deal(@rain.preview, @tally.filled)
       @cart = Cart { serial: @cart.next_serial(), order }
     }
   }
 }
 
-// The order has the carts and the drops that are due. Its count of carts comes from NOTES.md.
+// The order has the carts and the drops that are due. Its count of carts comes from README.md.
 spec fn is_due(order: Order, arrival: Int, filled: Size) -> Bool {
   is_train = arrival >= 4 and (arrival - 4) % 3 == 0
   carts = if not is_train { 1 } else if filled < 12 { 2 } else { 3 }

@@ -1,11 +1,12 @@
 import ./order { DropCount, order_for }
 import ./playable { Playable, moves_for, score_for }
+import ./tally { tally_with }
 
 // A game that begins with this rain, and an arrival that has these requests. The first was made
 // from `made_from` drops.
 pub fn game_with(requests: [Int], rain: Rain, made_from: DropCount, lives_lost: Size) -> Game {
   cart = Cart { serial: 0, order: order_for(rain.preview, requests, made_from) }
-  Game { ..Game.new(3), rain, cart, lives_lost }
+  Game { ..Game.new(3), rain, cart, tally: tally_with(lives_lost) }
 }
 
 test "a cart that gets its total is filled when it's under the tip" (seed: u64) {
@@ -13,9 +14,11 @@ test "a cart that gets its total is filled when it's under the tip" (seed: u64) 
   request = game.cart.request()
   game.follow_plan()
   game.wait_beats(game.cart.distance - 1)
-  expect game.filled == 0 and game.deliveries.latest() is none
+  expect game.tally.filled == 0 and game.deliveries.latest() is none
   game.beat()
-  expect game.filled == 1 and game.lives_lost == 0 and game.deliveries.latest()?.received == request
+  expect game.tally.filled == 1
+    and game.tally.lives_lost == 0
+    and game.deliveries.latest()?.received == request
 }
 
 test "a cart that gets nothing, or too much, is missed" (seed: u64) {
@@ -28,7 +31,7 @@ test "a cart that gets nothing, or too much, is missed" (seed: u64) {
   }
 
   game.wait_beats(game.cart.distance)
-  expect game.filled == 0 and game.lives_lost == 1
+  expect game.tally.filled == 0 and game.tally.lives_lost == 1
 }
 
 test "a number that's dropped at the flag counts, and one that's later is for the next cart" {
@@ -79,7 +82,7 @@ test "filled carts speed the game up and bring longer plans, and a missed one do
   for filled in 0..30 {
     before = game.beat_length()
     game.fill_carts(1)
-    expect game.filled == filled
+    expect game.tally.filled == filled
     drops = if game.cart.place > 0 {
       1
     } else {
@@ -93,8 +96,8 @@ test "filled carts speed the game up and bring longer plans, and a missed one do
   game.wait_beats(game.cart.distance - 1)
   fastest = game.beat_length()
   game.beat()
-  expect game.lives_lost == 1 and game.beat_length() == fastest
-  expect game.score == score_for(30, pairs: 3, trios: 3)
+  expect game.tally.lives_lost == 1 and game.beat_length() == fastest
+  expect game.tally.score == score_for(30, pairs: 3, trios: 3)
 }
 
 test "every third arrival from the 4th is a train, of three once 12 carts are filled" (seed: u64) {
@@ -104,7 +107,7 @@ test "every third arrival from the 4th is a train, of three once 12 carts are fi
     game.fill_arrival()
   }
 
-  expect sizes == [1, 1, 1, 2, 1, 1, 2, 1, 1, 2, 1, 1, 3, 1, 1, 3] and game.lives_lost == 0
+  expect sizes == [1, 1, 1, 2, 1, 1, 2, 1, 1, 2, 1, 1, 3, 1, 1, 3] and game.tally.lives_lost == 0
 }
 
 fn first_three_requests(seed: u64) -> List<Int> {

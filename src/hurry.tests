@@ -128,7 +128,7 @@ test "hurrying lasts until the flag, and scores a point for each beat saved" (se
   game.wait_for_next_cart()
   expect game.beat_length() == pace.beat_length(0)
   game.wait_beats(3)
-  expect game.score == score_for(1, beats_saved: 14)
+  expect game.tally.score == score_for(1, beats_saved: 14)
 }
 
 test "a cart with an empty row can't be hurried, and scores nothing" {
@@ -136,5 +136,5 @@ test "a cart with an empty row can't be hurried, and scores nothing" {
   game.hurry()
   expect game.beat_length() == pace.beat_length(0)
   game.wait_beats(start_distance)
-  expect game.lives_lost == 1 and game.score == 0
+  expect game.tally.lives_lost == 1 and game.tally.score == 0
 }

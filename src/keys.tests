@@ -90,8 +90,8 @@ test "the keys can fill cart after cart" (seed: u64) {
   // Five moves leave 14 of a lone cart's 19 beats to save, and 19 of the train's 24.
   beats_saved = 3 * 14 + 19
   player.wait_beats(3)
-  expect player.state.game.filled == 5
-  expect player.state.game.score == score_for(5, beats_saved, pairs: 1)
+  expect player.state.game.tally.filled == 5
+  expect player.state.game.tally.score == score_for(5, beats_saved, pairs: 1)
 }
 
 test "no key makes a move while the terminal is too small" {

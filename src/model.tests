@@ -83,8 +83,8 @@ fn Pair.compare(self) {
   expect game.cart.request() == cart.request and game.cart.beats_saved == cart.beats_saved
   expect game.cart.distance - 3 == cart.passes_on - model.beat
   expect game.bricks.rows[0] == model.top and game.rain.beats_left == model.dots
-  expect game.filled == model.filled and game.lives_lost == model.lives_lost
-  expect game.score == model.score
+  expect game.tally.filled == model.filled and game.tally.lives_lost == model.lives_lost
+  expect game.tally.score == model.score
 }
 
 Pair is Playable {

@@ -12,7 +12,7 @@ test "the third miss ends the game, and only N starts another" {
   player.press("\r xp")
   expect player.state.phase is :over and player.state.best == 10
   player.press("n")
-  expect player.state.phase is :playing and player.state.game.score == 0
+  expect player.state.phase is :playing and player.state.game.tally.score == 0
   player.wait_beats(beats_until_judged(arrivals: 2))
   expect player.state.phase is :over and player.state.best == 10
 }

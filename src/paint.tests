@@ -30,7 +30,7 @@ test "in 16 colors, each of the first six carts differs from the last, and isn't
   }
 
   player.wait_beats(3)
-  expect player.state.game.filled == 6
+  expect player.state.game.tally.filled == 6
 }
 
 fn shade(color: Color, palette: ColorSupport) -> Color {

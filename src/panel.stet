@@ -32,17 +32,17 @@ pub fn draw_large(edit frame: Frame, y: Int, number: Int, style: Style) {
 }
 
 pub fn draw_score(edit frame: Frame, state: App) {
-  played = state.game
+  tally = state.game.tally
   frame.put(
     1,
     0,
-    "♥ ".repeat(lives - played.lives_lost) + "♡ ".repeat(played.lives_lost),
+    "♥ ".repeat(lives - tally.lives_lost) + "♡ ".repeat(tally.lives_lost),
     ink(paint.bad),
   )
-  frame.put(10, 0, "Score {played.score}", strong)
-  frame.put(24, 0, "Carts {played.filled}", plain)
-  frame.put(37, 0, "Best {max(state.best, played.score)}", plain)
-  frame.put(left, 0, "{pace.tempo(played.filled)} beats a minute", plain)
+  frame.put(10, 0, "Score {tally.score}", strong)
+  frame.put(24, 0, "Carts {tally.filled}", plain)
+  frame.put(37, 0, "Best {max(state.best, tally.score)}", plain)
+  frame.put(left, 0, "{pace.tempo(tally.filled)} beats a minute", plain)
 }
 
 pub fn draw_order(edit frame: Frame, state: Game, palette: ColorSupport) {

@@ -146,10 +146,11 @@ pub fn Player.beats_passed(self) -> Int {
 pub fn Player.expect_on_beat(edit self, beat: Int, pays: Int = 0, costs: Int = 0) {
   before = @state.game
   @wait_until(beat - 1)
-  expect @state.game.score == before.score and @state.game.lives_lost == before.lives_lost
+  expect @state.game.tally.score == before.tally.score
+    and @state.game.tally.lives_lost == before.tally.lives_lost
   @wait_beats(1)
-  expect @state.game.score == before.score + pays
-  expect @state.game.lives_lost == before.lives_lost + costs
+  expect @state.game.tally.score == before.tally.score + pays
+  expect @state.game.tally.lives_lost == before.tally.lives_lost + costs
 }
 
 pub fn started(seed: u64) -> Player {
@@ -189,7 +190,7 @@ pub fn opened(take player: Player, keys_between: Str = "") -> Player {
 pub fn after_filling(carts: Int) -> Player {
   var game = Game.new(1)
   game.fill_carts(carts)
-  expect game.cart.serial == carts and game.lives_lost == 0
+  expect game.cart.serial == carts and game.tally.lives_lost == 0
   Player.at(playing(game, seed: 1))
 }
 

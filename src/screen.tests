@@ -139,11 +139,11 @@ fn expect_delivery(screen: Screen, made: Delivery) {
 }
 
 fn expect_score(screen: Screen, state: App) {
-  played = state.game
-  hearts = ["♥ ♥ ♥", "♥ ♥ ♡", "♥ ♡ ♡", "♡ ♡ ♡"][played.lives_lost]
-  scores = "Score {played.score} Carts {played.filled} Best {max(state.best, played.score)}"
+  tally = state.game.tally
+  hearts = ["♥ ♥ ♥", "♥ ♥ ♡", "♥ ♡ ♡", "♡ ♡ ♡"][tally.lives_lost]
+  scores = "Score {tally.score} Carts {tally.filled} Best {max(state.best, tally.score)}"
   expect screen.text_at(0, 0, 80).words().list().join(" ")
-    == "{hearts} {scores} {70 + 4 * played.filled} beats a minute"
+    == "{hearts} {scores} {70 + 4 * tally.filled} beats a minute"
 }
 
 fn expect_news(screen: Screen, deliveries: [Delivery]) {
@@ -178,8 +178,8 @@ fn expect_news(screen: Screen, deliveries: [Delivery]) {
 }
 
 fn expect_game_over(screen: Screen, state: Game) {
-  label = "{state.filled.with_noun("cart", "carts")} filled. Score:"
-  expect screen.large_number_below(label) == state.score
+  label = "{state.tally.filled.with_noun("cart", "carts")} filled. Score:"
+  expect screen.large_number_below(label) == state.tally.score
 }
 
 fn expect_order(screen: Screen, state: Game) {
@@ -376,7 +376,7 @@ test "the screen is true all through a long game, and a worse one after it" {
   watched.give(:press(:new_game))
   watched.fill_carts(1)
   watched.lose()
-  expect watched.player.state.game.score == 10
+  expect watched.player.state.game.tally.score == 10
   expect watched.player.state.best == score_for(30, beats_saved, pairs: 3, trios: 3)
 }
 
@@ -384,5 +384,5 @@ test "the screen is true with a full top row, in a game that has gone on very lo
   var watched = Watched { player: after_filling(1000) }
   for beat in 0..beats_to_lose { watched.give(:play(:drop(beat % 5))) }
   expect watched.player.state.phase is :over
-  expect watched.player.state.game.score == score_for(1000, pairs: 3, trios: 197)
+  expect watched.player.state.game.tally.score == score_for(1000, pairs: 3, trios: 197)
 }

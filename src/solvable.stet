@@ -31,7 +31,7 @@ pub fn hint_fills_every_cart(edit state: App) {
 // Each cart of the arrival has got its request, and only the cart ahead can have cost a life.
 spec fn has_filled_arrival(now: Game, before: Game) -> Bool {
   requests = before.cart.order.requests
-  now.lives_lost == certain_losses(before)
+  now.tally.lives_lost == certain_losses(before)
     and now.deliveries.made.size == requests.size
     and every place, made in now.deliveries.made {
       made.cart.serial == before.cart.serial + place and made.received == requests[place]
@@ -48,7 +48,7 @@ fn certain_losses(state: Game) -> Int {
   is_lost = state.loading is some(ahead)
     and ahead.load != ahead.cart.request()
     and (ahead.cart.place == 0 or state.deliveries.are_all_exact())
-  state.lives_lost + if is_lost { 1 } else { 0 }
+  state.tally.lives_lost + if is_lost { 1 } else { 0 }
 }
 
 // Plays one number on each beat, and takes no time over a clear. It stops when the row is exact for
@@ -144,7 +144,7 @@ fn wait_for_flag(edit state: App) {
 fn wait_for_tip(edit state: App) {
   proved require is_on_course(state, state) and state.game.cart.is_last()
   proved require bound_for_tip(state.game.bricks, 0) == state.game.cart.request()
-  claim state.game.lives_lost == certain_losses(old state.game)
+  claim state.game.tally.lives_lost == certain_losses(old state.game)
   claim state.game.deliveries.are_all_exact()
   claim state.game.deliveries.latest() is some(made)
     and made.cart.serial == old state.game.cart.serial
@@ -191,7 +191,7 @@ spec fn has_only_slid(now: App, before: App) -> Bool {
     and now.game.cart == before.game.cart
     and now.game.loading == before.game.loading
     and now.game.deliveries == before.game.deliveries
-    and now.game.lives_lost == before.game.lives_lost
+    and now.game.tally.lives_lost == before.game.tally.lives_lost
     and now.game.bricks == before.game.bricks
     and identical(now.game.rain, before.game.rain)
 }

@@ -13,7 +13,7 @@ test "the beat after a hurry is a whole one, and a filled cart shortens the next
   player.wait(8ms)
   expect player.state.game.cart.distance == start_distance - 1
   player.wait_beats(2)
-  expect player.state.game.filled == 1
+  expect player.state.game.tally.filled == 1
   player.wait(815ms)
   expect player.state.game.cart.distance == start_distance - 4
 }
@@ -29,14 +29,14 @@ test "each beat takes its exact time, at slow and fast tempos, hurried or not" {
       for beat in 0..beats {
         if is_hurried and beat == plan.size { player.press("\r") }
         is_racing = is_hurried and is_played and beat >= plan.size
-        usual = usual_beat(player.state.game.filled)
+        usual = usual_beat(player.state.game.tally.filled)
         player.expect_beat_after(if is_racing { min(usual, 60ms) } else { usual })
         if is_played and plan.get(beat) is some(move) { player.play(move) }
       }
     }
   }
 
-  expect player.state.game.lives_lost == 1
+  expect player.state.game.tally.lives_lost == 1
 }
 
 test "a move doesn't delay the beat" {
@@ -113,7 +113,7 @@ type Input =
   | finish(Beats)
 
 fn Player.whole_beat(self) -> Duration {
-  usual = usual_beat(@state.game.filled)
+  usual = usual_beat(@state.game.tally.filled)
   if @state.game.cart.beats_saved is none { usual } else { min(usual, 60ms) }
 }
 

@@ -162,9 +162,9 @@ test "a train that's left alone costs one life, at its first cart" {
 
   // The lone cart behind it costs a life of its own.
   player.wait_beats(19)
-  expect player.state.game.lives_lost == 1
+  expect player.state.game.tally.lives_lost == 1
   player.wait_beats(1)
-  expect player.state.game.lives_lost == 2
+  expect player.state.game.tally.lives_lost == 2
 }
 
 test "on the last life, a train's first miss ends the game" {

@@ -1,0 +1,1 @@
+pub fn tally_with(lives_lost: Size) -> Tally { Tally { lives_lost } }
