@@ -1,6 +1,8 @@
-// One game: the chute, the carts and the beat that moves everything. It knows nothing of the screen
-// or the clock.
+// One game: what it holds, what's always true of it, and the player's moves. Its beat is in
+// beat.stet. It knows nothing of the screen or the clock.
 must only panic explicitly
+
+part beat, beat_rules
 
 import random
 import ./cart {
@@ -13,10 +15,6 @@ import ./pace
 import ./rain { Rain, has_moved_up }
 import ./tally { Tally }
 import ./triangle { Column, Triangle, adds_up, bound_for_tip, depth, has_same_lower_bricks, width }
-
-// An arrival's first number waits longer in the chute, to leave time to think.
-pub const first_hold_beats = 8
-const hold_beats = 4
 
 const hurried_beat = 60ms
 
@@ -183,127 +181,6 @@ pub proof fn filling_never_slows_the_beat(before: Game, after: Game) {
   claim after.beat_length() <= before.beat_length()
 }
 
-pub fn Game.beat(edit self) {
-  claim adds_up(@bricks, old @bricks)
-
-  // Only the player moves the chute.
-  claim @chute == old @chute
-
-  // A number stays in the chute for its whole turn, unless it's swept away with the top row.
-  claim @rain.beats_left == beats_left_after_beat(old self)
-
-  // No number leaves the preview without a turn in the chute.
-  claim if @rain.beats_left == 0 {
-    has_emptied_chute(@rain, old @rain)
-  } else {
-    @rain.preview == (old @rain).preview
-  }
-
-  // A new arrival makes the rain fresh, and a spill ends that.
-  claim @rain.is_fresh
-    == (@cart.distance == start_distance or (old @rain.is_fresh and old @rain.beats_left != 1))
-
-  // A cart's load is the top row as it stands when that cart passes the flag.
-  claim if old @cart.distance > flag_distance {
-    is_one_beat_on(@cart, old @cart)
-  } else {
-    @cart.serial == old @cart.serial + 1
-      and @cart.beats_saved is none
-      and @loading is some(ahead)
-      and is_one_beat_on(ahead.cart, old @cart)
-      and ahead.load == bound_for_tip(old @bricks, 0)
-  }
-
-  // The top row and the requests stay until the last cart passes, and then the next arrival
-  // appears.
-  claim if old @cart.distance > flag_distance or not (old @cart).is_last() {
-    @bricks.rows[0] == (old @bricks).rows[0]
-      and @cart.order == (old @cart).order
-      and @dealer.arrivals == old @dealer.arrivals
-      and @cart.place == old @cart.place + if old @cart.distance > flag_distance { 0 } else { 1 }
-  } else {
-    @cart.distance == start_distance
-      and @cart.place == 0
-      and @dealer.arrivals == old @dealer.arrivals + 1
-      and is_due(@cart.order, @dealer.arrivals, @tally.filled)
-  }
-
-  claim if old @loading is some(before) and before.cart.distance > 1 {
-    @loading is some(ahead)
-      and is_one_beat_on(ahead.cart, before.cart)
-      and ahead.load == before.load
-  }
-
-  // A cart is judged once, when it's under the tip, and by nothing but its load.
-  claim if old @loading is some(ahead) and ahead.cart.distance == 1 {
-    @loading is none
-      and @deliveries.latest() is some(made)
-      and is_one_beat_on(made.cart, ahead.cart)
-      and has_rolled_on(@deliveries, old @deliveries, ahead.cart.place)
-      and made.received == ahead.load
-      and made.received == @bricks.rows[depth][0]
-      and @tally.filled
-        == old @tally.filled + (if ahead.load == ahead.cart.request() { 1 } else { 0 })
-      and @tally.lives_lost == old @tally.lives_lost + (if made.costs_life() { 1 } else { 0 })
-  } else {
-    @tally.filled == old @tally.filled
-      and @tally.lives_lost == old @tally.lives_lost
-      and @deliveries.made.size == (old @deliveries).made.size
-      and has_rolled_on(@deliveries, old @deliveries, @deliveries.made.size)
-  }
-
-  // A hurried cart never costs a life.
-  claim if @tally.lives_lost > old @tally.lives_lost {
-    @deliveries.latest() is some(made) and made.cart.beats_saved is none
-  }
-
-  // Only a filled cart scores.
-  claim if @tally.filled > old @tally.filled {
-    @deliveries.latest() is some(made)
-      and @tally.score == old @tally.score + made.cart.points() + made.train_bonus()
-  } else {
-    @tally.score == old @tally.score
-  }
-
-  is_holding = @is_holding()
-  @bricks.beat()
-  if @cart.distance == flag_distance and @cart.is_last() {
-    // The chute is cleared for the next arrival, whose order is made from what's left.
-    _ = @rain.empty_chute()
-  } else if not is_holding {
-    @rain.beat(if @cart.distance == start_distance { first_hold_beats } else { hold_beats })
-  }
-
-  @cart.distance -= 1
-  if edit @loading is some(ahead) { ahead.cart.distance -= 1 }
-  @deliveries.roll_on()
-
-  if @loading is some(ahead) and ahead.cart.distance == 0 {
-    @tally.add(@deliveries.add(ahead.cart, @bricks.tip()))
-    @loading = none
-  }
-
-  if @cart.distance < flag_distance {
-    @loading = Loading { cart: @cart, load: @bricks.top_total() }
-    if @cart.behind() is some(next) {
-      @cart = next
-    } else {
-      @bricks.sweep_top()
-      @rain.mark_fresh()
-      order = @dealer.deal(@rain.preview, @tally.filled)
-      @cart = Cart { serial: @cart.next_serial(), order }
-    }
-  }
-}
-
-// The order has the carts and the drops that are due. Its count of carts comes from README.md.
-spec fn is_due(order: Order, arrival: Int, filled: Size) -> Bool {
-  is_train = arrival >= 4 and (arrival - 4) % 3 == 0
-  carts = if not is_train { 1 } else if filled < 12 { 2 } else { 3 }
-  order.requests.size == carts
-    and order.plan.count(move => move is :drop(_)) == pace.drop_count(filled, carts) + carts - 1
-}
-
 // The number that was in the chute has gone, if there was one, and the others are still in line.
 spec fn has_emptied_chute(now: Rain, before: Rain) -> Bool {
   now.beats_left == 0
@@ -312,17 +189,4 @@ spec fn has_emptied_chute(now: Rain, before: Rain) -> Bool {
     } else {
       now.preview == before.preview
     }
-}
-
-// The waits come from NOTES.md and not from the constants, so that a slip there is noticed.
-spec fn beats_left_after_beat(before: Game) -> Int {
-  is_coupled = before.cart.place + 1 < before.cart.order.requests.size
-  if before.cart.distance == flag_distance and not is_coupled { return 0 }
-
-  is_held = is_coupled and bound_for_tip(before.bricks, 0) == before.cart.request()
-  if before.rain.beats_left > 0 {
-    return before.rain.beats_left - if is_held { 0 } else { 1 }
-  }
-
-  if before.cart.distance == start_distance { 8 } else { 4 }
 }
