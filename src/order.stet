@@ -4,7 +4,7 @@ must only panic explicitly
 
 import random { Rng }
 import ./rain { Preview, preview_size }
-import ./triangle { Column, Digit, Row, weight, width }
+import ./triangle { Column, Digit, Row, total_of, width, worth }
 
 pub type Move = drop(Column) | discard
 
@@ -76,15 +76,6 @@ fn column_without(number: Digit, top: Row, edit rng: Rng) -> Column {
 
   columns = shuffled_indexes(edit rng)
   columns.first_where(column => top[column] != number) else panic("one brick is still empty")
-}
-
-pub fn total_of(top: Row) -> Int {
-  proved require every number in top { 0 <= number <= 9 }
-  claim result == worth(top)
-
-  var total = 0
-  for column in 0..width { total += weight(column) * top[column] }
-  total
 }
 
 fn random_plan(drop_count: DropCount, edit rng: Rng) -> Plan {
@@ -160,8 +151,6 @@ spec fn top_total_after(plan: Plan, numbers: Preview, moves: Int) -> Int {
     + 4 * brick_after(plan, numbers, moves, 3)
     + brick_after(plan, numbers, moves, 4)
 }
-
-pub spec fn worth(top: Row) -> Int { top[0] + 4 * top[1] + 6 * top[2] + 4 * top[3] + top[4] }
 
 // How many carts the plan's first `moves` moves fill, if the player waits for the flag whenever the
 // row is exact.

@@ -53,24 +53,23 @@ pub fn shortest_way(wanted: Order) -> Way {
   planned
 }
 
-// Looks for a way on from `at` that has at most this many drops. It tries clears only just after a
-// flag, from left to right, and `clear_from` is the first brick that's still to be tried.
-fn search(
-  wanted: Order,
-  at: Progress,
-  drops: Size,
-  may_clear: Bool,
-  clear_from: Size = width,
-) -> Way? {
+// Looks for a way on from `at` that has at most this many drops. If it may clear, it tries that
+// only just after a flag.
+fn search(wanted: Order, at: Progress, drops: Size, may_clear: Bool) -> Way? {
   claim if result is some(way) { fills_from(way, wanted, at) and drops_in(way) <= drops }
-  claim if result is some(way) and not may_clear and clear_from == width { not has_clear(way) }
-  claim if result is none { not can_fill(wanted, at, drops, may_clear, clear_from) }
+  claim if result is some(way) and not may_clear { not has_clear(way) }
+  claim if result is none { not can_fill(wanted, at, drops, may_clear) }
 
   if at.filled >= wanted.requests.size { return [] }
 
   if at.is_exact(wanted) {
     next = at.after(:wait_for_flag, wanted)
-    rest = search(wanted, next, drops, may_clear, if may_clear { 0 } else { width })
+    rest = if may_clear {
+      search_after_clears(wanted, next, drops, first: 0)
+    } else {
+      search(wanted, next, drops, may_clear)
+    }
+
     if rest is some(steps) { return [:wait_for_flag] + steps }
   }
 
@@ -82,10 +81,21 @@ fn search(
     if rest is some(steps) { return [step] + steps }
   }
 
-  for column in clear_from..width {
+  none
+}
+
+// Searches on from each row that clears of the bricks from `first` on can leave, beginning with the
+// row as it is.
+fn search_after_clears(wanted: Order, at: Progress, drops: Size, first: Size) -> Way? {
+  claim if result is some(way) { fills_from(way, wanted, at) and drops_in(way) <= drops }
+  claim if result is none { not can_fill_after_clears(wanted, at, drops, first) }
+
+  if search(wanted, at, drops, may_clear: true) is some(way) { return way }
+
+  for column in first..width {
     if at.top[column] == 0 { continue }
 
-    rest = search(wanted, at.after(:clear(column), wanted), drops, may_clear, column + 1)
+    rest = search_after_clears(wanted, at.after(:clear(column), wanted), drops, column + 1)
     if rest is some(steps) { return [:clear(column)] + steps }
   }
 
@@ -93,40 +103,36 @@ fn search(
 }
 
 // There's a way on from `at` of the kind that `search` tries.
-spec fn can_fill(
-  wanted: Order,
-  at: Progress,
-  drops: Int,
-  may_clear: Bool,
-  clear_from: Int,
-) -> Bool {
-  decreases (3 - at.filled, preview_size - at.used, max(width - clear_from, 0))
+spec fn can_fill(wanted: Order, at: Progress, drops: Int, may_clear: Bool) -> Bool {
+  decreases (3 - at.filled, preview_size - at.used, 0)
 
   at.filled >= wanted.requests.size
     or (is_legal(:wait_for_flag, wanted, at)
-      and can_fill(
-        wanted,
-        progress_after(:wait_for_flag, wanted, at),
-        drops,
-        may_clear,
-        if may_clear { 0 } else { width },
-      ))
+      and if may_clear {
+        can_fill_after_clears(wanted, progress_after(:wait_for_flag, wanted, at), drops, 0)
+      } else {
+        can_fill(wanted, progress_after(:wait_for_flag, wanted, at), drops, may_clear)
+      })
     or (at.used < preview_size
-      and can_fill(wanted, progress_after(:discard, wanted, at), drops, may_clear, width))
+      and can_fill(wanted, progress_after(:discard, wanted, at), drops, may_clear))
     or (at.used < preview_size and drops > 0 and any column in 0..width {
-      can_fill(wanted, progress_after(:drop(column), wanted, at), drops - 1, may_clear, width)
+      can_fill(wanted, progress_after(:drop(column), wanted, at), drops - 1, may_clear)
     })
-    or any column in 0..width {
-      column >= clear_from
-        and at.top[column] > 0
-        and can_fill(
-          wanted,
-          progress_after(:clear(column), wanted, at),
-          drops,
-          may_clear,
-          column + 1,
-        )
-    }
+}
+
+spec fn can_fill_after_clears(wanted: Order, at: Progress, drops: Int, first: Int) -> Bool {
+  decreases (3 - at.filled, preview_size - at.used, 1 + max(width - first, 0))
+
+  can_fill(wanted, at, drops, may_clear: true) or any column in 0..width {
+    column >= first
+      and at.top[column] > 0
+      and can_fill_after_clears(
+        wanted,
+        progress_after(:clear(column), wanted, at),
+        drops,
+        column + 1,
+      )
+  }
 }
 
 // The way clears this brick before the next cart passes the flag.
@@ -137,32 +143,32 @@ spec fn will_clear(way: [Step], column: Int) -> Bool {
 
 // Any way can make its clears just after a flag, and discard each number that it would have dropped
 // and then cleared before the next. `played` is the way's own progress, and `at` is that of the way
-// with those changes, which `search` tries.
+// with those changes, which `search` tries. It has made its clears of the bricks before `first`.
 proof fn search_covers(
   way: [Step],
   wanted: Order,
   played: Progress,
   at: Progress,
   drops: Int,
-  clear_from: Int,
+  first: Int,
 ) {
-  require 0 <= clear_from <= width and at.used == played.used and at.filled == played.filled
+  require 0 <= first <= width and at.used == played.used and at.filled == played.filled
   require every column in 0..width {
     at.top[column]
-      == if column < clear_from and will_clear(way, column) { 0 } else { played.top[column] }
+      == if column < first and will_clear(way, column) { 0 } else { played.top[column] }
   }
 
   claim if fills_from(way, wanted, played) and way.count(step => step is :drop(_)) <= drops {
-    can_fill(wanted, at, drops, may_clear: true, clear_from: clear_from)
+    can_fill_after_clears(wanted, at, drops, first)
   }
 
-  decreases (way.size, width - clear_from)
+  decreases (way.size, width - first)
 
   if at.filled >= wanted.requests.size or not fills_from(way, wanted, played) { return }
-  if clear_from < width {
-    is_cleared = will_clear(way, clear_from) and at.top[clear_from] > 0
-    next = if is_cleared { progress_after(:clear(clear_from), wanted, at) } else { at }
-    search_covers(way, wanted, played, next, drops, clear_from + 1)
+  if first < width {
+    is_cleared = will_clear(way, first) and at.top[first] > 0
+    next = if is_cleared { progress_after(:clear(first), wanted, at) } else { at }
+    search_covers(way, wanted, played, next, drops, first + 1)
     return
   }
 
@@ -181,8 +187,7 @@ proof fn search_covers(
 // A way that has no clear is already of the kind that `search` tries.
 proof fn search_covers_without_clears(way: [Step], wanted: Order, at: Progress, drops: Int) {
   claim if fills_from(way, wanted, at) and way.count(step => step is :drop(_)) <= drops {
-    way.any(step => step is :clear(_))
-      or can_fill(wanted, at, drops, may_clear: false, clear_from: width)
+    way.any(step => step is :clear(_)) or can_fill(wanted, at, drops, may_clear: false)
   }
 
   decreases way.size

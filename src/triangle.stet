@@ -28,13 +28,20 @@ pub table weight(column: Column) -> Int {
 
 pub fn Triangle.tip(self) -> Int { @rows[depth][0] }
 
-// What the top row will add up to when it reaches the tip.
+// What a top row will add up to when it reaches the tip.
+pub fn total_of(top: Row) -> Int {
+  proved require every number in top { 0 <= number <= 9 }
+  claim result == worth(top)
+
+  var total = 0
+  for column in 0..width { total += weight(column) * top[column] }
+  total
+}
+
 pub fn Triangle.top_total(self) -> Int {
   claim result == bound_for_tip(self, 0)
 
-  var total = 0
-  for column in 0..width { total += weight(column) * @rows[0][column] }
-  total
+  total_of(@rows[0])
 }
 
 // Puts a number in a top brick, in place of any that was there.
@@ -91,12 +98,15 @@ pub spec fn has_same_lower_bricks(now: Triangle, before: Triangle) -> Bool {
   every row in 1..width { now.rows[row] == before.rows[row] }
 }
 
-// What the sums that are now in this row will come to at the tip. It doesn't use `weight`, so that
-// a slip in that table can't go unnoticed.
+// What a top row comes to at the tip. It doesn't use `weight`, so that a slip in that table can't
+// go unnoticed.
+pub spec fn worth(top: Row) -> Int { top[0] + 4 * top[1] + 6 * top[2] + 4 * top[3] + top[4] }
+
+// What the sums that are now in this row will come to at the tip.
 pub spec fn bound_for_tip(triangle: Triangle, row: Int) -> Int {
   rows = triangle.rows
   match row {
-    0 => rows[0][0] + 4 * rows[0][1] + 6 * rows[0][2] + 4 * rows[0][3] + rows[0][4]
+    0 => worth(rows[0])
     1 => rows[1][0] + 3 * rows[1][1] + 3 * rows[1][2] + rows[1][3]
     2 => rows[2][0] + 2 * rows[2][1] + rows[2][2]
     3 => rows[3][0] + rows[3][1]

@@ -2,9 +2,9 @@
 // from, it may clear bricks, and it says when each cart passes the flag.
 must only panic explicitly
 
-import ./order { Order, Plan, brick_after, filled_after, total_of, worth }
+import ./order { Order, Plan, brick_after, filled_after }
 import ./rain { preview_size }
-import ./triangle { Column, Row, width }
+import ./triangle { Column, Row, total_of, width, worth }
 
 pub type Step = drop(Column) | discard | clear(Column) | wait_for_flag
 
