@@ -92,7 +92,7 @@ spec fn is_due(order: Order, arrival: Int, filled: Size) -> Bool {
   is_train = arrival >= 4 and (arrival - 4) % 3 == 0
   carts = if not is_train { 1 } else if filled < 12 { 2 } else { 3 }
   order.requests.size == carts
-    and order.plan.count(move => move is :drop(_)) == pace.drop_count(filled, carts) + carts - 1
+    and order.plan.count(step => step is :drop(_)) == pace.drop_count(filled, carts) + carts - 1
 }
 
 // The waits come from NOTES.md and not from the constants, so that a slip there is noticed.

@@ -1,7 +1,7 @@
 // When the hint shows, what it counts, and how the news of a miss shows the hint's way. Seed 3
 // begins with 2 6 9 5 3 and a cart for 36.
 import random
-import ./order { Order }
+import ./order { Order, moves_of }
 import ./playable { Playable }
 import ./player { Player, Stroke, in_middle, meeting, started }
 import ./rain { Rain, rain_with }
@@ -121,7 +121,7 @@ test "after a miss, the news gives the rows of a way in which a clear saves a dr
 test "a train's later miss shows the shortest way, and not the one that it was made from" {
   var player = meeting([24, 30], rain_with([3, 2, 6, 1, 1]), made_from: 2)
   wanted = player.state.game.cart.order
-  expect wanted.plan is [:drop(1 | 3), :drop(2), :drop(0 | 4), :discard, :discard]
+  expect moves_of(wanted) is [:drop(1 | 3), :drop(2), :drop(0 | 4), :discard, :discard]
   player.expect_on_beat(23, costs: 1)
   player.expect_on_beat(29)
   expect ["6×4 + 1×6", "1×6 + 6×4"].any(way => {

@@ -2,8 +2,7 @@
 // model takes nothing from the game but what's random: the numbers and the requests.
 import ./cart { Cart }
 import ./game { Game }
-import ./order { Move }
-import ./playable { Playable }
+import ./playable { Move, Playable }
 import ./triangle { Column }
 
 data ModelCart {
@@ -102,11 +101,9 @@ Pair is Playable {
     number = @game.rain.preview[0]
     is_hurried = @model.carts[@model.next_cart()].beats_saved is not none
     @game.play(move)
-    match move {
-      :discard => @model.dots = 0
-      :drop(column) => if @model.dots > 0 and not is_hurried {
-        (@model.top[column], @model.dots) = (number, 0)
-      }
+    if move is :discard { @model.dots = 0 }
+    if move is :drop(column) and @model.dots > 0 and not is_hurried {
+      (@model.top[column], @model.dots) = (number, 0)
     }
 
     @compare()

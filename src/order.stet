@@ -5,24 +5,24 @@ must only panic explicitly
 import random { Rng }
 import ./rain { Preview, preview_size }
 import ./triangle { Column, Digit, Row, total_of, width, worth }
-
-pub type Move = drop(Column) | discard
-
-// What to do with each number of the preview, in order.
-pub type Plan = [Move; preview_size]
+import ./way { Progress, Step, Way, drops_in, fills_from, has_clear, leads_on, leads_to, max_carts }
 
 pub type DropCount = Int where 1 <= it <= preview_size
 
-pub type CartCount = Int where 1 <= it <= 3
+pub type CartCount = Int where 1 <= it <= max_carts
 
-// There's a request for each cart, in the order that they pass the flag.
+// A place in the preview.
+type Place = Int where 0 <= it < preview_size
+
 pub type Order {
   pub readonly numbers: Preview,
-  pub readonly plan: Plan,
+  // The way that the requests were made from. There may be a shorter one.
+  pub readonly plan: Way,
+  // One for each cart, in the order that they pass the flag.
   pub readonly requests: List<Int>,
 }
   claim 1 <= @requests.size <= 3
-  claim filled_after(@plan, @numbers, @requests, preview_size) == @requests.size
+  claim fills_from(@plan, @requests, Progress { numbers: @numbers }) and not has_clear(@plan)
   // Doing nothing never fills a cart: neither with an empty row, nor with that of the cart ahead.
   claim every request in @requests { 0 < request <= 144 }
   claim every place in 1..@requests.size { @requests[place] != @requests[place - 1] }
@@ -37,36 +37,73 @@ pub fn Order.new(
 ) -> Order {
   require drop_count + cart_count - 1 <= preview_size
   claim result.numbers == numbers and result.requests.size == cart_count
-  claim result.plan.count(move => move is :drop(_)) == drop_count + cart_count - 1
+  claim drops_in(result.plan) == drop_count + cart_count - 1
   claim has_no_wasted_drop(result.plan, drop_count)
-  claim has_request_per_drop(result.plan, numbers, result.requests, drop_count, preview_size)
+  claim has_flag_per_drop(result.plan, drop_count)
 
-  var plan = random_plan(drop_count + cart_count - 1, edit rng)
-  var top = [0; width], drops = 0, requests = List<Int>()
-  spec first = plan
+  // The first request's drops each take the column that was drawn with their place.
+  places = shuffled_places(edit rng)
+  dropped = places[..drop_count + cart_count - 1]
+  columns = shuffled_columns(edit rng)
+  var plan: Way = [], requests = List<Int>(), at = Progress { numbers }, drops = 0
+  spec start = at
   for place, number in numbers {
-    invariant drops == drops_among(plan, place) and requests.size == max(drops - drop_count + 1, 0)
-    invariant every at in 0..preview_size {
-      (plan[at] is :discard) == (first[at] is :discard)
-        and (plan[at] == first[at] or (at < place and drops_among(plan, at) >= drop_count))
+    invariant at.numbers == numbers and at.used == place and at.filled == requests.size
+    invariant leads_to(plan, requests, start, at) and not has_clear(plan)
+    invariant drops == drops_in(plan) and drops == dropped.count(other => other < place)
+    invariant requests.size == max(drops - drop_count + 1, 0)
+    invariant has_no_wasted_drop(plan, drop_count) and has_flag_per_drop(plan, drop_count)
+    invariant if drops < drop_count {
+      every pick in 0..dropped.size {
+        if dropped[pick] >= place { not plan.has(:drop(columns[pick])) }
+      }
     }
 
-    invariant every column in 0..width { top[column] == brick_after(plan, numbers, place, column) }
-    invariant top.count(brick => brick > 0) <= drops and (drops == 0 or worth(top) > 0)
-    invariant has_request_per_drop(plan, numbers, requests, drop_count, place)
+    invariant at.top.count(brick => brick > 0) <= drops and (drops == 0 or worth(at.top) > 0)
     invariant every request in requests { 0 < request <= 144 }
-    invariant every at in 1..requests.size { requests[at] != requests[at - 1] }
-    invariant if requests.size > 0 { requests[requests.size - 1] == worth(top) }
+    invariant every cart in 1..requests.size { requests[cart] != requests[cart - 1] }
+    invariant if requests.size > 0 { requests[requests.size - 1] == worth(at.top) }
 
-    :drop(unused) = plan[place] else continue
-    column = if drops < drop_count { unused } else { column_without(number, top, edit rng) }
-    plan[place] = :drop(column)
-    top[column] = number
+    step: Step = match dropped.find(place) {
+      none => :discard
+      some(pick) if drops < drop_count => :drop(columns[pick])
+      else => :drop(column_without(number, at.top, edit rng))
+    }
+
+    proof leads_on(plan, requests, start, at, step, [])
+    plan.push(step)
+    at = at.after(step)
+    if step is :discard { continue }
+
     drops += 1
-    if drops >= drop_count { requests.push(total_of(top)) }
+    if drops >= drop_count {
+      proof leads_on(plan, requests, start, at, :wait_for_flag, [worth(at.top)])
+      requests.push(total_of(at.top))
+      plan.push(:wait_for_flag)
+      at = at.after(:wait_for_flag)
+    }
   }
 
   Order { numbers, plan, requests }
+}
+
+// Where each way to play this order begins.
+pub fn Order.start(self) -> Progress { Progress { numbers: @numbers } }
+
+// The top row that the way has for the cart at `place`, as that cart passes the flag.
+pub fn Order.row_for(self, way: [Step], place: Size) -> Row {
+  proved require fills(way, self) and place < @requests.size
+  claim worth(result) == @requests[place]
+
+  var at = @start()
+  for taken, step in way {
+    invariant fills_from(way[taken..], @requests, at) and at.filled <= place
+
+    if step is :wait_for_flag and at.filled == place { break }
+    at = at.after(step)
+  }
+
+  at.top
 }
 
 // Picks a brick in which this number would change the row's total.
@@ -74,91 +111,44 @@ fn column_without(number: Digit, top: Row, edit rng: Rng) -> Column {
   proved require top.has(0)
   claim top[result] != number
 
-  columns = shuffled_indexes(edit rng)
+  columns = shuffled_columns(edit rng)
   columns.first_where(column => top[column] != number) else panic("one brick is still empty")
 }
 
-fn random_plan(drop_count: DropCount, edit rng: Rng) -> Plan {
-  claim any place in 0..preview_size { result[place] is :drop(_) }
-  claim result.count(move => move is :drop(_)) == drop_count
-    and has_no_wasted_drop(result, drop_count)
+fn shuffled_places(edit rng: Rng) -> [Place; preview_size] { shuffled([0, 1, 2, 3, 4], edit rng) }
 
-  places = shuffled_indexes(edit rng)
-  columns = shuffled_indexes(edit rng)
-  var plan: Plan = [:discard; preview_size]
-  for turn in 0..drop_count {
-    invariant plan.count(move => move is :drop(_)) == turn
-    invariant every done in 0..turn { plan[places[done]] == :drop(columns[done]) }
-    invariant every later in turn..preview_size { plan[places[later]] is :discard }
+fn shuffled_columns(edit rng: Rng) -> [Column; width] { shuffled([0, 1, 2, 3, 4], edit rng) }
 
-    plan[places[turn]] = :drop(columns[turn])
-  }
+fn shuffled<T: Plain + Equal, n>(items: [T; n], edit rng: Rng) -> [T; n] {
+  claim result.all_distinct(item => item) == items.all_distinct(item => item)
 
-  plan
+  var mixed = items
+  rng.shuffle(edit mixed)
+  proof permutation_distinct(mixed, items, item => item)
+  mixed
 }
 
-fn shuffled_indexes(edit rng: Rng) -> [Column; width] {
-  claim result.all_distinct(index => index)
-
-  var indexes: [Column; width] = [0, 1, 2, 3, 4]
-  spec in_order = indexes
-  rng.shuffle(edit indexes)
-  proof permutation_distinct(indexes, in_order, index => index)
-  indexes
+pub spec fn fills(way: [Step], wanted: Order) -> Bool {
+  fills_from(way, wanted.requests, Progress { numbers: wanted.numbers })
 }
 
-spec fn drops_among(plan: Plan, moves: Int) -> Int {
-  if not 1 <= moves <= preview_size { return 0 }
-  drops_among(plan, moves - 1) + if plan[moves - 1] is :drop(_) { 1 } else { 0 }
+spec fn drops_before(plan: [Step], end: Int) -> Int {
+  if 0 <= end <= plan.size { plan[..end].count(step => step is :drop(_)) } else { 0 }
 }
 
 // None of the first `drops` drops replaces an earlier one.
-spec fn has_no_wasted_drop(plan: Plan, drops: Int) -> Bool {
-  every later in 0..preview_size {
-    drops_among(plan, later) >= drops
-      or every earlier in 0..later { plan[earlier] is :discard or plan[earlier] != plan[later] }
-  }
-}
-
-// In the first `moves` moves, the total after each drop from number `first` on is the next request.
-spec fn has_request_per_drop(
-  plan: Plan,
-  numbers: Preview,
-  requests: [Int],
-  first: Int,
-  moves: Int,
-) -> Bool {
-  every at in 0..preview_size {
-    if at < moves and plan[at] is :drop(_) and drops_among(plan, at + 1) >= first {
-      requests.get(drops_among(plan, at + 1) - first) == top_total_after(plan, numbers, at + 1)
+spec fn has_no_wasted_drop(plan: [Step], drops: Int) -> Bool {
+  every later in 0..plan.size {
+    if plan[later] is :drop(_) and drops_before(plan, later) < drops {
+      every earlier in 0..later { plan[earlier] != plan[later] }
     }
   }
 }
 
-// What a top brick that began empty holds after the plan's first `moves` moves.
-pub spec fn brick_after(plan: Plan, numbers: Preview, moves: Int, column: Int) -> Int {
-  claim 0 <= result <= 9
-
-  if not 1 <= moves <= preview_size { return 0 }
-  if plan[moves - 1] is :drop(chosen) and chosen == column { return numbers[moves - 1] }
-  brick_after(plan, numbers, moves - 1, column)
-}
-
-spec fn top_total_after(plan: Plan, numbers: Preview, moves: Int) -> Int {
-  brick_after(plan, numbers, moves, 0)
-    + 4 * brick_after(plan, numbers, moves, 1)
-    + 6 * brick_after(plan, numbers, moves, 2)
-    + 4 * brick_after(plan, numbers, moves, 3)
-    + brick_after(plan, numbers, moves, 4)
-}
-
-// How many carts the plan's first `moves` moves fill, if the player waits for the flag whenever the
-// row is exact.
-pub spec fn filled_after(plan: Plan, numbers: Preview, requests: [Int], moves: Int) -> Int {
-  claim 0 <= result <= requests.size
-
-  if moves <= 0 { return 0 }
-  before = filled_after(plan, numbers, requests, moves - 1)
-  is_exact = requests.get(before) == top_total_after(plan, numbers, moves)
-  if is_exact { before + 1 } else { before }
+// A cart passes the flag just after each drop from number `first` on, and at no other time.
+spec fn has_flag_per_drop(plan: [Step], first: Int) -> Bool {
+  every at in 0..=plan.size {
+    (plan.get(at) is some(:wait_for_flag))
+      == (at > 0 and plan[at - 1] is :drop(_) and drops_before(plan, at) >= first)
+  }
 }

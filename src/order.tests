@@ -1,5 +1,4 @@
 import ./triangle { Triangle, depth }
-import ./way { planned_way, row_for }
 
 // Draws orders until one has these requests.
 pub fn order_for(numbers: Preview, requests: [Int], made_from: DropCount = 1) -> Order {
@@ -12,10 +11,15 @@ pub fn order_for(numbers: Preview, requests: [Int], made_from: DropCount = 1) ->
   panic("{requests} isn't made from {numbers}")
 }
 
+// What the plan does with each number of the preview.
+pub fn moves_of(order: Order) -> List<Step> {
+  order.plan.filter(step => step is not :wait_for_flag)
+}
+
 test "the plan brings the request to a real tip" (numbers: Preview, drops: DropCount, seed: u64) {
   var rng = random.new(seed), bricks = Triangle.new()
   order = Order.new(numbers, drops, edit rng)
-  for place, move in order.plan {
+  for place, move in moves_of(order) {
     if move is :drop(column) { bricks.place(column, numbers[place]) }
   }
 
@@ -41,7 +45,7 @@ test "each later cart of a train takes one more drop, and asks for a new total" 
   for preview in [numbers, [numbers[0]; 5]] {
     var rng = random.new(seed), bricks = Triangle.new(), totals = List<Int>()
     order = Order.new(preview, drop_count, edit rng, cart_count)
-    for place, move in order.plan {
+    for place, move in moves_of(order) {
       :drop(column) = move else continue
       if totals.size < drop_count { expect bricks.rows[0][column] == 0 }
       bricks.place(column, preview[place])
@@ -50,8 +54,9 @@ test "each later cart of a train takes one more drop, and asks for a new total" 
     }
 
     expect order.requests.size == cart_count and order.requests == totals[drop_count - 1..]
-    way = planned_way(order)
-    for place, request in order.requests { expect total_of(row_for(way, order, place)) == request }
+    for place, request in order.requests {
+      expect total_of(order.row_for(order.plan, place)) == request
+    }
   }
 }
 

@@ -9,7 +9,7 @@ import ./pace
 import ./paint { color_of, color_of_serial, faint, highlight, ink, plain, strong }
 import ./shortest { shortest_way }
 import ./triangle { Row, weight, width }
-import ./way { Way, drops_in, has_clear, row_for }
+import ./way { Way, drops_in, has_clear }
 
 pub const left = 52
 const news_y = 22
@@ -133,7 +133,7 @@ pub fn draw_news(edit frame: Frame, made: Delivery) {
 // This shows how the cart could have been filled in the hint's count of drops.
 fn news_of_miss(made: Delivery) -> Text {
   wanted = made.cart.order
-  row = row_for(shortest_way(wanted), wanted, made.cart.place)
+  row = wanted.row_for(shortest_way(wanted), made.cart.place)
   way = "one way was {as_sum(row)}."
   outcome = "Wanted {made.cart.request()}, got {made.received}."
   cost = if made.costs_life() { "" } else { " No life lost." }

@@ -2,7 +2,10 @@
 // model, and the sums of beats and points that they expect.
 import ./cart { Cart, flag_distance, start_distance }
 import ./game { Game }
-import ./order { Move }
+import ./way { Step }
+
+// A step that plays a number.
+pub type Move = Step where it is :drop(_) | :discard
 
 pub trait Playable {
   next_cart(self) -> Cart
@@ -45,27 +48,18 @@ pub Game is Playable {
   }
 
   fn play(edit self, move: Move) {
-    match move {
-      :drop(column) => {
-        @slide_to(column)
-        @drop_in()
-      }
-      :discard => @discard()
-    }
+    :drop(column) = move else return @discard()
+    @slide_to(column)
+    @drop_in()
   }
 }
 
-// The part of its order's plan that's played for this cart. A coupled cart's ends with its last
-// drop.
+// The part of its order's plan that's played for this cart. The last cart's goes on to the end of
+// the preview.
 pub fn moves_for(cart: Cart) -> List<Move> {
-  plan = cart.order.plan
-  var ends = List<Int>()
-  for at, move in plan {
-    if move is :drop(_) { ends.push(at + 1) }
-  }
-
-  cuts = [0] + ends[ends.size - cart.order.requests.size..ends.size - 1] + [plan.size]
-  copy plan[cuts[cart.place]..cuts[cart.place + 1]]
+  parts = cart.order.plan.split_where(step => step is :wait_for_flag)
+  end = if cart.is_last() { parts.size } else { cart.place + 1 }
+  parts[cart.place..end].flat_map(part => part.map(step => Move(step)))
 }
 
 // These numbers come from the rules and not from the code, so that a slip there is noticed.

@@ -6,8 +6,8 @@ import ./app { App, Phase, playing }
 import ./cart { Cart, flag_distance }
 import ./countdown { Countdown }
 import ./game { Game, game_with }
-import ./order { DropCount, Move }
-import ./playable { Playable, beats_until_judged, coupled_turn, first_turn, turn_beats }
+import ./order { DropCount }
+import ./playable { Move, Playable, beats_until_judged, coupled_turn, first_turn, turn_beats }
 import ./rain { Preview, Rain }
 import ./reader { Screen }
 import ./view { show }

@@ -4,9 +4,8 @@ import ./app { App }
 import ./cart { Cart, start_distance }
 import ./delivery { Delivery }
 import ./game { Game }
-import ./order { Move }
 import ./paint
-import ./playable { Playable, beats_until_judged, moves_for, score_for, turn_beats }
+import ./playable { Move, Playable, beats_until_judged, moves_for, score_for, turn_beats }
 import ./player { Player, Stroke, after_filling, meeting, started }
 import ./reader { Screen }
 import ./triangle { Digit }

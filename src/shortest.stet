@@ -2,12 +2,11 @@
 // from. A clear isn't a drop, so in a train it can save one.
 must only panic explicitly
 
-import ./order { Order }
+import ./order { Order, fills }
 import ./rain { preview_size }
 import ./triangle { width }
 import ./way {
-  Progress, Step, Way, drops_in, fills, fills_from, has_clear, is_legal, planned_way,
-  progress_after,
+  Progress, Step, Way, drops_in, fills_from, has_clear, is_legal, max_carts, progress_after,
 }
 
 const number_steps: [Step; 6] = [:discard, :drop(0), :drop(1), :drop(2), :drop(3), :drop(4)]
@@ -25,19 +24,19 @@ pub fn shortest_way(wanted: Order) -> Way {
     }
   }
 
-  planned = planned_way(wanted)
-  for drops in 0..drops_in(planned) {
+  start = wanted.start()
+  for drops in 0..drops_in(wanted.plan) {
     invariant every way: Way {
       if fills(way, wanted) { drops_in(way) >= drops }
     }
 
-    if search(wanted, Progress {}, drops, may_clear: true) is some(way) {
-      if search(wanted, Progress {}, drops, may_clear: false) is some(plainer) { return plainer }
+    if search(wanted, start, drops, may_clear: true) is some(way) {
+      if search(wanted, start, drops, may_clear: false) is some(plainer) { return plainer }
 
       prove every other: Way {
         if fills(other, wanted) and drops_in(other) <= drops { has_clear(other) }
       } by {
-        search_covers_without_clears(other, wanted, Progress {}, drops)
+        search_covers_without_clears(other, wanted, start, drops)
       }
 
       return way
@@ -46,24 +45,27 @@ pub fn shortest_way(wanted: Order) -> Way {
     prove every way: Way {
       if fills(way, wanted) { drops_in(way) > drops }
     } by {
-      search_covers(way, wanted, Progress {}, Progress {}, drops, width)
+      search_covers(way, wanted, start, start, drops, width)
     }
   }
 
-  planned
+  wanted.plan
 }
 
 // Looks for a way on from `at` that has at most this many drops. If it may clear, it tries that
 // only just after a flag.
 fn search(wanted: Order, at: Progress, drops: Size, may_clear: Bool) -> Way? {
-  claim if result is some(way) { fills_from(way, wanted, at) and drops_in(way) <= drops }
+  claim if result is some(way) {
+    fills_from(way, wanted.requests, at) and drops_in(way) <= drops
+  }
+
   claim if result is some(way) and not may_clear { not has_clear(way) }
   claim if result is none { not can_fill(wanted, at, drops, may_clear) }
 
   if at.filled >= wanted.requests.size { return [] }
 
-  if at.is_exact(wanted) {
-    next = at.after(:wait_for_flag, wanted)
+  if at.is_exact(wanted.requests) {
+    next = at.after(:wait_for_flag)
     rest = if may_clear {
       search_after_clears(wanted, next, drops, first: 0)
     } else {
@@ -77,7 +79,7 @@ fn search(wanted: Order, at: Progress, drops: Size, may_clear: Bool) -> Way? {
     drops_left = if step is :discard { drops } else { drops - 1 }
     if at.used == preview_size or drops_left < 0 { break }
 
-    rest = search(wanted, at.after(step, wanted), drops_left, may_clear)
+    rest = search(wanted, at.after(step), drops_left, may_clear)
     if rest is some(steps) { return [step] + steps }
   }
 
@@ -87,7 +89,10 @@ fn search(wanted: Order, at: Progress, drops: Size, may_clear: Bool) -> Way? {
 // Searches on from each row that clears of the bricks from `first` on can leave, beginning with the
 // row as it is.
 fn search_after_clears(wanted: Order, at: Progress, drops: Size, first: Size) -> Way? {
-  claim if result is some(way) { fills_from(way, wanted, at) and drops_in(way) <= drops }
+  claim if result is some(way) {
+    fills_from(way, wanted.requests, at) and drops_in(way) <= drops
+  }
+
   claim if result is none { not can_fill_after_clears(wanted, at, drops, first) }
 
   if search(wanted, at, drops, may_clear: true) is some(way) { return way }
@@ -95,7 +100,7 @@ fn search_after_clears(wanted: Order, at: Progress, drops: Size, first: Size) ->
   for column in first..width {
     if at.top[column] == 0 { continue }
 
-    rest = search_after_clears(wanted, at.after(:clear(column), wanted), drops, column + 1)
+    rest = search_after_clears(wanted, at.after(:clear(column)), drops, column + 1)
     if rest is some(steps) { return [:clear(column)] + steps }
   }
 
@@ -104,34 +109,28 @@ fn search_after_clears(wanted: Order, at: Progress, drops: Size, first: Size) ->
 
 // There's a way on from `at` of the kind that `search` tries.
 spec fn can_fill(wanted: Order, at: Progress, drops: Int, may_clear: Bool) -> Bool {
-  decreases (3 - at.filled, preview_size - at.used, 0)
+  decreases (max_carts - at.filled, preview_size - at.used, 0)
 
   at.filled >= wanted.requests.size
-    or (is_legal(:wait_for_flag, wanted, at)
+    or (is_legal(:wait_for_flag, wanted.requests, at)
       and if may_clear {
-        can_fill_after_clears(wanted, progress_after(:wait_for_flag, wanted, at), drops, 0)
+        can_fill_after_clears(wanted, progress_after(:wait_for_flag, at), drops, 0)
       } else {
-        can_fill(wanted, progress_after(:wait_for_flag, wanted, at), drops, may_clear)
+        can_fill(wanted, progress_after(:wait_for_flag, at), drops, may_clear)
       })
-    or (at.used < preview_size
-      and can_fill(wanted, progress_after(:discard, wanted, at), drops, may_clear))
+    or (at.used < preview_size and can_fill(wanted, progress_after(:discard, at), drops, may_clear))
     or (at.used < preview_size and drops > 0 and any column in 0..width {
-      can_fill(wanted, progress_after(:drop(column), wanted, at), drops - 1, may_clear)
+      can_fill(wanted, progress_after(:drop(column), at), drops - 1, may_clear)
     })
 }
 
 spec fn can_fill_after_clears(wanted: Order, at: Progress, drops: Int, first: Int) -> Bool {
-  decreases (3 - at.filled, preview_size - at.used, 1 + max(width - first, 0))
+  decreases (max_carts - at.filled, preview_size - at.used, 1 + max(width - first, 0))
 
   can_fill(wanted, at, drops, may_clear: true) or any column in 0..width {
     column >= first
       and at.top[column] > 0
-      and can_fill_after_clears(
-        wanted,
-        progress_after(:clear(column), wanted, at),
-        drops,
-        column + 1,
-      )
+      and can_fill_after_clears(wanted, progress_after(:clear(column), at), drops, column + 1)
   }
 }
 
@@ -153,40 +152,42 @@ proof fn search_covers(
   first: Int,
 ) {
   require 0 <= first <= width and at.used == played.used and at.filled == played.filled
+  require at.numbers == played.numbers
   require every column in 0..width {
     at.top[column]
       == if column < first and will_clear(way, column) { 0 } else { played.top[column] }
   }
 
-  claim if fills_from(way, wanted, played) and way.count(step => step is :drop(_)) <= drops {
+  claim if fills_from(way, wanted.requests, played)
+      and way.count(step => step is :drop(_)) <= drops {
     can_fill_after_clears(wanted, at, drops, first)
   }
 
   decreases (way.size, width - first)
 
-  if at.filled >= wanted.requests.size or not fills_from(way, wanted, played) { return }
+  if at.filled >= wanted.requests.size or not fills_from(way, wanted.requests, played) { return }
   if first < width {
     is_cleared = will_clear(way, first) and at.top[first] > 0
-    next = if is_cleared { progress_after(:clear(first), wanted, at) } else { at }
+    next = if is_cleared { progress_after(:clear(first), at) } else { at }
     search_covers(way, wanted, played, next, drops, first + 1)
     return
   }
 
   rest = way[1..]
-  later = progress_after(way[0], wanted, played)
+  later = progress_after(way[0], played)
   match way[0] {
     :clear(_) => search_covers(rest, wanted, later, at, drops, width)
     :wait_for_flag => search_covers(rest, wanted, later, later, drops, 0)
     :drop(column) if not will_clear(rest, column) => {
-      search_covers(rest, wanted, later, progress_after(way[0], wanted, at), drops - 1, width)
+      search_covers(rest, wanted, later, progress_after(way[0], at), drops - 1, width)
     }
-    else => search_covers(rest, wanted, later, progress_after(:discard, wanted, at), drops, width)
+    else => search_covers(rest, wanted, later, progress_after(:discard, at), drops, width)
   }
 }
 
 // A way that has no clear is already of the kind that `search` tries.
 proof fn search_covers_without_clears(way: [Step], wanted: Order, at: Progress, drops: Int) {
-  claim if fills_from(way, wanted, at) and way.count(step => step is :drop(_)) <= drops {
+  claim if fills_from(way, wanted.requests, at) and way.count(step => step is :drop(_)) <= drops {
     way.any(step => step is :clear(_)) or can_fill(wanted, at, drops, may_clear: false)
   }
 
@@ -194,5 +195,5 @@ proof fn search_covers_without_clears(way: [Step], wanted: Order, at: Progress, 
 
   step = way.first() else return
   drops_left = if step is :drop(_) { drops - 1 } else { drops }
-  search_covers_without_clears(way[1..], wanted, progress_after(step, wanted, at), drops_left)
+  search_covers_without_clears(way[1..], wanted, progress_after(step, at), drops_left)
 }

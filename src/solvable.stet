@@ -3,17 +3,18 @@
 import ./app { App, lives }
 import ./cart { Cart, flag_distance, start_distance }
 import ./game { Game }
+import ./order { fills }
 import ./rain { preview_size }
 import ./shortest { shortest_way }
 import ./triangle { Column, bound_for_tip }
-import ./way { Progress, Way, fills, fills_from, planned_way, progress_after }
+import ./way { Progress, Way, fills_from, progress_after }
 
 pub fn plan_fills_every_cart(edit state: App) {
   require can_go_on(state) and state.game.cart.distance == start_distance
   claim has_filled_arrival(state.game, old state.game)
   claim terminates
 
-  way = planned_way(state.game.cart.order)
+  way = state.game.cart.order.plan
   play_way(edit state, way)
   wait_for_tip(edit state)
 }
@@ -60,17 +61,17 @@ fn play_way(edit state: App, way: Way) {
   claim bound_for_tip(state.game.bricks, 0) == state.game.cart.request()
 
   spec wanted = state.game.cart.order
-  spec var at = Progress {}
+  spec var at = Progress { numbers: wanted.numbers }
   for taken, step in way {
     invariant is_on_course(state, old state) and state.game.cart.beats_saved is none
-    invariant fills_from(way[taken..], wanted, at)
+    invariant at.numbers == wanted.numbers and fills_from(way[taken..], wanted.requests, at)
     invariant state.game.cart.place == at.filled and state.game.bricks.rows[0] == at.top
     invariant state.game.cart.distance >= flag_distance + preview_size - at.used
     invariant every later in at.used..preview_size {
       state.game.rain.preview[later - at.used] == wanted.numbers[later]
     }
 
-    spec at = progress_after(step, wanted, at)
+    spec at = progress_after(step, at)
     if step is :drop(_) | :discard and state.game.rain.in_chute() is none {
       beat_on_course(edit state)
     }

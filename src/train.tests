@@ -1,7 +1,7 @@
 // Trains, as a player meets them. Most appear with the preview 2 6 9 5 3.
 import random
 import ./cart { start_distance }
-import ./order { Order }
+import ./order { Order, moves_of }
 import ./playable { Playable, beats_until_judged, score_for }
 import ./player { Player, at_left_edge, first_beat, in_middle, meeting, opened, started }
 import ./rain { Rain, rain_with }
@@ -224,7 +224,7 @@ test "playing each number as soon as the panel doesn't forbid it fills any train
   (numbers, drops) = (Rain.new(rain_seed), 1 + rng.below(3))
   wanted = Order.new(numbers.preview, drops, edit rng, cart_count: each(2, 3))
   var player = meeting(wanted.requests, numbers, made_from: drops)
-  for move in copy player.state.game.cart.order.plan {
+  for move in moves_of(player.state.game.cart.order) {
     player.wait_beats(1)
     while player.screen().contains("don't drop") { player.wait_beats(1) }
     if player.state.game.cart.is_last() and player.screen().contains("✓ Enter") { break }
