@@ -107,14 +107,14 @@ pub fn App.beat(edit self) {
 
 // The proof that no one action ends the program during a game, however often it's taken, and
 // however many beats pass in between. The program never runs it.
-pub fn ends_by_repeating(take state: App, action: Action, beats_between: [Size]) -> Bool {
-  require state.phase is :playing
+pub fn ends_by_repeating(take app: App, action: Action, beats_between: [Size]) -> Bool {
+  require app.phase is :playing
   claim not result
 
   for beats in beats_between {
-    if ends_program(state.phase, action) { return true }
-    state.act(action)
-    for _ in 0..beats { state.beat() }
+    if ends_program(app.phase, action) { return true }
+    app.act(action)
+    for _ in 0..beats { app.beat() }
   }
 
   false

@@ -64,8 +64,8 @@ pub fn draw_keys(edit frame: Frame) {
   }
 }
 
-pub fn draw_game_over(edit frame: Frame, state: App) {
-  tally = state.game.tally
+pub fn draw_game_over(edit frame: Frame, app: App) {
+  tally = app.game.tally
   frame.put(panel.left, 4, "  G A M E   O V E R  ", on(paint.bad))
   frame.put(panel.left, 6, "{tally.filled.with_noun("cart", "carts")} filled. Score:", plain)
   panel.draw_large(edit frame, 7, tally.score, ink(paint.accent))

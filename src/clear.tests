@@ -8,7 +8,7 @@ fn after(turns: [Str]) -> Player {
   player
 }
 
-fn Player.row(self, row: Int) -> List<Int> { copy @state.game.bricks.rows[row][..5 - row] }
+fn Player.row(self, row: Int) -> List<Int> { copy @game().bricks.rows[row][..5 - row] }
 
 // The 2 is at the left edge and the 6 in the middle, until the 2 is cleared after beat 3.
 fn made_exact_by_a_clear() -> Player {
@@ -22,7 +22,7 @@ fn made_exact_by_a_clear() -> Player {
 test "a row that a clear makes exact fills the cart" {
   var player = made_exact_by_a_clear()
   player.wait_beats(19)
-  expect player.state.game.tally.score == 0
+  expect player.game().tally.score == 0
   player.wait_beats(1)
   expect player.screen().contains("♥ ♥ ♥    Score 10 ")
 }
@@ -45,9 +45,9 @@ test "sums that have left the top row tumble on after a clear" {
 
 test "a number that's cleared at once is gone, and the hint stays away" {
   var player = after([" c"])
-  expect player.chute() is none and player.state.game.rain.preview[..4] == [6, 9, 5, 3]
+  expect player.chute() is none and player.game().rain.preview[..4] == [6, 9, 5, 3]
   for _ in 0..6 {
-    expect player.state.game.bricks.rows == [[0; 5]; 5] and player.hint() is none
+    expect player.game().bricks.rows == [[0; 5]; 5] and player.hint() is none
     player.wait_beats(1)
   }
 }
@@ -62,9 +62,9 @@ test "a clear at the flag counts, and one that's a beat later doesn't" {
   player.wait_beats(beat - 2)
   player.press("c")
   player.wait_beats(22 - beat)
-  expect player.state.game.deliveries.latest() is none
+  expect player.game().deliveries.latest() is none
   player.wait_beats(1)
-  expect player.state.game.deliveries.latest()?.received == received
+  expect player.game().deliveries.latest()?.received == received
   expect player.screen().contains(hearts)
 }
 
@@ -77,7 +77,7 @@ test "a clear does nothing over an empty brick, or in a pause" {
   player.press("x")
   player.play_turns([" "])
   player.press(each("pcp", "p{backspace}p", "ac"))
-  expect player.state.phase is :playing and player.row(0) == [0, 0, 6, 0, 0]
+  expect player.app().phase is :playing and player.row(0) == [0, 0, 6, 0, 0]
 }
 
 test "a clear does nothing before the start" {
@@ -92,7 +92,7 @@ test "a clear does nothing after the game is over" {
   player.wait_beats(60)
   player.play_turns([" "])
   player.wait_beats(2)
-  expect player.state.phase is :over and player.row(0)[2] > 0
+  expect player.app().phase is :over and player.row(0)[2] > 0
   before = player.screen()
   player.press(each("c", backspace))
   expect player.screen() == before

@@ -29,19 +29,19 @@ test "the hint stays while the first number waits, and goes on the beat that it 
   var player = started(3)
   for _ in 0..8 {
     player.wait_beats(1)
-    expect player.state.game.rain.in_chute() == 2 and player.hint() == "in 1 drop"
+    expect player.game().rain.in_chute() == 2 and player.hint() == "in 1 drop"
   }
 
   player.wait_beats(1)
-  expect player.state.game.rain.in_chute() is none and player.hint() is none
+  expect player.game().rain.in_chute() is none and player.hint() is none
 }
 
 test "the hint goes at a discard, even if the preview then looks the same" {
   var player = started(55939)
   player.wait_beats(1)
-  expect player.state.game.rain.preview == [7; 5] and player.hint() == "in 1 drop"
+  expect player.game().rain.preview == [7; 5] and player.hint() == "in 1 drop"
   player.press("x")
-  expect player.state.game.rain.preview == [7; 5] and player.hint() is none
+  expect player.game().rain.preview == [7; 5] and player.hint() is none
 }
 
 // There may be a stroke on each beat of three carts.
@@ -54,7 +54,7 @@ test "the hint shows from a cart's arrival until a number leaves" (
     if beat % 20 == 0 { (has_number_come, has_number_left) = (false, false) }
     for keys in ["", stroke?.keys else ""] {
       player.press(keys)
-      if player.state.phase is :paused { player.press("p") }
+      if player.app().phase is :paused { player.press("p") }
 
       is_chute_full = player.screen().contains("•")
       if is_chute_full { has_number_come = true }
@@ -120,7 +120,7 @@ test "after a miss, the news gives the rows of a way in which a clear saves a dr
 
 test "a train's later miss shows the shortest way, and not the one that it was made from" {
   var player = meeting([24, 30], rain_with([3, 2, 6, 1, 1]), made_from: 2)
-  wanted = player.state.game.cart.order
+  wanted = player.game().cart.order
   expect moves_of(wanted) is [:drop(1 | 3), :drop(2), :drop(0 | 4), :discard, :discard]
   player.expect_on_beat(23, costs: 1)
   player.expect_on_beat(29)

@@ -6,7 +6,7 @@ import ./playable { Playable, score_for }
 import ./player { Player, Stroke, first_beat, opened, started }
 
 fn Player.expect_filled(edit self, score: Int) {
-  while @state.game.deliveries.latest() is none { @wait_beats(1) }
+  while @game().deliveries.latest() is none { @wait_beats(1) }
   expect @screen().contains("Exactly 36!") and @screen().contains("♥ ♥ ♥    Score {score} ")
 }
 
@@ -18,8 +18,7 @@ test "holding Enter down from the start hurries nothing, and costs no life" {
   }
 
   expect player.screen().contains("♥ ♥ ♥")
-  expect player.state.game.cart.serial == 0
-    and player.state.game.cart.distance == start_distance - 5
+  expect player.game().cart.serial == 0 and player.game().cart.distance == start_distance - 5
 }
 
 test "an early Enter isn't remembered, and one on an exact row hurries the cart" {
@@ -44,7 +43,7 @@ test "during a hurry the panel shows the bonus, and doesn't offer Enter" {
 test "Space can't spoil a hurried row, and leaves the number in the chute" {
   var player = opened(started(3))
   player.press("\r")
-  while player.state.game.cart.distance > flag_distance {
+  while player.game().cart.distance > flag_distance {
     player.expect_beat_after(60ms)
     before = player.screen()
     player.press(" ")
@@ -57,7 +56,7 @@ test "Space can't spoil a hurried row, and leaves the number in the chute" {
 test "C can't spoil a hurried row" {
   var player = opened(started(3))
   player.press("\r")
-  while player.state.game.cart.serial == 0 {
+  while player.game().cart.serial == 0 {
     before = player.screen()
     player.press("c")
     expect player.top_row() == [0, 0, 6, 0, 0] and player.screen() == before
@@ -89,17 +88,17 @@ test "sliding, discarding, spilling and pausing work in a hurry, and dropping do
   player.press("\r")
   player.wait_beats(1)
   player.press("ax")
-  expect player.state.game.chute == 1 and player.state.game.rain.preview[0] == 5
+  expect player.game().chute == 1 and player.game().rain.preview[0] == 5
   player.wait_beats(5)
-  expect player.state.game.rain.preview[0] == 3
+  expect player.game().rain.preview[0] == 3
   player.press("p")
   player.wait(1h)
   player.press("p")
   player.expect_beat_after(60ms)
 
-  while player.state.game.loading is none { player.wait_beats(1) }
+  while player.game().loading is none { player.wait_beats(1) }
   player.wait_beats(1)
-  number = player.state.game.rain.preview[0]
+  number = player.game().rain.preview[0]
   player.press(" ")
   expect player.top_row() == [0, number, 0, 0, 0]
 }
@@ -111,7 +110,7 @@ test "a hurried cart is filled, whatever is pressed" (seed: u64, strokes: [[Stro
   player.press("\r")
   for in_one_beat in strokes {
     for stroke in in_one_beat { player.press(stroke.keys) }
-    if player.state.phase is :paused { player.press("\r") }
+    if player.app().phase is :paused { player.press("\r") }
     player.wait_beats(1)
   }
 

@@ -15,7 +15,7 @@ test "Space, S and the down arrow start the game too, and make no move" {
   expect player.screen().contains("Press Enter to start.")
   player.press(each(" ", "s", "S", down))
   expect player.beats_to_flag() == 19 and player.order() == (36, "2 6 9 5 3")
-  expect player.top_row() == [0; 5] and player.chute() is none and player.state.game.chute == 2
+  expect player.top_row() == [0; 5] and player.chute() is none and player.game().chute == 2
 }
 
 test "nothing moves until the game is started, or while it's paused" {
@@ -23,17 +23,17 @@ test "nothing moves until the game is started, or while it's paused" {
   player.wait_beats(3)
   player.press("\r")
   player.wait_beats(1)
-  expect player.state.game.cart.distance == start_distance - 1
+  expect player.game().cart.distance == start_distance - 1
   player.press("p")
-  paused = player.state.game
+  paused = copy player.game()
   player.press(" xa")
   player.wait_beats(3)
-  now = player.state.game
+  now = player.game()
   expect now.cart == paused.cart and now.bricks == paused.bricks and now.chute == paused.chute
   expect now.rain.in_chute() == paused.rain.in_chute()
   player.press("p")
   player.wait_beats(1)
-  expect player.state.game.cart.distance == start_distance - 2
+  expect player.game().cart.distance == start_distance - 2
 }
 
 test "the game comes back from a pause just as it was" {
@@ -52,16 +52,16 @@ test "the game comes back from a pause just as it was" {
 test "the chute slides, and stops at each end" {
   var player = started(1)
   player.press(each(left, "a", "A"))
-  expect player.state.game.chute == 1
+  expect player.game().chute == 1
   player.press(left.repeat(5))
-  expect player.state.game.chute == 0
+  expect player.game().chute == 0
   player.press(each(right, "d").repeat(9))
-  expect player.state.game.chute == 4
+  expect player.game().chute == 4
 }
 
 test "one key drops a number in, and another discards it" {
   var player = started(1)
-  shown = player.state.game.rain.preview
+  shown = player.game().rain.preview
   player.wait_beats(1)
   player.press(each(up, "w", "x"))
   player.wait_beats(1)
@@ -90,8 +90,8 @@ test "the keys can fill cart after cart" (seed: u64) {
   // Five moves leave 14 of a lone cart's 19 beats to save, and 19 of the train's 24.
   beats_saved = 3 * 14 + 19
   player.wait_beats(3)
-  expect player.state.game.tally.filled == 5
-  expect player.state.game.tally.score == score_for(5, beats_saved, pairs: 1)
+  expect player.game().tally.filled == 5
+  expect player.game().tally.score == score_for(5, beats_saved, pairs: 1)
 }
 
 test "no key makes a move while the terminal is too small" {

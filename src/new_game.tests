@@ -7,14 +7,14 @@ test "the third miss ends the game, and only N starts another" {
   var player = started(1)
   player.fill_carts(1)
   player.wait_beats(beats_until_judged(arrivals: 2) - 1)
-  expect player.state.phase is :playing
+  expect player.app().phase is :playing
   player.wait_beats(1)
   player.press("\r xp")
-  expect player.state.phase is :over and player.state.best == 10
+  expect player.app().phase is :over and player.app().best == 10
   player.press("n")
-  expect player.state.phase is :playing and player.state.game.tally.score == 0
+  expect player.app().phase is :playing and player.game().tally.score == 0
   player.wait_beats(beats_until_judged(arrivals: 2))
-  expect player.state.phase is :over and player.state.best == 10
+  expect player.app().phase is :over and player.app().best == 10
 }
 
 test "N deals a game that hasn't been played yet" (seed: u64) {
@@ -36,7 +36,7 @@ test "after N, the first train is again the 4th arrival" {
     player.fill_carts(1)
   }
 
-  expect player.screen().contains("TRAIN") and player.state.game.cart.order.requests.size == 2
+  expect player.screen().contains("TRAIN") and player.game().cart.order.requests.size == 2
 }
 
 test "after the largest seed, N deals the game of seed 0" {

@@ -20,9 +20,9 @@ test "in 16 colors, each of the first six carts differs from the last, and isn't
   var player = started(3), seen = List<Color>()
   for _ in 0..6 {
     // A cart has its middle in this cell.
-    x = 27 + 2 * player.state.game.cart.distance
+    x = 27 + 2 * player.game().cart.distance
     screen = shown(player.frame, :ansi16)
-    expect screen.label_at(x, 19) == "{player.state.game.cart.request()}"
+    expect screen.label_at(x, 19) == "{player.game().cart.request()}"
     color = screen.background(x, 19)
     expect seen.last() != color and not is_red_or_green(color)
     seen.push(color)
@@ -30,7 +30,7 @@ test "in 16 colors, each of the first six carts differs from the last, and isn't
   }
 
   player.wait_beats(3)
-  expect player.state.game.tally.filled == 6
+  expect player.game().tally.filled == 6
 }
 
 fn shade(color: Color, palette: ColorSupport) -> Color {
@@ -74,9 +74,9 @@ test "in any palette, just the next request and the number in the chute stand ou
   var player = meeting([36, 45, 27], palette: palette)
   for stroke in strokes {
     player.press(stroke?.keys else "")
-    if player.state.phase is :paused { player.press("p") }
+    if player.app().phase is :paused { player.press("p") }
 
-    (screen, game) = (shown(player.frame, palette), player.state.game)
+    (screen, game) = (shown(player.frame, palette), player.game())
     (x, y) = screen.find("PREVIEW")
     for place in 0..3 {
       expect screen.stands_out(x + 7 + 5 * place, y - 1) == (place == game.cart.place)

@@ -31,8 +31,8 @@ pub fn draw_large(edit frame: Frame, y: Int, number: Int, style: Style) {
   }
 }
 
-pub fn draw_score(edit frame: Frame, state: App) {
-  tally = state.game.tally
+pub fn draw_score(edit frame: Frame, app: App) {
+  tally = app.game.tally
   frame.put(
     1,
     0,
@@ -41,30 +41,30 @@ pub fn draw_score(edit frame: Frame, state: App) {
   )
   frame.put(10, 0, "Score {tally.score}", strong)
   frame.put(24, 0, "Carts {tally.filled}", plain)
-  frame.put(37, 0, "Best {max(state.best, tally.score)}", plain)
+  frame.put(37, 0, "Best {max(app.best, tally.score)}", plain)
   frame.put(left, 0, "{pace.tempo(tally.filled)} beats a minute", plain)
 }
 
-pub fn draw_order(edit frame: Frame, state: Game, palette: ColorSupport) {
-  color = color_of(state.cart)
+pub fn draw_order(edit frame: Frame, game: Game, palette: ColorSupport) {
+  color = color_of(game.cart)
   frame.put(left, 2, "THIS CART WANTS", faint)
-  draw_large(edit frame, 3, state.cart.request(), ink(color))
-  if state.rain.is_fresh { draw_hint(edit frame, 5, shortest_way(state.cart.order)) }
-  if state.cart.order.requests.size > 1 { draw_train(edit frame, 6, state.cart, palette) }
+  draw_large(edit frame, 3, game.cart.request(), ink(color))
+  if game.rain.is_fresh { draw_hint(edit frame, 5, shortest_way(game.cart.order)) }
+  if game.cart.order.requests.size > 1 { draw_train(edit frame, 6, game.cart, palette) }
 
   frame.put(left, 7, "PREVIEW", faint)
-  for place, number in state.rain.preview {
-    is_in_chute = place == 0 and state.rain.in_chute() is not none
+  for place, number in game.rain.preview {
+    is_in_chute = place == 0 and game.rain.in_chute() is not none
     style = if is_in_chute { highlight(color, palette) } else { strong }
     frame.put(left + 4 * place, 8, " {number} ", style)
   }
 
-  if state.is_holding() { frame.put(left, 9, "Held: don't drop it yet", ink(color)) }
+  if game.is_holding() { frame.put(left, 9, "Held: don't drop it yet", ink(color)) }
 
   frame.put(left, 10, "TOP ROW", faint)
-  draw_progress(edit frame, 11, state)
+  draw_progress(edit frame, 11, game)
 
-  beats = state.cart.beats_to_flag()
+  beats = game.cart.beats_to_flag()
   frame.put(left, 14, "BEATS TO THE FLAG", faint)
   frame.put(left, 15, "─".repeat(max_beats_to_flag), faint)
   frame.put(left, 15, "━".repeat(beats), ink(if beats <= 3 { paint.bad } else { color }))
@@ -93,15 +93,15 @@ fn draw_train(edit frame: Frame, y: Int, next: Cart, palette: ColorSupport) {
   }
 }
 
-fn draw_progress(edit frame: Frame, y: Int, state: Game) {
-  total = state.bricks.top_total()
-  frame.put(left, y, if total == 0 { "empty" } else { as_sum(state.bricks.rows[0]) }, plain)
+fn draw_progress(edit frame: Frame, y: Int, game: Game) {
+  total = game.bricks.top_total()
+  frame.put(left, y, if total == 0 { "empty" } else { as_sum(game.bricks.rows[0]) }, plain)
 
-  short = state.cart.request() - total
-  if state.cart.beats_saved is some(bonus) {
+  short = game.cart.request() - total
+  if game.cart.beats_saved is some(bonus) {
     frame.put(left, y + 1, "= {total} ✓ +{bonus}", ink(paint.good))
-  } else if state.is_exact() {
-    frame.put(left, y + 1, "= {total} ✓ Enter for +{state.cart.beats_to_flag()}", ink(paint.good))
+  } else if game.is_exact() {
+    frame.put(left, y + 1, "= {total} ✓ Enter for +{game.cart.beats_to_flag()}", ink(paint.good))
   } else if short > 0 {
     frame.put(left, y + 1, "= {total}, {short} to go", strong)
   } else {

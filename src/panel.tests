@@ -8,8 +8,8 @@ fn drawn(draw: fn(edit Frame)) -> Text {
   frame.text()
 }
 
-fn order_text(state: Game) -> Text {
-  drawn((edit frame) => draw_order(edit frame, state, :ansi256))
+fn order_text(game: Game) -> Text {
+  drawn((edit frame) => draw_order(edit frame, game, :ansi256))
 }
 
 fn Game.drop_next(edit self, column: triangle.Column) {
@@ -19,21 +19,21 @@ fn Game.drop_next(edit self, column: triangle.Column) {
 }
 
 test "the top row is written out as a sum, and compared with the request" {
-  var state = Game.new(3)
-  expect state.cart.request() == 36 and state.rain.preview == [2, 6, 9, 5, 3]
-  expect order_text(state).contains("= 0, 36 to go") and order_text(state).contains("in 1 drop")
-  state.drop_next(2)
-  expect order_text(state).contains("2×6") and order_text(state).contains("= 12, 24 to go")
-  state.drop_next(1)
-  expect order_text(state).contains("6×4 + 2×6")
-  expect order_text(state).contains("= 36 ✓ Enter for +17")
-  state.drop_next(0)
-  expect order_text(state).contains("= 45, 9 too many")
+  var game = Game.new(3)
+  expect game.cart.request() == 36 and game.rain.preview == [2, 6, 9, 5, 3]
+  expect order_text(game).contains("= 0, 36 to go") and order_text(game).contains("in 1 drop")
+  game.drop_next(2)
+  expect order_text(game).contains("2×6") and order_text(game).contains("= 12, 24 to go")
+  game.drop_next(1)
+  expect order_text(game).contains("6×4 + 2×6")
+  expect order_text(game).contains("= 36 ✓ Enter for +17")
+  game.drop_next(0)
+  expect order_text(game).contains("= 45, 9 too many")
 }
 
 test "the whole preview is shown" (seed: u64) {
-  state = Game.new(seed)
-  expect order_text(state).contains(state.rain.preview.map(number => "{number}").join("   "))
+  game = Game.new(seed)
+  expect order_text(game).contains(game.rain.preview.map(number => "{number}").join("   "))
 }
 
 test "a large number is drawn digit by digit" {

@@ -4,13 +4,12 @@ import extra/term_ui as ui
 import extra/tui { Frame }
 import ./app { App, Phase, playing }
 import ./cart { Cart, flag_distance }
-import ./countdown { Countdown }
 import ./game { Game, game_with }
 import ./order { DropCount }
 import ./playable { Move, Playable, beats_until_judged, coupled_turn, first_turn, turn_beats }
 import ./rain { Preview, Rain }
 import ./reader { Screen }
-import ./view { show }
+import ./view { ViewState, show }
 
 pub const escape = "\x1b"
 pub const backspace = "\x7f"
@@ -33,39 +32,27 @@ pub table Stroke | keys: Str {
   new_game       | "n"
 }
 
-pub data Player {
-  state: App,
-  countdown: Countdown,
-  escaped_at: Duration? = none,
-  palette: ColorSupport,
-  session: ui.Session,
-  frame: Frame,
-}
+pub data Player { view: ViewState, palette: ColorSupport, session: ui.Session, frame: Frame }
 
 pub fn Player.new(seed: u64) -> Player { Player.at(App.new(seed)) }
 
-pub fn Player.at(state: App, palette: ColorSupport = :ansi256) -> Player {
-  var player = Player {
-    state,
-    countdown: Countdown.new(),
-    palette,
-    session: ui.Session.new((80, 24)),
-    frame: Frame.new((0, 0)),
-  }
-
+pub fn Player.at(app: App, palette: ColorSupport = :ansi256) -> Player {
+  session = ui.Session.new((80, 24))
+  var player = Player { view: ViewState.new(app), palette, session, frame: Frame.new((0, 0)) }
   player.look()
   player
 }
 
 pub fn Player.look(edit self) {
-  edit state = @state
-  edit countdown = @countdown
-  edit escaped_at = @escaped_at
+  edit view = @view
   palette = @palette
-  @frame = @session.render((edit provider) => with ui.View = edit provider {
-    show(edit state, edit countdown, edit escaped_at, palette)
-  })
+  @frame =
+    @session.render((edit provider) => with ui.View = edit provider { show(edit view, palette) })
 }
+
+pub fn Player.app(self) -> read App { @view.app }
+
+pub fn Player.game(self) -> read Game { @view.app.game }
 
 pub fn Player.screen(self) -> Text { @frame.text() }
 
@@ -80,9 +67,9 @@ pub fn Player.order(self) -> (Int, Text) {
 pub fn Player.beats_to_flag(self) -> Int { Screen.new(@frame).beats_to_flag() }
 
 // The number in the chute, and its dots.
-pub fn Player.chute(self) -> (Int, Int)? { (try @state.game.rain.in_chute(), @screen().count("•")) }
+pub fn Player.chute(self) -> (Int, Int)? { (try @game().rain.in_chute(), @screen().count("•")) }
 
-pub fn Player.top_row(self) -> [Int; 5] { @state.game.bricks.rows[0] }
+pub fn Player.top_row(self) -> [Int; 5] { @game().bricks.rows[0] }
 
 pub fn Player.press(edit self, keys: Str) {
   @session.send_keys(keys, uses_alt: false)  // as in main
@@ -100,10 +87,10 @@ pub fn Player.wait(edit self, time: Duration) {
 }
 
 pub Player is Playable {
-  fn next_cart(self) -> Cart { @state.game.cart }
+  fn next_cart(self) -> Cart { @game().cart }
 
   fn wait_beats(edit self, beats: Int) {
-    for _ in 0..beats { @wait(@state.game.beat_length()) }
+    for _ in 0..beats { @wait(@game().beat_length()) }
   }
 
   fn play(edit self, move: Move) {
@@ -121,22 +108,22 @@ pub fn Player.play_turns(edit self, turns: [Str]) {
 
 // Expects the next beat to come after exactly this long, and to move the cart once.
 pub fn Player.expect_beat_after(edit self, length: Duration) {
-  before = @state.game.cart.distance
+  before = @game().cart.distance
   @wait(length - 1us)
-  expect @state.game.cart.distance == before
+  expect @game().cart.distance == before
   @wait(1us)
-  cart = @state.game.cart
+  cart = @game().cart
   expect cart.distance == before - 1 + if before == flag_distance { turn_beats(cart) } else { 0 }
 }
 
 // Waits until this many beats have passed since the train appeared.
 pub fn Player.wait_until(edit self, beat: Int) {
-  while @beats_passed() < beat and @state.phase is :playing { @wait_beats(1) }
+  while @beats_passed() < beat and @app().phase is :playing { @wait_beats(1) }
 }
 
 // This holds for the train and the arrival after it.
 pub fn Player.beats_passed(self) -> Int {
-  cart = @state.game.cart
+  cart = @game().cart
   earlier_carts = cart.serial - cart.place
   appeared_on = if earlier_carts == 0 { 0 } else { first_turn + coupled_turn * (earlier_carts - 1) }
   appeared_on + beats_until_judged(coupled: cart.place) - cart.distance
@@ -144,13 +131,13 @@ pub fn Player.beats_passed(self) -> Int {
 
 // Expects the score and the lives to change on just this beat, and by this much.
 pub fn Player.expect_on_beat(edit self, beat: Int, pays: Int = 0, costs: Int = 0) {
-  before = @state.game
+  before = copy @game()
   @wait_until(beat - 1)
-  expect @state.game.tally.score == before.tally.score
-    and @state.game.tally.lives_lost == before.tally.lives_lost
+  expect @game().tally.score == before.tally.score
+    and @game().tally.lives_lost == before.tally.lives_lost
   @wait_beats(1)
-  expect @state.game.tally.score == before.tally.score + pays
-  expect @state.game.tally.lives_lost == before.tally.lives_lost + costs
+  expect @game().tally.score == before.tally.score + pays
+  expect @game().tally.lives_lost == before.tally.lives_lost + costs
 }
 
 pub fn started(seed: u64) -> Player {
@@ -198,13 +185,13 @@ pub fn after_filling(carts: Int) -> Player {
 pub fn Player.lose(edit self) -> List<Preview> {
   var previews = List<Preview>()
   for lives_left in reverse 0..3 {
-    previews.push(@state.game.rain.preview)
+    previews.push(@game().rain.preview)
     @wait_beats(first_turn)
-    while lives_left > 0 and @state.game.cart.place > 0 { @wait_beats(coupled_turn) }
+    while lives_left > 0 and @game().cart.place > 0 { @wait_beats(coupled_turn) }
   }
 
   @wait_beats(3)
-  expect @state.phase is :over
+  expect @app().phase is :over
   previews
 }
 
@@ -215,6 +202,6 @@ pub fn in_phase(phase: Phase) -> Player {
   if phase is :paused { player.press("p") }
   if phase is :asking_to_quit { player.press("q") }
   if phase is :over { _ = player.lose() }
-  expect player.state.phase == phase and not player.session.has_quit()
+  expect player.app().phase == phase and not player.session.has_quit()
   player
 }

@@ -90,7 +90,7 @@ test "Y quits when Q has asked, and does nothing at any other time" {
   before = player.screen()
   player.press(each("y", "Y"))
   expect player.session.has_quit() == (phase is :asking_to_quit)
-  expect player.state.phase == phase and player.screen() == before
+  expect player.app().phase == phase and player.screen() == before
 }
 
 // The arrows, Home, End, Delete, F1, F2, Shift-F2, the keypad's 1 and a letter that isn't ASCII.

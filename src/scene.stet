@@ -19,14 +19,14 @@ const tip_y = top_y + 2 * depth
 const cart_y = tip_y + 3
 const rail_y = cart_y + 2
 
-pub fn draw(edit frame: Frame, state: Game) {
-  draw_rain(edit frame, state)
-  draw_chute(edit frame, state)
+pub fn draw(edit frame: Frame, game: Game) {
+  draw_rain(edit frame, game)
+  draw_chute(edit frame, game)
   for row in 0..width {
-    for column in 0..width - row { draw_brick(edit frame, state, row, column) }
+    for column in 0..width - row { draw_brick(edit frame, game, row, column) }
   }
 
-  draw_track(edit frame, state)
+  draw_track(edit frame, game)
 }
 
 // The middle of a brick.
@@ -35,10 +35,10 @@ fn brick_x(row: Int, column: Int) -> Int {
 }
 
 // The numbers start out scattered, and close in on the chute as they fall.
-fn draw_rain(edit frame: Frame, state: Game) {
-  chute_x = brick_x(0, state.chute)
-  for place, number in state.rain.preview {
-    height = if state.rain.in_chute() is none { place + 1 } else { place }
+fn draw_rain(edit frame: Frame, game: Game) {
+  chute_x = brick_x(0, game.chute)
+  for place, number in game.rain.preview {
+    height = if game.rain.in_chute() is none { place + 1 } else { place }
     if height == 0 { continue }
 
     scattered_x = tip_x + 4 * (number * 4 % 9 - 4)
@@ -48,30 +48,30 @@ fn draw_rain(edit frame: Frame, state: Game) {
   }
 }
 
-fn draw_chute(edit frame: Frame, state: Game) {
-  x = brick_x(0, state.chute)
-  style = ink(color_of(state.cart))
+fn draw_chute(edit frame: Frame, game: Game) {
+  x = brick_x(0, game.chute)
+  style = ink(color_of(game.cart))
   for column in 0..width {
     centered(edit frame, brick_x(0, column), chute_y + 1, "×{weight(column)}", faint)
   }
 
   centered(edit frame, x, chute_y, "▜▖   ▗▛", style)
-  centered(edit frame, x, chute_y + 1, "▐×{weight(state.chute)} ▌", style)
-  if state.rain.in_chute() is some(number) {
+  centered(edit frame, x, chute_y + 1, "▐×{weight(game.chute)} ▌", style)
+  if game.rain.in_chute() is some(number) {
     centered(edit frame, x, chute_y, " {number} ", Style { bold: true, reverse: true })
 
     // One dot for each beat before the number spills, on the side that has room.
-    beats = state.rain.beats_left
+    beats = game.rain.beats_left
     dots_x = if x > tip_x { x - 4 - beats } else { x + 5 }
     frame.put(dots_x, chute_y, "•".repeat(beats), if beats == 1 { ink(paint.bad) } else { faint })
   }
 }
 
-fn draw_brick(edit frame: Frame, state: Game, row: Int, column: Int) {
+fn draw_brick(edit frame: Frame, game: Game, row: Int, column: Int) {
   x = brick_x(row, column)
   y = top_y + 2 * row
-  number = state.bricks.rows[row][column]
-  color = if number == 0 { paint.stone } else { color_of(cart_for_row(state, row)) }
+  number = game.bricks.rows[row][column]
+  color = if number == 0 { paint.stone } else { color_of(cart_for_row(game, row)) }
   draw_block(edit frame, x, y, "▐     ▌", if number == 0 { "" } else { "{number}" }, color)
 
   if column > 0 { frame.put(x - 2, y + 1, down_left, Style { color }) }
@@ -79,13 +79,13 @@ fn draw_brick(edit frame: Frame, state: Game, row: Int, column: Int) {
 }
 
 // The rows from a load downward left the top row before that load's cart passed the flag.
-fn cart_for_row(state: Game, row: Int) -> Cart {
-  if state.loading is some(ahead) and row >= depth - ahead.cart.distance { return ahead.cart }
-  if state.deliveries.latest() is some(made) and row == depth - made.cart.distance {
+fn cart_for_row(game: Game, row: Int) -> Cart {
+  if game.loading is some(ahead) and row >= depth - ahead.cart.distance { return ahead.cart }
+  if game.deliveries.latest() is some(made) and row == depth - made.cart.distance {
     return made.cart
   }
 
-  state.cart
+  game.cart
 }
 
 // Draws the outline's two ends, with a labeled bar of color between them.
@@ -97,7 +97,7 @@ fn draw_block(edit frame: Frame, x: Int, y: Int, outline: Str, label: Str, color
 
 fn track_x(distance: Int) -> Int { tip_x + cells_per_beat * distance }
 
-fn draw_track(edit frame: Frame, state: Game) {
+fn draw_track(edit frame: Frame, game: Game) {
   frame.put(0, rail_y, "▀▀▀▔".repeat(paint.columns / 4), Style { color: paint.stone })
   frame.put(tip_x, tip_y + 1, "▽", faint)
 
@@ -105,9 +105,9 @@ fn draw_track(edit frame: Frame, state: Game) {
   for y in tip_y + 1..rail_y { frame.put(flag_x, y, "│", faint) }
   frame.put(flag_x + 1, tip_y + 1, "▶", ink(paint.bad))
 
-  for made in state.deliveries.made { draw_delivery(edit frame, made) }
-  if state.loading is some(ahead) { draw_cart(edit frame, ahead.cart, color_of(ahead.cart)) }
-  draw_coming_carts(edit frame, state.cart)
+  for made in game.deliveries.made { draw_delivery(edit frame, made) }
+  if game.loading is some(ahead) { draw_cart(edit frame, ahead.cart, color_of(ahead.cart)) }
+  draw_coming_carts(edit frame, game.cart)
 }
 
 fn draw_coming_carts(edit frame: Frame, first: Cart) {

@@ -1,12 +1,12 @@
 import ./panel
 
-fn picture(state: Game) -> Frame {
+fn picture(game: Game) -> Frame {
   var frame = Frame.new((paint.columns, paint.rows))
-  draw(edit frame, state)
+  draw(edit frame, game)
   frame
 }
 
-fn line(state: Game, y: Int) -> Text { "{picture(state).text().lines()[y]}" }
+fn line(game: Game, y: Int) -> Text { "{picture(game).text().lines()[y]}" }
 
 fn numbers_in(text: Str) -> List<Int> {
   var digits = ""
@@ -20,56 +20,56 @@ fn numbers_in(text: Str) -> List<Int> {
 fn x_of(text: Str, char: Char) -> Int? { text.char_list().find(char) }
 
 test "every brick shows its number" (seed: u64, columns: [triangle.Column; 8]) {
-  var state = Game.new(seed)
+  var game = Game.new(seed)
   for column in columns {
-    state.beat()
-    state.slide_to(column)
-    state.drop_in()
+    game.beat()
+    game.slide_to(column)
+    game.drop_in()
     for row in 0..width {
-      expect numbers_in(line(state, top_y + 2 * row)) == state.bricks.rows[row].filter(n => n > 0)
+      expect numbers_in(line(game, top_y + 2 * row)) == game.bricks.rows[row].filter(n => n > 0)
     }
   }
 }
 
 test "the preview's numbers fall in order toward the chute" (seed: u64) {
-  var state = Game.new(seed)
-  state.slide_to(each(0..width))
+  var game = Game.new(seed)
+  game.slide_to(each(0..width))
   for lowest in [chute_y - 1, chute_y] {
-    for place, number in state.rain.preview {
-      expect numbers_in(line(state, lowest - place)) == [Int(number)]
+    for place, number in game.rain.preview {
+      expect numbers_in(line(game, lowest - place)) == [Int(number)]
     }
 
-    state.beat()
+    game.beat()
   }
 }
 
 test "a cart is drawn at the flag on its last beat, and under the tip when it's judged" {
-  var state = Game.new(1)
-  expect numbers_in(line(state, cart_y)) == [state.cart.request()]
-  while state.cart.distance > flag_distance { state.beat() }
-  expect x_of(line(state, cart_y), '▜') == x_of(line(state, tip_y + 1), '│').map(x => x - 4)
-  while state.deliveries.latest() is none { state.beat() }
-  expect x_of(line(state, cart_y), '▜') == x_of(line(state, tip_y + 1), '▽').map(x => x - 4)
-  state.beat()
-  expect picture(state).text().contains("✗ missed")
+  var game = Game.new(1)
+  expect numbers_in(line(game, cart_y)) == [game.cart.request()]
+  while game.cart.distance > flag_distance { game.beat() }
+  expect x_of(line(game, cart_y), '▜') == x_of(line(game, tip_y + 1), '│').map(x => x - 4)
+  while game.deliveries.latest() is none { game.beat() }
+  expect x_of(line(game, cart_y), '▜') == x_of(line(game, tip_y + 1), '▽').map(x => x - 4)
+  game.beat()
+  expect picture(game).text().contains("✗ missed")
 }
 
 test "sums have the color of the cart that they're for" {
-  var state = Game.new(1)
-  while state.loading is none { state.beat() }
+  var game = Game.new(1)
+  while game.loading is none { game.beat() }
   for first_old_row in 1..=width {
     for row in 0..width {
-      expect cart_for_row(state, row).serial == if row >= first_old_row { 0 } else { 1 }
+      expect cart_for_row(game, row).serial == if row >= first_old_row { 0 } else { 1 }
     }
 
-    state.beat()
+    game.beat()
   }
 }
 
 test "the chute's dots stay clear of the panel" {
-  var state = Game.new(1)
-  state.slide_to(each(0..width))
-  state.beat()
-  expect line(state, chute_y).count("•") == 8
-  expect line(state, chute_y).trim_end().char_count() < panel.left
+  var game = Game.new(1)
+  game.slide_to(each(0..width))
+  game.beat()
+  expect line(game, chute_y).count("•") == 8
+  expect line(game, chute_y).trim_end().char_count() < panel.left
 }

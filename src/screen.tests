@@ -19,28 +19,28 @@ const cart_y = 19
 const scene_columns = 52
 
 pub fn expect_true_screen(player: Player) {
-  state = player.state
-  if state.phase is :ready | :paused { return }
+  app = player.app()
+  if app.phase is :ready | :paused { return }
 
   screen = Screen.new(player.frame)
-  expect_bricks(screen, state.game)
-  expect_chute(screen, state.game)
-  expect_rain(screen, state.game)
-  expect_carts(screen, state.game)
-  expect_score(screen, state)
-  expect_news(screen, state.game.deliveries.made)
-  if state.phase is :over {
-    expect_game_over(screen, state.game)
+  expect_bricks(screen, app.game)
+  expect_chute(screen, app.game)
+  expect_rain(screen, app.game)
+  expect_carts(screen, app.game)
+  expect_score(screen, app)
+  expect_news(screen, app.game.deliveries.made)
+  if app.phase is :over {
+    expect_game_over(screen, app.game)
   } else {
-    expect_order(screen, state.game)
-    expect_train(screen, state.game)
-    expect_hint(screen, state.game)
-    expect_top_row(screen, state.game)
+    expect_order(screen, app.game)
+    expect_train(screen, app.game)
+    expect_hint(screen, app.game)
+    expect_top_row(screen, app.game)
   }
 }
 
-fn expect_bricks(screen: Screen, state: Game) {
-  for row, numbers in state.bricks.rows {
+fn expect_bricks(screen: Screen, game: Game) {
+  for row, numbers in game.bricks.rows {
     y = top_y + 2 * row
     expect screen.brick_middles(y).map(x => screen.label_at(x, y))
       == numbers[..5 - row].map(number => if number == 0 { "" } else { "{number}" })
@@ -50,46 +50,46 @@ fn expect_bricks(screen: Screen, state: Game) {
     == weights.map(weight => "×{weight}")
 }
 
-fn expect_chute(screen: Screen, state: Game) {
-  x = screen.brick_middles(top_y)[state.chute]
-  held = if state.rain.beats_left > 0 { "{state.rain.preview[0]}" } else { " " }
+fn expect_chute(screen: Screen, game: Game) {
+  x = screen.brick_middles(top_y)[game.chute]
+  held = if game.rain.beats_left > 0 { "{game.rain.preview[0]}" } else { " " }
   expect screen.text_at(x - 3, top_y - 2, 7) == "▜▖ {held} ▗▛"
-  expect screen.text_at(x - 2, top_y - 1, 5) == "▐×{weights[state.chute]} ▌"
+  expect screen.text_at(x - 2, top_y - 1, 5) == "▐×{weights[game.chute]} ▌"
 
   row = screen.text_at(0, top_y - 2, scene_columns)
-  expect row.count("▜") == 1 and row.count("•") == state.rain.beats_left
+  expect row.count("▜") == 1 and row.count("•") == game.rain.beats_left
 }
 
 // Read upward from the chute, the rain is the rest of the preview.
-fn expect_rain(screen: Screen, state: Game) {
+fn expect_rain(screen: Screen, game: Game) {
   var falling = List<Int>()
   for y in reverse 1..top_y - 2 {
     row = screen.text_at(0, y, scene_columns)
     falling.append(row.replace("╎", " ").words().filter_map(word => word.to_int()))
   }
 
-  first = if state.rain.beats_left > 0 { 1 } else { 0 }
-  expect falling == state.rain.preview[first..].map(number => Int(number))
+  first = if game.rain.beats_left > 0 { 1 } else { 0 }
+  expect falling == game.rain.preview[first..].map(number => Int(number))
 }
 
-fn expect_carts(screen: Screen, state: Game) {
-  expect screen.find("│▶").0 == cart_x(screen, state.cart) - 2 * beats_to_flag(state)
-  expect_cart(screen, state.cart, row: 0)
-  if state.loading is some(ahead) {
+fn expect_carts(screen: Screen, game: Game) {
+  expect screen.find("│▶").0 == cart_x(screen, game.cart) - 2 * beats_to_flag(game)
+  expect_cart(screen, game.cart, row: 0)
+  if game.loading is some(ahead) {
     expect_cart(screen, ahead.cart, row: 4 - ahead.cart.distance)
     expect screen.background(cart_x(screen, ahead.cart), cart_y)
-      != screen.background(cart_x(screen, state.cart), cart_y)
+      != screen.background(cart_x(screen, game.cart), cart_y)
   }
 
-  for made in state.deliveries.made { expect_delivery(screen, made) }
+  for made in game.deliveries.made { expect_delivery(screen, made) }
 
   // The rest of the train follows, as far as the screen goes.
-  for place in state.cart.place + 1..state.cart.order.requests.size {
-    x = cart_x(screen, state.cart) + 12 * (place - state.cart.place)
+  for place in game.cart.place + 1..game.cart.order.requests.size {
+    x = cart_x(screen, game.cart) + 12 * (place - game.cart.place)
     if x > 77 { break }
     expect screen.text_at(x - 8, cart_y, 5) == "▛═══▜"
-    expect screen.label_at(x, cart_y) == "{state.cart.order.requests[place]}"
-    expect screen.background(x, cart_y) == color_at(place, state.cart)
+    expect screen.label_at(x, cart_y) == "{game.cart.order.requests[place]}"
+    expect screen.background(x, cart_y) == color_at(place, game.cart)
   }
 }
 
@@ -137,10 +137,10 @@ fn expect_delivery(screen: Screen, made: Delivery) {
   }
 }
 
-fn expect_score(screen: Screen, state: App) {
-  tally = state.game.tally
+fn expect_score(screen: Screen, app: App) {
+  tally = app.game.tally
   hearts = ["♥ ♥ ♥", "♥ ♥ ♡", "♥ ♡ ♡", "♡ ♡ ♡"][tally.lives_lost]
-  scores = "Score {tally.score} Carts {tally.filled} Best {max(state.best, tally.score)}"
+  scores = "Score {tally.score} Carts {tally.filled} Best {max(app.best, tally.score)}"
   expect screen.text_at(0, 0, 80).words().list().join(" ")
     == "{hearts} {scores} {70 + 4 * tally.filled} beats a minute"
 }
@@ -176,30 +176,30 @@ fn expect_news(screen: Screen, deliveries: [Delivery]) {
   expect start == if has_room { in_full } else { "{outcome.trim_suffix(".")}, and " }
 }
 
-fn expect_game_over(screen: Screen, state: Game) {
-  label = "{state.tally.filled.with_noun("cart", "carts")} filled. Score:"
-  expect screen.large_number_below(label) == state.tally.score
+fn expect_game_over(screen: Screen, game: Game) {
+  label = "{game.tally.filled.with_noun("cart", "carts")} filled. Score:"
+  expect screen.large_number_below(label) == game.tally.score
 }
 
-fn expect_order(screen: Screen, state: Game) {
-  expect screen.large_number_below("THIS CART WANTS") == state.cart.request()
-  expect screen.below("PREVIEW") == state.rain.preview.map(number => "{number}").join("   ")
+fn expect_order(screen: Screen, game: Game) {
+  expect screen.large_number_below("THIS CART WANTS") == game.cart.request()
+  expect screen.below("PREVIEW") == game.rain.preview.map(number => "{number}").join("   ")
 
   // The number in the chute is highlighted, and no other.
   (x, y) = screen.find("PREVIEW")
   for place in 0..5 {
     is_highlighted = screen.background(x + 4 * place + 1, y + 1) is not :usual
-    expect is_highlighted == (place == 0 and state.rain.beats_left > 0)
+    expect is_highlighted == (place == 0 and game.rain.beats_left > 0)
   }
 
-  beats = beats_to_flag(state)
+  beats = beats_to_flag(game)
   expect screen.below("BEATS TO THE FLAG") == "{"━".repeat(beats)}{"─".repeat(19 - beats)} {beats}"
 }
 
 // A train's requests are listed in their carts' colors, and the next one is highlighted.
-fn expect_train(screen: Screen, state: Game) {
+fn expect_train(screen: Screen, game: Game) {
   (x, y) = screen.find("PREVIEW")
-  requests = state.cart.order.requests
+  requests = game.cart.order.requests
   listed = screen.text_at(x, y - 1, 80 - x)
   if requests.size == 1 {
     expect listed.is_blank()
@@ -209,21 +209,21 @@ fn expect_train(screen: Screen, state: Game) {
   expect listed.trim() == "TRAIN  {requests.map(request => "{request}").join(" → ")}"
   var at = x + 7
   for place, request in requests {
-    is_next = place == state.cart.place
+    is_next = place == game.cart.place
     expect (screen.background(at, y - 1) is not :usual) == is_next
     color = if is_next { screen.background(at, y - 1) } else { screen.color(at, y - 1) }
-    expect color == color_at(place, state.cart)
+    expect color == color_at(place, game.cart)
     at += "{request}".size + 3
   }
 }
 
 // Whenever the hint shows, it's true of the preview and the top row as they are now.
-fn expect_hint(screen: Screen, state: Game) {
+fn expect_hint(screen: Screen, game: Game) {
   hint = screen.hint() else return
-  (requests, numbers) = (state.cart.order.requests, state.rain.preview)
+  (requests, numbers) = (game.cart.order.requests, game.rain.preview)
   drops = fewest_drops(requests, numbers)
   needs_clear = not can_fill(requests, drops, numbers, [0; 5], may_clear: false)
-  expect state.bricks.rows[0] == [0; 5]
+  expect game.bricks.rows[0] == [0; 5]
   expect hint
     == "in {drops.with_noun("drop", "drops")}{if needs_clear { " with clearing" } else { "" }}"
 }
@@ -271,35 +271,35 @@ fn after_clears(top: [Int; 5]) -> List<[Int; 5]> {
 }
 
 // Counts the beats that leave the top row to this cart, by letting them pass.
-fn beats_to_flag(take state: Game) -> Int {
-  serial = state.cart.serial
+fn beats_to_flag(take game: Game) -> Int {
+  serial = game.cart.serial
   for beats in 0..start_distance {
-    state.beat()
-    if state.cart.serial != serial { return beats }
+    game.beat()
+    if game.cart.serial != serial { return beats }
   }
 
   panic("the cart never passes the flag")
 }
 
-fn expect_top_row(screen: Screen, state: Game) {
+fn expect_top_row(screen: Screen, game: Game) {
   var terms = List<Text>(), total = 0
-  for column, number in state.bricks.rows[0] {
+  for column, number in game.bricks.rows[0] {
     if number > 0 { terms.push("{number}×{weights[column]}") }
     total += number * weights[column]
   }
 
   expect screen.below("TOP ROW") == if total == 0 { "empty" } else { terms.join(" + ") }
 
-  request = state.cart.request()
+  request = game.cart.request()
   expect screen.below("TOP ROW", 2) == match (total - request).sign() {
     -1 => "= {total}, {request - total} to go"
     1 => "= {total}, {total - request} too many"
-    0 if state.cart.beats_saved is some(bonus) => "= {total} ✓ +{bonus}"
-    else => "= {total} ✓ Enter for +{beats_to_flag(state)}"
+    0 if game.cart.beats_saved is some(bonus) => "= {total} ✓ +{bonus}"
+    else => "= {total} ✓ Enter for +{beats_to_flag(game)}"
   }
 
-  is_coupled = state.cart.place + 1 < state.cart.order.requests.size
-  is_held = is_coupled and total == request and state.rain.beats_left > 0
+  is_coupled = game.cart.place + 1 < game.cart.order.requests.size
+  is_held = is_coupled and total == request and game.rain.beats_left > 0
   expect screen.below("PREVIEW", 2) == if is_held { "Held: don't drop it yet" } else { "" }
 }
 
@@ -343,7 +343,7 @@ const beats_to_lose = beats_until_judged(arrivals: 2, coupled: 2)
 
 fn Watched.lose(edit self) {
   @wait_beats(beats_to_lose)
-  expect @player.state.phase is :over
+  expect @player.app().phase is :over
 }
 
 test "the screen is true whatever the player does" (seed: u64, inputs: List<Input>) {
@@ -375,13 +375,13 @@ test "the screen is true all through a long game, and a worse one after it" {
   watched.give(:press(:new_game))
   watched.fill_carts(1)
   watched.lose()
-  expect watched.player.state.game.tally.score == 10
-  expect watched.player.state.best == score_for(30, beats_saved, pairs: 3, trios: 3)
+  expect watched.player.game().tally.score == 10
+  expect watched.player.app().best == score_for(30, beats_saved, pairs: 3, trios: 3)
 }
 
 test "the screen is true with a full top row, in a game that has gone on very long" {
   var watched = Watched { player: after_filling(1000) }
   for beat in 0..beats_to_lose { watched.give(:play(:drop(beat % 5))) }
-  expect watched.player.state.phase is :over
-  expect watched.player.state.game.tally.score == score_for(1000, pairs: 3, trios: 197)
+  expect watched.player.app().phase is :over
+  expect watched.player.game().tally.score == score_for(1000, pairs: 3, trios: 197)
 }

@@ -9,24 +9,24 @@ import ./shortest { shortest_way }
 import ./triangle { Column, bound_for_tip }
 import ./way { Progress, Way, fills_from, progress_after }
 
-pub fn plan_fills_every_cart(edit state: App) {
-  require can_go_on(state) and state.game.cart.distance == start_distance
-  claim has_filled_arrival(state.game, old state.game)
+pub fn plan_fills_every_cart(edit app: App) {
+  require can_go_on(app) and app.game.cart.distance == start_distance
+  claim has_filled_arrival(app.game, old app.game)
   claim terminates
 
-  way = state.game.cart.order.plan
-  play_way(edit state, way)
-  wait_for_tip(edit state)
+  way = app.game.cart.order.plan
+  play_way(edit app, way)
+  wait_for_tip(edit app)
 }
 
 // However long the hint has been showing, there's still time to fill every cart in that many drops.
-pub fn hint_fills_every_cart(edit state: App) {
-  require can_go_on(state) and state.game.rain.is_fresh
-  claim has_filled_arrival(state.game, old state.game)
+pub fn hint_fills_every_cart(edit app: App) {
+  require can_go_on(app) and app.game.rain.is_fresh
+  claim has_filled_arrival(app.game, old app.game)
 
-  way = shortest_way(state.game.cart.order)
-  play_way(edit state, way)
-  wait_for_tip(edit state)
+  way = shortest_way(app.game.cart.order)
+  play_way(edit app, way)
+  wait_for_tip(edit app)
 }
 
 // Each cart of the arrival has got its request, and only the cart ahead can have cost a life.
@@ -40,127 +40,123 @@ spec fn has_filled_arrival(now: Game, before: Game) -> Bool {
 }
 
 // The cart ahead isn't about to end the game.
-fn can_go_on(state: App) -> Bool {
-  state.phase is :playing and certain_losses(state.game) < lives
-}
+fn can_go_on(app: App) -> Bool { app.phase is :playing and certain_losses(app.game) < lives }
 
 // This includes the life that a cart will cost if it has passed the flag with the wrong load.
-fn certain_losses(state: Game) -> Int {
-  is_lost = state.loading is some(ahead)
+fn certain_losses(game: Game) -> Int {
+  is_lost = game.loading is some(ahead)
     and ahead.load != ahead.cart.request()
-    and (ahead.cart.place == 0 or state.deliveries.are_all_exact())
-  state.tally.lives_lost + if is_lost { 1 } else { 0 }
+    and (ahead.cart.place == 0 or game.deliveries.are_all_exact())
+  game.tally.lives_lost + if is_lost { 1 } else { 0 }
 }
 
 // Plays one number on each beat, and takes no time over a clear. It stops when the row is exact for
 // the last cart.
-fn play_way(edit state: App, way: Way) {
-  proved require can_go_on(state) and state.game.rain.is_fresh
-  proved require fills(way, state.game.cart.order)
-  claim is_on_course(state, old state) and state.game.cart.is_last()
-  claim bound_for_tip(state.game.bricks, 0) == state.game.cart.request()
+fn play_way(edit app: App, way: Way) {
+  proved require can_go_on(app) and app.game.rain.is_fresh
+  proved require fills(way, app.game.cart.order)
+  claim is_on_course(app, old app) and app.game.cart.is_last()
+  claim bound_for_tip(app.game.bricks, 0) == app.game.cart.request()
 
-  spec wanted = state.game.cart.order
+  spec wanted = app.game.cart.order
   spec var at = Progress { numbers: wanted.numbers }
   for taken, step in way {
-    invariant is_on_course(state, old state) and state.game.cart.beats_saved is none
+    invariant is_on_course(app, old app) and app.game.cart.beats_saved is none
     invariant at.numbers == wanted.numbers and fills_from(way[taken..], wanted.requests, at)
-    invariant state.game.cart.place == at.filled and state.game.bricks.rows[0] == at.top
-    invariant state.game.cart.distance >= flag_distance + preview_size - at.used
+    invariant app.game.cart.place == at.filled and app.game.bricks.rows[0] == at.top
+    invariant app.game.cart.distance >= flag_distance + preview_size - at.used
     invariant every later in at.used..preview_size {
-      state.game.rain.preview[later - at.used] == wanted.numbers[later]
+      app.game.rain.preview[later - at.used] == wanted.numbers[later]
     }
 
     spec at = progress_after(step, at)
-    if step is :drop(_) | :discard and state.game.rain.in_chute() is none {
-      beat_on_course(edit state)
-    }
+    if step is :drop(_) | :discard and app.game.rain.in_chute() is none { beat_on_course(edit app) }
 
     match step {
       :drop(column) => {
-        slide_to(edit state, column)
-        state.act(:drop_in)
+        slide_to(edit app, column)
+        app.act(:drop_in)
       }
-      :discard => state.act(:discard)
+      :discard => app.act(:discard)
       :clear(column) => {
-        slide_to(edit state, column)
-        state.act(:clear)
+        slide_to(edit app, column)
+        app.act(:clear)
       }
       :wait_for_flag => {
-        if state.game.cart.is_last() { return }
-        wait_for_flag(edit state)
-        beat_on_course(edit state)
+        if app.game.cart.is_last() { return }
+        wait_for_flag(edit app)
+        beat_on_course(edit app)
       }
     }
   }
 }
 
-fn slide_to(edit state: App, column: Column) {
-  require state.phase is :playing
-  claim state.game.chute == column and has_only_slid(state, old state)
+fn slide_to(edit app: App, column: Column) {
+  require app.phase is :playing
+  claim app.game.chute == column and has_only_slid(app, old app)
 
-  while state.game.chute != column {
-    invariant has_only_slid(state, old state)
-    decreases (state.game.chute - column).abs()
+  while app.game.chute != column {
+    invariant has_only_slid(app, old app)
+    decreases (app.game.chute - column).abs()
 
-    state.act(if state.game.chute < column { :right } else { :left })
+    app.act(if app.game.chute < column { :right } else { :left })
   }
 }
 
 // A beat that neither sweeps the row, nor lets a cart pass the flag with the wrong load.
-fn beat_on_course(edit state: App) {
-  proved require is_on_course(state, state)
-  proved require state.game.cart.distance > flag_distance or is_exact_and_coupled(state.game)
-  claim is_on_course(state, old state)
-  claim state.game.bricks.rows[0] == (old state).game.bricks.rows[0]
-  claim if old state.game.cart.distance > flag_distance {
-    state.game.cart == Cart { ..old state.game.cart, distance: state.game.cart.distance }
-      and state.game.cart.distance == old state.game.cart.distance - 1
+fn beat_on_course(edit app: App) {
+  proved require is_on_course(app, app)
+  proved require app.game.cart.distance > flag_distance or is_exact_and_coupled(app.game)
+  claim is_on_course(app, old app)
+  claim app.game.bricks.rows[0] == (old app).game.bricks.rows[0]
+  claim if old app.game.cart.distance > flag_distance {
+    app.game.cart == Cart { ..old app.game.cart, distance: app.game.cart.distance }
+      and app.game.cart.distance == old app.game.cart.distance - 1
   } else {
-    state.game.cart.place == old state.game.cart.place + 1
-      and state.game.cart.distance == flag_distance + 5
-      and state.game.cart.beats_saved is none
+    app.game.cart.place == old app.game.cart.place + 1
+      and app.game.cart.distance == flag_distance + 5
+      and app.game.cart.beats_saved is none
   }
 
   // No number is lost, whether it's falling into the chute or being held there.
-  claim if old state.game.rain.beats_left == 0 or is_exact_and_coupled(old state.game) {
-    state.game.rain.beats_left > 0 and state.game.rain.preview == (old state).game.rain.preview
+  claim if old app.game.rain.beats_left == 0 or is_exact_and_coupled(old app.game) {
+    app.game.rain.beats_left > 0 and app.game.rain.preview == (old app).game.rain.preview
   }
 
-  state.beat()
+  app.beat()
 }
 
 // Waits until the cart is at the flag.
-fn wait_for_flag(edit state: App) {
-  proved require is_on_course(state, state)
-  claim is_waiting(state, old state) and state.game.cart.distance == flag_distance
+fn wait_for_flag(edit app: App) {
+  proved require is_on_course(app, app)
+  claim is_waiting(app, old app) and app.game.cart.distance == flag_distance
 
-  while state.game.cart.distance > flag_distance {
-    decreases state.game.cart.distance
+  while app.game.cart.distance > flag_distance {
+    decreases app.game.cart.distance
 
-    beat_on_course(edit state)
+    beat_on_course(edit app)
   }
 }
 
-fn wait_for_tip(edit state: App) {
-  proved require is_on_course(state, state) and state.game.cart.is_last()
-  proved require bound_for_tip(state.game.bricks, 0) == state.game.cart.request()
-  claim state.game.tally.lives_lost == certain_losses(old state.game)
-  claim state.game.deliveries.are_all_exact()
-  claim state.game.deliveries.latest() is some(made)
-    and made.cart.serial == old state.game.cart.serial
-    and made.cart.place == old state.game.cart.place
-    and made.cart.order == (old state).game.cart.order
+fn wait_for_tip(edit app: App) {
+  proved require is_on_course(app, app) and app.game.cart.is_last()
+  proved require bound_for_tip(app.game.bricks, 0) == app.game.cart.request()
+  claim app.game.tally.lives_lost == certain_losses(old app.game)
+  claim app.game.deliveries.are_all_exact()
+  claim app.game.deliveries.latest() is some(made)
+    and made.cart.serial == old app.game.cart.serial
+    and made.cart.place == old app.game.cart.place
+    and made.cart.order == (old app).game.cart.order
 
-  wait_for_flag(edit state)
-  state.beat()
-  state.beat()
-  state.beat()
-  state.beat()
+  wait_for_flag(edit app)
+  app.beat()
+  app.beat()
+  app.beat()
+  app.beat()
 }
 
-spec fn is_exact_and_coupled(state: Game) -> Bool {
-  bound_for_tip(state.bricks, 0) == state.cart.request() and not state.cart.is_last()
+spec fn is_exact_and_coupled(game: Game) -> Bool {
+  bound_for_tip(game.bricks, 0) == game.cart.request() and not game.cart.is_last()
 }
 
 // The same arrival is still being played, none of its carts has got a wrong load, and no more lives
@@ -174,10 +170,10 @@ spec fn is_on_course(now: App, before: App) -> Bool {
     and has_no_miss_ahead(now.game)
 }
 
-spec fn has_no_miss_ahead(state: Game) -> Bool {
-  if state.cart.place == 0 { return true }
-  ahead = state.loading else return state.deliveries.are_all_exact()
-  ahead.load == ahead.cart.request() and (ahead.cart.place == 0 or state.deliveries.are_all_exact())
+spec fn has_no_miss_ahead(game: Game) -> Bool {
+  if game.cart.place == 0 { return true }
+  ahead = game.loading else return game.deliveries.are_all_exact()
+  ahead.load == ahead.cart.request() and (ahead.cart.place == 0 or game.deliveries.are_all_exact())
 }
 
 spec fn is_waiting(now: App, before: App) -> Bool {

@@ -9,13 +9,13 @@ test "the beat after a hurry is a whole one, and a filled cart shortens the next
   player.press("\r")
   for _ in 0..15 { player.wait(60ms) }
   player.wait(850ms)
-  expect player.state.game.cart.distance == start_distance
+  expect player.game().cart.distance == start_distance
   player.wait(8ms)
-  expect player.state.game.cart.distance == start_distance - 1
+  expect player.game().cart.distance == start_distance - 1
   player.wait_beats(2)
-  expect player.state.game.tally.filled == 1
+  expect player.game().tally.filled == 1
   player.wait(815ms)
-  expect player.state.game.cart.distance == start_distance - 4
+  expect player.game().cart.distance == start_distance - 4
 }
 
 // From 233 carts on, an ordinary beat is shorter than the 60 ms of a hurry.
@@ -23,20 +23,20 @@ test "each beat takes its exact time, at slow and fast tempos, hurried or not" {
   var player = after_filling(each(0, 7, 30, 100, 232, 1000))
   is_hurried = each(false, true)
   for is_played in [true, false, true] {
-    first = player.state.game.cart
+    first = player.game().cart
     for _ in first.place..first.order.requests.size {
-      (plan, beats) = (moves_for(player.state.game.cart), turn_beats(player.state.game.cart))
+      (plan, beats) = (moves_for(player.game().cart), turn_beats(player.game().cart))
       for beat in 0..beats {
         if is_hurried and beat == plan.size { player.press("\r") }
         is_racing = is_hurried and is_played and beat >= plan.size
-        usual = usual_beat(player.state.game.tally.filled)
+        usual = usual_beat(player.game().tally.filled)
         player.expect_beat_after(if is_racing { min(usual, 60ms) } else { usual })
         if is_played and plan.get(beat) is some(move) { player.play(move) }
       }
     }
   }
 
-  expect player.state.game.tally.lives_lost == 1
+  expect player.game().tally.lives_lost == 1
 }
 
 test "a move doesn't delay the beat" {
@@ -50,11 +50,11 @@ test "a move doesn't delay the beat" {
 test "a hurry late in a beat doesn't delay it" {
   var player = after_filling(each(0, 1003))  // Both are followed by a lone cart.
   player.follow_plan()
-  player.wait(player.state.game.beat_length() - 2ms)
+  player.wait(player.game().beat_length() - 2ms)
   player.press("\r")
   player.wait(2ms)
-  expect player.state.game.cart.beats_saved == 14
-  expect player.state.game.cart.distance == start_distance - 6
+  expect player.game().cart.beats_saved == 14
+  expect player.game().cart.distance == start_distance - 6
 }
 
 test "tapping P, or shrinking the terminal, doesn't stall the game" {
@@ -71,7 +71,7 @@ test "tapping P, or shrinking the terminal, doesn't stall the game" {
   }
 
   // Nine seconds are ten and a half beats.
-  expect player.state.game.cart.distance == start_distance - 10
+  expect player.game().cart.distance == start_distance - 10
 }
 
 test "the beat goes on from where it was after a pause" {
@@ -95,10 +95,10 @@ test "the game waits while the terminal is too small" {
   var player = started(1)
   player.resize(each((79, 24), (80, 23)))
   player.wait_beats(3)
-  expect player.screen().contains("Enlarge") and player.state.game.cart.distance == start_distance
+  expect player.screen().contains("Enlarge") and player.game().cart.distance == start_distance
   player.resize((120, 40))
   player.wait_beats(1)
-  expect player.screen().contains("×6") and player.state.game.cart.distance == start_distance - 1
+  expect player.screen().contains("×6") and player.game().cart.distance == start_distance - 1
   player.press("qy")
   expect player.session.has_quit()
 }
@@ -113,8 +113,8 @@ type Input =
   | finish(Beats)
 
 fn Player.whole_beat(self) -> Duration {
-  usual = usual_beat(@state.game.tally.filled)
-  if @state.game.cart.beats_saved is none { usual } else { min(usual, 60ms) }
+  usual = usual_beat(@game().tally.filled)
+  if @game().cart.beats_saved is none { usual } else { min(usual, 60ms) }
 }
 
 // Takes the inputs, and expects each beat to end just when it has been in play for its length.
@@ -129,7 +129,7 @@ fn Player.time_beats(edit self, inputs: [Input]) {
       :wait(percent) => {
         time = time_left * percent / 100
         @wait(time)
-        if @state.phase is :playing { time_left -= time }
+        if @app().phase is :playing { time_left -= time }
       }
       :hide(percent) => {
         @resize((79, 24))
@@ -137,9 +137,9 @@ fn Player.time_beats(edit self, inputs: [Input]) {
         @resize((80, 24))
       }
       :finish(beats) => for _ in 0..beats {
-        if @state.phase is :paused { @press("p") }
+        if @app().phase is :paused { @press("p") }
         @expect_beat_after(time_left)
-        if @state.phase is :over { @press("n") }
+        if @app().phase is :over { @press("n") }
         time_left = @whole_beat()
       }
     }

@@ -14,13 +14,13 @@ test "a number is held while the row is exact, and the row is swept after the la
     expect player.chute() == (9, 4)
   }
 
-  expect player.top_row() == [0, 0, 6, 0, 0] and player.state.game.loading?.load == 36
+  expect player.top_row() == [0, 0, 6, 0, 0] and player.game().loading?.load == 36
   player.press(at_left_edge)
   player.wait_beats(5)
   expect player.top_row() == [9, 0, 6, 0, 0]
   player.wait_beats(1)
-  expect player.top_row() == [0; 5] and player.state.game.loading?.load == 45
-  expect player.chute() is none and player.state.game.cart.distance == start_distance
+  expect player.top_row() == [0; 5] and player.game().loading?.load == 45
+  expect player.chute() is none and player.game().cart.distance == start_distance
 }
 
 test "a held number can be discarded, and the next is held in its turn" {
@@ -90,7 +90,7 @@ test "Enter hurries one cart of a train at a time" {
     expect player.top_row() == [0, 0, 6, 0, 0] and player.chute() == (9, 4)
   }
 
-  expect player.state.game.cart.place == 1 and player.state.game.beat_length() == first_beat
+  expect player.game().cart.place == 1 and player.game().beat_length() == first_beat
   player.press("{at_left_edge}\r")
   expect player.screen().contains("= 45 ✓ +5")
   player.expect_beat_after(60ms)
@@ -158,19 +158,19 @@ test "a train that's left alone costs one life, at its first cart" {
       .contains("Wanted {request}, got 0. No life lost. From 2 6 9 5 3, one way")
   }
 
-  expect player.state.game.deliveries.made.map(made => made.is_exact()) == [false; 3]
+  expect player.game().deliveries.made.map(made => made.is_exact()) == [false; 3]
 
   // The lone cart behind it costs a life of its own.
   player.wait_beats(19)
-  expect player.state.game.tally.lives_lost == 1
+  expect player.game().tally.lives_lost == 1
   player.wait_beats(1)
-  expect player.state.game.tally.lives_lost == 2
+  expect player.game().tally.lives_lost == 2
 }
 
 test "on the last life, a train's first miss ends the game" {
   var player = meeting([36, 45, 27], lives_lost: 2)
   player.expect_on_beat(23, costs: 1)
-  expect player.state.phase is :over
+  expect player.app().phase is :over
 }
 
 test "a cart that's filled between two misses doesn't put a second life at stake" {
@@ -224,15 +224,15 @@ test "playing each number as soon as the panel doesn't forbid it fills any train
   (numbers, drops) = (Rain.new(rain_seed), 1 + rng.below(3))
   wanted = Order.new(numbers.preview, drops, edit rng, cart_count: each(2, 3))
   var player = meeting(wanted.requests, numbers, made_from: drops)
-  for move in moves_of(player.state.game.cart.order) {
+  for move in moves_of(player.game().cart.order) {
     player.wait_beats(1)
     while player.screen().contains("don't drop") { player.wait_beats(1) }
-    if player.state.game.cart.is_last() and player.screen().contains("✓ Enter") { break }
+    if player.game().cart.is_last() and player.screen().contains("✓ Enter") { break }
     player.play(move)
   }
 
   player.wait_until(beats_until_judged(coupled: wanted.requests.size - 1))
-  expect player.state.game.deliveries.made.map(made => made.received) == wanted.requests
+  expect player.game().deliveries.made.map(made => made.received) == wanted.requests
 }
 
 test "carts are drawn coupled, even in a hurry, and each keeps its verdict" {

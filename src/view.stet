@@ -23,31 +23,35 @@ table action_for(key: Key) -> Action? {
   else                              => none
 }
 
-// This runs again after every key or timer, so `state` changes only inside a handler. `escaped_at`
-// is when Esc was last pressed during play.
-pub fn show(
-  edit state: App,
-  edit countdown: Countdown,
-  edit escaped_at: Duration?,
-  palette: ColorSupport,
-) {
+// All that the view keeps from one event to the next.
+pub type ViewState {
+  pub readonly app: App,
+  countdown: Countdown = Countdown.new(),
+  // When Esc last paused a game.
+  escaped_at: Duration? = none,
+}
+
+pub fn ViewState.new(app: App) -> ViewState { ViewState { app } }
+
+// This runs again after every key or timer, so the app changes only inside a handler.
+pub fn show(edit view: ViewState, palette: ColorSupport) {
   // Only the timer brings a beat, and only a key makes a move.
   claim never uses App.beat except [keep_time]
   claim before App.act(_, action) { last action_for returned pressed and pressed == action }
-  claim App.act called or App.beat called or identical(state, old state)
+  claim App.act called or App.beat called or identical(view.app, old view.app)
   claim never uses ui.quit except [take_keys]
 
   // Nothing of a beat is carried into the next game.
-  if state.phase is :over { countdown = Countdown.new() }
+  if view.app.phase is :over { view.countdown = Countdown.new() }
 
   ui.with_size((columns, rows) => {
     // The game waits while it can't be seen.
     is_visible = columns >= paint.columns and rows >= paint.rows
-    take_keys(edit state, edit escaped_at, is_visible)
-    if is_visible and state.phase is :playing {
-      keep_time(edit state, edit countdown, ui.elapsed())
+    take_keys(edit view, is_visible)
+    if is_visible and view.app.phase is :playing {
+      keep_time(edit view.app, edit view.countdown, ui.elapsed())
     } else {
-      countdown.stop(ui.elapsed())
+      view.countdown.stop(ui.elapsed())
     }
 
     if not is_visible {
@@ -56,12 +60,12 @@ pub fn show(
 
     ui.canvas((edit frame) => {
       (x, y) = ((columns - paint.columns) / 2, (rows - paint.rows) / 2)
-      frame.put_frame(x, y, picture(state, palette))
+      frame.put_frame(x, y, picture(view.app, palette))
     })
   })
 }
 
-fn take_keys(edit state: App, edit escaped_at: Duration?, is_visible: Bool) {
+fn take_keys(edit view: ViewState, is_visible: Bool) {
   claim before ui.quit() { not is_visible or last ends_program returned true }
 
   now = ui.elapsed()
@@ -80,62 +84,62 @@ fn take_keys(edit state: App, edit escaped_at: Duration?, is_visible: Bool) {
     }
 
     // A terminal sends Alt-Q as Esc and Q together, which would pause the game and then quit.
-    if key is :escape and state.phase is :playing { escaped_at = now }
-    if action is :quit and state.phase is :paused and escaped_at == now { return true }
+    if key is :escape and view.app.phase is :playing { view.escaped_at = now }
+    if action is :quit and view.app.phase is :paused and view.escaped_at == now { return true }
 
-    if ends_program(state.phase, action) { ui.quit() } else { state.act(action) }
+    if ends_program(view.app.phase, action) { ui.quit() } else { view.app.act(action) }
 
     true
   })
 }
 
-fn keep_time(edit state: App, edit countdown: Countdown, now: Duration) {
+fn keep_time(edit app: App, edit countdown: Countdown, now: Duration) {
   // There's one timer, which brings one beat each time that it fires.
   claim ui.after.calls.size == 1
-  claim if ui.after returned true { App.beat.calls.size == 1 } else { identical(state, old state) }
+  claim if ui.after returned true { App.beat.calls.size == 1 } else { identical(app, old app) }
 
   // Only a beat puts time back on the countdown. After one that's on time, that's a whole beat.
   claim App.beat called
-    or countdown.left_at(now) == min((old countdown).left_at(now), state.game.beat_length())
+    or countdown.left_at(now) == min((old countdown).left_at(now), app.game.beat_length())
   claim if App.beat called and (old countdown).left_at(now) == 0s {
-    countdown.left_at(now) == state.game.beat_length()
+    countdown.left_at(now) == app.game.beat_length()
   }
 
   // The timer is set to what the countdown had left when it started.
   claim App.beat called or ui.after(delay: max(countdown.left, 0s)) called
 
   // The cart may just have been hurried.
-  countdown.run(now, limit: state.game.beat_length())
+  countdown.run(now, limit: app.game.beat_length())
 
   // A new name or delay is a new timer, so both change only when the countdown starts again.
   if ui.after("beat from {countdown.started_at else now}", max(countdown.left, 0s)) {
-    state.beat()
-    countdown.start_next(now, state.game.beat_length())
+    app.beat()
+    countdown.start_next(now, app.game.beat_length())
   }
 }
 
-fn picture(state: App, palette: ColorSupport) -> Frame {
+fn picture(app: App, palette: ColorSupport) -> Frame {
   var frame = Frame.new((paint.columns, paint.rows))
-  match state.phase {
+  match app.phase {
     :ready => banner.draw_instructions(edit frame, "Press Enter to start.")
     :paused => banner.draw_instructions(edit frame, "Paused. Press P to go on.")
     :asking_to_quit => banner.draw_instructions(edit frame, "Quit this game? Y quits, N goes on.")
     :playing => {
-      draw_game(edit frame, state)
-      panel.draw_order(edit frame, state.game, palette)
+      draw_game(edit frame, app)
+      panel.draw_order(edit frame, app.game, palette)
     }
     :over => {
-      draw_game(edit frame, state)
-      banner.draw_game_over(edit frame, state)
+      draw_game(edit frame, app)
+      banner.draw_game_over(edit frame, app)
     }
   }
 
-  if state.phase is not :over { banner.draw_keys(edit frame) }
+  if app.phase is not :over { banner.draw_keys(edit frame) }
   frame
 }
 
-fn draw_game(edit frame: Frame, state: App) {
-  scene.draw(edit frame, state.game)
-  panel.draw_score(edit frame, state)
-  if state.game.deliveries.latest() is some(made) { panel.draw_news(edit frame, made) }
+fn draw_game(edit frame: Frame, app: App) {
+  scene.draw(edit frame, app.game)
+  panel.draw_score(edit frame, app)
+  if app.game.deliveries.latest() is some(made) { panel.draw_news(edit frame, made) }
 }
