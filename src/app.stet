@@ -6,7 +6,20 @@ pub const lives = 3
 
 // `asking_to_quit` is a pause with a question.
 pub type Phase = ready | playing | paused | asking_to_quit | over
-pub type Action = left | right | drop_in | discard | clear | hurry | pause | new_game | quit | yes
+
+// Each does nothing in a phase that it isn't for. keys.stet says which keys stand for them.
+pub type Action =
+  | start
+  | left
+  | right
+  | drop_in
+  | discard
+  | clear
+  | hurry
+  | pause
+  | ask_to_quit
+  | go_on
+  | new_game
 
 pub type App {
   pub readonly phase: Phase = :ready,
@@ -55,10 +68,8 @@ pub fn App.act(edit self, action: Action) {
   claim @phase == phase_after(old @phase, action) and @best == old @best
 
   match @phase {
-    :ready => if action is :hurry | :drop_in { @phase = :playing }
-    :paused => if action is :pause | :hurry { @phase = :playing }
-    // The key for a new game is N, which here means no.
-    :asking_to_quit => if action is :new_game | :pause | :hurry { @phase = :playing }
+    :ready => if action is :start { @phase = :playing }
+    :paused | :asking_to_quit => if action is :go_on { @phase = :playing }
     :playing => match action {
       :left => if Column.of(@game.chute - 1) is some(column) { @game.slide_to(column) }
       :right => if Column.of(@game.chute + 1) is some(column) { @game.slide_to(column) }
@@ -67,23 +78,15 @@ pub fn App.act(edit self, action: Action) {
       :clear => @game.clear()
       :hurry => @game.hurry()
       :pause => @phase = :paused
-      :quit => @phase = :asking_to_quit
-      :new_game | :yes => {}
+      :ask_to_quit => @phase = :asking_to_quit
+      :start | :go_on | :new_game => {}
     }
-    // This has a key of its own, since the player may still be pressing the others.
     :over => if action is :new_game {
       @seed = @seed +% 1
       @game = Game.new(@seed)
       @phase = :playing
     }
   }
-}
-
-// During a game it takes two different keys, so that no slip of a finger can do it.
-pub table ends_program(phase: Phase, action: Action) -> Bool {
-  :ready or :paused or :over | :quit => true
-  :asking_to_quit            | :yes  => true
-  _                          | _     => false
 }
 
 pub fn App.beat(edit self) {
@@ -105,27 +108,11 @@ pub fn App.beat(edit self) {
   }
 }
 
-// The proof that no one action ends the program during a game, however often it's taken, and
-// however many beats pass in between. The program never runs it.
-pub fn ends_by_repeating(take app: App, action: Action, beats_between: [Size]) -> Bool {
-  require app.phase is :playing
-  claim not result
-
-  for beats in beats_between {
-    if ends_program(app.phase, action) { return true }
-    app.act(action)
-    for _ in 0..beats { app.beat() }
-  }
-
-  false
-}
-
 spec fn phase_after(phase: Phase, action: Action) -> Phase {
   match (phase, action) {
-    (:ready, :hurry | :drop_in) | (:paused, :pause | :hurry) | (:over, :new_game) => :playing
-    (:asking_to_quit, :new_game | :pause | :hurry) => :playing
+    (:ready, :start) | (:paused | :asking_to_quit, :go_on) | (:over, :new_game) => :playing
     (:playing, :pause) => :paused
-    (:playing, :quit) => :asking_to_quit
+    (:playing, :ask_to_quit) => :asking_to_quit
     else => phase
   }
 }
@@ -139,7 +126,7 @@ fn after_action(take game: Game, action: Action) -> Game {
     :discard => game.discard()
     :clear => game.clear()
     :hurry => game.hurry()
-    :pause | :new_game | :quit | :yes => {}
+    :start | :pause | :ask_to_quit | :go_on | :new_game => {}
   }
 
   game

@@ -2,7 +2,7 @@
 // new_game.tests.
 import ./cart { start_distance }
 import ./playable { Playable, score_for }
-import ./player { Player, escape, started }
+import ./player { Player, all_keys, escape, in_phase, longer_keys, started }
 
 const left = "\x1b[D"
 const right = "\x1b[C"
@@ -16,6 +16,26 @@ test "Space, S and the down arrow start the game too, and make no move" {
   player.press(each(" ", "s", "S", down))
   expect player.beats_to_flag() == 19 and player.order() == (36, "2 6 9 5 3")
   expect player.top_row() == [0; 5] and player.chute() is none and player.game().chute == 2
+}
+
+// The phase that a key leads to, for what a terminal sends.
+table phase_after_key(phase: Phase, sent: Str) -> Phase? {
+  :ready                     | "\r" or " " or "s" or "S" or "\x1b[B" => :playing
+  :playing                   | "\x1b" or "p" or "P"                  => :paused
+  :playing                   | "q" or "Q"                            => :asking_to_quit
+  :paused or :asking_to_quit | "\r" or "\x1b" or "p" or "P"          => :playing
+  :asking_to_quit or :over   | "n" or "N"                            => :playing
+  _                          | _                                     => none
+}
+
+test "in each phase, just its own keys lead to another" {
+  phase = each(Phase.all)
+  app = copy in_phase(phase).app()
+  for sent in all_keys().filter(sent => sent.size == 1 or longer_keys.has(sent)) {
+    var player = Player.at(app)
+    player.press(sent)
+    expect player.app().phase == (phase_after_key(phase, sent) else phase)
+  }
 }
 
 test "nothing moves until the game is started, or while it's paused" {

@@ -205,3 +205,21 @@ pub fn in_phase(phase: Phase) -> Player {
   expect player.app().phase == phase and not player.session.has_quit()
   player
 }
+
+// The arrows, Home, End, Delete, F1, F2, Shift-F2, the keypad's 1 and a letter that isn't ASCII.
+pub const longer_keys = [
+  "\x1b[A", "\x1b[B", "\x1b[C", "\x1b[D", "\x1b[H", "\x1b[F", "\x1b[3~", "\x1bOP", "\x1bOQ",
+  "\x1b[1;2Q", "\x1bOq", "é",
+]
+
+// What a terminal sends for each key but Ctrl-C, with Alt and without.
+pub fn all_keys() -> List<Text> {
+  var keys = longer_keys.map(key => "{key}")
+  for code in 0..128 {
+    if code != 3 {
+      keys.append(["{Char(u8(code))}", "{escape}{Char(u8(code))}"])
+    }
+  }
+
+  keys
+}

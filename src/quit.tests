@@ -1,7 +1,7 @@
 // What Q does, as a player sees it. Seed 3 begins with 2 6 9 5 3 and a cart for 36.
 import ./app { Phase }
 import ./playable { Playable }
-import ./player { Player, escape, first_beat, in_phase, opened, started }
+import ./player { Player, all_keys, escape, first_beat, in_phase, longer_keys, opened, started }
 import ./reader { Screen }
 
 const question = "Quit this game? Y quits, N goes on."
@@ -91,24 +91,6 @@ test "Y quits when Q has asked, and does nothing at any other time" {
   player.press(each("y", "Y"))
   expect player.session.has_quit() == (phase is :asking_to_quit)
   expect player.app().phase == phase and player.screen() == before
-}
-
-// The arrows, Home, End, Delete, F1, F2, Shift-F2, the keypad's 1 and a letter that isn't ASCII.
-const longer_keys = [
-  "\x1b[A", "\x1b[B", "\x1b[C", "\x1b[D", "\x1b[H", "\x1b[F", "\x1b[3~", "\x1bOP", "\x1bOQ",
-  "\x1b[1;2Q", "\x1bOq", "é",
-]
-
-// What a terminal sends for each key but Ctrl-C, with Alt and without.
-fn all_keys() -> List<Text> {
-  var keys = longer_keys.map(key => "{key}")
-  for code in 0..128 {
-    if code != 3 {
-      keys.append(["{Char(u8(code))}", "{escape}{Char(u8(code))}"])
-    }
-  }
-
-  keys
 }
 
 fn ends_game(key: Str, gap: Duration) -> Bool {

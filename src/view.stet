@@ -1,27 +1,14 @@
-// What each key does, when the beats come, and how the screen is put together.
+// Takes the keys, brings the beats on time, and puts the screen together.
 import colors { ColorSupport }
 import extra/term_ui as ui
-import extra/tui { Frame, Key }
-import ./app { Action, App, ends_program }
+import extra/tui { Frame }
+import ./app { App }
 import ./banner
 import ./countdown { Countdown }
+import ./keys { action_for, ends_program, key_of }
 import ./paint
 import ./panel
 import ./scene
-
-table action_for(key: Key) -> Action? {
-  :left or :char('a')               => :left
-  :right or :char('d')              => :right
-  :down or :char('s') or :char(' ') => :drop_in
-  :up or :char('w') or :char('x')   => :discard
-  :backspace or :char('c')          => :clear
-  :enter                            => :hurry
-  :escape or :char('p')             => :pause
-  :char('n')                        => :new_game
-  :char('q')                        => :quit
-  :char('y')                        => :yes
-  else                              => none
-}
 
 // All that the view keeps from one event to the next.
 pub type ViewState {
@@ -70,27 +57,25 @@ fn take_keys(edit view: ViewState, is_visible: Bool) {
 
   now = ui.elapsed()
   ui.intercept_keys(event => {
-    key: Key = match event {
-      :key(:char(letter), :plain) => :char(letter.lower_ascii())
-      :key(typed, :plain) => typed
-      :key(:char('h'), :ctrl) => :backspace  // Some terminals send this for Backspace.
-      else => return false
-    }
-
-    action = action_for(key) else return false
+    key = key_of(event) else return false
+    phase = view.app.phase
     if not is_visible {
-      if action is :quit { ui.quit() }
-      return true
+      if key is :char('q') { ui.quit() }
+    } else if ends_program(phase, key) {
+      if not view.is_with_pausing_escape(now) { ui.quit() }
+    } else if action_for(phase, key) is some(action) {
+      if key is :escape and action is :pause { view.escaped_at = now }
+      view.app.act(action)
     }
-
-    // A terminal sends Alt-Q as Esc and Q together, which would pause the game and then quit.
-    if key is :escape and view.app.phase is :playing { view.escaped_at = now }
-    if action is :quit and view.app.phase is :paused and view.escaped_at == now { return true }
-
-    if ends_program(view.app.phase, action) { ui.quit() } else { view.app.act(action) }
 
     true
   })
+}
+
+// A terminal sends Alt-Q as Esc and Q together, which would pause a game and then quit. term_ui
+// reads its clock once for all the keys that arrive together, so just those have the same time.
+fn ViewState.is_with_pausing_escape(self, now: Duration) -> Bool {
+  @app.phase is :paused and @escaped_at == now
 }
 
 fn keep_time(edit app: App, edit countdown: Countdown, now: Duration) {
