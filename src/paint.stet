@@ -20,6 +20,7 @@ const cart_colors: [Color; 4] = [accent, :numbered(38), :numbered(170), :numbere
 
 pub const plain = Style {}
 pub const strong = Style { bold: true }
+pub const reversed = Style { bold: true, reverse: true }
 pub const faint = Style { color: :numbered(244) }
 
 // A cart shares its color with the sums that are meant for it.
@@ -33,7 +34,7 @@ pub fn on(background: Color) -> Style { Style { color: :numbered(16), background
 
 // Picks one thing out from its neighbors. Without color, a background wouldn't show.
 pub fn highlight(color: Color, palette: ColorSupport) -> Style {
-  if palette is :no_color { Style { bold: true, reverse: true } } else { on(color) }
+  if palette is :no_color { reversed } else { on(color) }
 }
 
 pub fn centered(edit frame: Frame, middle: Int, row: Int, text: Str, style: Style) {

@@ -2,15 +2,13 @@ import random
 import ./order { Order, order_for }
 import ./rain { Preview }
 
-fn drawn(draw: fn(edit Frame)) -> Text {
+fn drawn(paint_on: fn(edit Frame)) -> Text {
   var frame = Frame.new((paint.columns, paint.rows))
-  draw(edit frame)
+  paint_on(edit frame)
   frame.text()
 }
 
-fn order_text(game: Game) -> Text {
-  drawn((edit frame) => draw_order(edit frame, game, :ansi256))
-}
+fn panel_text(game: Game) -> Text { drawn((edit frame) => draw(edit frame, game, :ansi256)) }
 
 fn Game.drop_next(edit self, column: triangle.Column) {
   @beat()
@@ -21,19 +19,19 @@ fn Game.drop_next(edit self, column: triangle.Column) {
 test "the top row is written out as a sum, and compared with the request" {
   var game = Game.new(3)
   expect game.cart.request() == 36 and game.rain.preview == [2, 6, 9, 5, 3]
-  expect order_text(game).contains("= 0, 36 to go") and order_text(game).contains("in 1 drop")
+  expect panel_text(game).contains("= 0, 36 to go") and panel_text(game).contains("in 1 drop")
   game.drop_next(2)
-  expect order_text(game).contains("2×6") and order_text(game).contains("= 12, 24 to go")
+  expect panel_text(game).contains("2×6") and panel_text(game).contains("= 12, 24 to go")
   game.drop_next(1)
-  expect order_text(game).contains("6×4 + 2×6")
-  expect order_text(game).contains("= 36 ✓ Enter for +17")
+  expect panel_text(game).contains("6×4 + 2×6")
+  expect panel_text(game).contains("= 36 ✓ Enter for +17")
   game.drop_next(0)
-  expect order_text(game).contains("= 45, 9 too many")
+  expect panel_text(game).contains("= 45, 9 too many")
 }
 
 test "the whole preview is shown" (seed: u64) {
   game = Game.new(seed)
-  expect order_text(game).contains(game.rain.preview.map(number => "{number}").join("   "))
+  expect panel_text(game).contains(game.rain.preview.map(number => "{number}").join("   "))
 }
 
 test "a large number is drawn digit by digit" {

@@ -4,10 +4,11 @@ import ./cart { Cart, flag_distance }
 import ./delivery { Delivery }
 import ./game { Game }
 import ./paint { centered, color_of, faint, ink, on, strong }
-import ./triangle { depth, weight, width }
+import ./triangle { Digit, depth, weight, width }
 
 const tip_x = 27
 const brick_pitch = 8
+const lane_pitch = 4
 const cells_per_beat = 2
 
 const down_left = "\u{2571}"
@@ -41,12 +42,19 @@ fn draw_rain(edit frame: Frame, game: Game) {
     height = if game.rain.in_chute() is none { place + 1 } else { place }
     if height == 0 { continue }
 
-    scattered_x = tip_x + 4 * (number * 4 % 9 - 4)
+    scattered_x = tip_x + lane_pitch * lane_of(number)
     x = chute_x + (scattered_x - chute_x) * (height - 1) / 5
     frame.put(x, chute_y - height, "{number}", if height == 1 { strong } else { paint.plain })
     if height < chute_y - 1 { frame.put(x, chute_y - height - 1, "╎", faint) }
   }
 }
+
+// Each digit starts in a lane of its own, from 4 left of the middle to 4 right. Stepping by 4
+// reaches all nine lanes, and in an order that looks random. A lane depends on nothing but the
+// digit, so a number keeps it from frame to frame.
+fn lane_of(number: Digit) -> Int { number * 4 % 9 - 4 }
+
+expect [1, 2, 3, 4, 5, 6, 7, 8, 9].map(number => lane_of(number)) == [0, 4, -1, 3, -2, 2, -3, 1, -4]
 
 fn draw_chute(edit frame: Frame, game: Game) {
   x = brick_x(0, game.chute)
@@ -58,7 +66,7 @@ fn draw_chute(edit frame: Frame, game: Game) {
   centered(edit frame, x, chute_y, "▜▖   ▗▛", style)
   centered(edit frame, x, chute_y + 1, "▐×{weight(game.chute)} ▌", style)
   if game.rain.in_chute() is some(number) {
-    centered(edit frame, x, chute_y, " {number} ", Style { bold: true, reverse: true })
+    centered(edit frame, x, chute_y, " {number} ", paint.reversed)
 
     // One dot for each beat before the number spills, on the side that has room.
     beats = game.rain.beats_left

@@ -111,7 +111,7 @@ fn picture(app: App, palette: ColorSupport) -> Frame {
     :asking_to_quit => banner.draw_instructions(edit frame, "Quit this game? Y quits, N goes on.")
     :playing => {
       draw_game(edit frame, app)
-      panel.draw_order(edit frame, app.game, palette)
+      panel.draw(edit frame, app.game, palette)
     }
     :over => {
       draw_game(edit frame, app)
