@@ -57,7 +57,7 @@ pub fn draw(edit frame: Frame, game: Game, palette: ColorSupport) {
   if game.cart.order.requests.size > 1 { draw_train(edit frame, game.cart, palette) }
   draw_preview(edit frame, game, palette)
   draw_top_row(edit frame, game)
-  draw_beats(edit frame, game.cart)
+  draw_beats(edit frame, game)
 }
 
 fn draw_request(edit frame: Frame, cart: Cart) {
@@ -124,9 +124,9 @@ fn draw_top_row(edit frame: Frame, game: Game) {
   }
 }
 
-fn draw_beats(edit frame: Frame, cart: Cart) {
-  beats = cart.beats_to_flag()
-  color = if beats <= 3 { paint.bad } else { color_of(cart) }
+fn draw_beats(edit frame: Frame, game: Game) {
+  beats = game.cart.beats_to_flag()
+  color = if beats <= 3 { paint.bad } else { color_of(game.cart) }
   frame.put(left, beats_y, "BEATS TO THE FLAG", faint)
   frame.put(left, beats_y + 1, "─".repeat(max_beats_to_flag), faint)
   frame.put(left, beats_y + 1, "━".repeat(beats), ink(color))
