@@ -25,7 +25,8 @@ pub type BeatsSaved = Int where 0 <= it <= max_beats_to_flag
 pub data Cart {
   // How many carts came before this one.
   serial: Size,
-  order: Order,
+  // The carts of a train share it, so that a cart is cheap to copy.
+  order: Frozen<Order>,
   // How many carts of its train are ahead of it.
   place: Size = 0,
   distance: Int = start_distance,

@@ -15,8 +15,8 @@ pub type Dealer {
 pub fn Dealer.new(rng: Rng) -> Dealer { Dealer { rng } }
 
 // Makes the next arrival's order from these numbers. It's harder the more carts have been filled.
-pub fn Dealer.deal(edit self, numbers: Preview, filled: Size) -> Order {
+pub fn Dealer.deal(edit self, numbers: Preview, filled: Size) -> Frozen<Order> {
   @arrivals += 1
   carts = pace.cart_count(@arrivals, filled)
-  Order.new(numbers, pace.drop_count(filled, carts), edit @rng, carts)
+  Frozen.of(Order.new(numbers, pace.drop_count(filled, carts), edit @rng, carts))
 }

@@ -5,7 +5,7 @@ import ./tally { tally_with }
 // A game that begins with this rain, and an arrival that has these requests. The first was made
 // from `made_from` drops.
 pub fn game_with(requests: [Int], rain: Rain, made_from: DropCount, lives_lost: Size) -> Game {
-  cart = Cart { serial: 0, order: order_for(rain.preview, requests, made_from) }
+  cart = Cart { serial: 0, order: Frozen.of(order_for(rain.preview, requests, made_from)) }
   Game { ..Game.new(3), rain, cart, tally: tally_with(lives_lost) }
 }
 

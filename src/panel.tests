@@ -42,7 +42,7 @@ test "a large number is drawn digit by digit" {
 test "a miss shows a way that adds up, and it fits on the line" (numbers: Preview, seed: u64) {
   var rng = random.new(seed)
   wanted = Order.new(numbers, pace.drop_count(99, 1), edit rng)
-  made = Delivery { cart: Cart { serial: 0, order: wanted }, received: 144 }
+  made = Delivery { cart: Cart { serial: 0, order: Frozen.of(wanted) }, received: 144 }
   news = drawn((edit frame) => draw_news(edit frame, made))
   (_, some(ending)) = news.trim().cut_text("one way was ") else panic("no way is shown")
   way = ending.strip_suffix(".") else panic("the line is cut off")
@@ -58,14 +58,14 @@ test "a miss shows a way that adds up, and it fits on the line" (numbers: Previe
 
 test "a miss shows a way with the hint's count of drops, even if the cart was made from more" {
   wanted = order_for([3, 2, 6, 1, 1], [24], made_from: 2)
-  made = Delivery { cart: Cart { serial: 0, order: wanted }, received: 0 }
+  made = Delivery { cart: Cart { serial: 0, order: Frozen.of(wanted) }, received: 0 }
   expect drawn((edit frame) => draw_news(edit frame, made)).trim()
     == "Wanted 24, got 0. From 3 2 6 1 1, one way was 6×4."
 }
 
 test "a train's later miss says that it cost no life, and the longest way still fits" {
   wanted = order_for([9, 8, 7, 5, 2], [114, 119, 121], made_from: 3)
-  made = Delivery { cart: Cart { serial: 2, order: wanted, place: 2 }, received: 144 }
+  made = Delivery { cart: Cart { serial: 2, order: Frozen.of(wanted), place: 2 }, received: 144 }
   news = drawn((edit frame) => draw_news(edit frame, Delivery { ..made, follows_miss: true }))
   expect news.trim().starts_with("Wanted 121, got 144. No life lost, and one way was ")
   expect news.count("×") == 5 and news.trim().ends_with("×1.")

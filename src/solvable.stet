@@ -14,7 +14,7 @@ pub fn plan_fills_every_cart(edit app: App) {
   claim has_filled_arrival(app.game, old app.game)
   claim terminates
 
-  way = app.game.cart.order.plan
+  way = copy app.game.cart.order.plan
   play_way(edit app, way)
   wait_for_tip(edit app)
 }

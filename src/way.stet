@@ -21,7 +21,8 @@ pub data Progress {
   filled: Size = 0,
 } where used <= preview_size and filled <= max_carts and top.all(brick => 0 <= brick <= 9)
 
-pub fn Progress.after(self, step: Step) -> Progress {
+// This is inline for the sake of the hint's search, which takes thousands of steps.
+pub inline fn Progress.after(self, step: Step) -> Progress {
   proved require is_possible(step, self)
   claim result == progress_after(step, self)
 
