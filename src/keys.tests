@@ -3,6 +3,7 @@
 import ./cart { start_distance }
 import ./playable { Playable, score_for }
 import ./player { Player, all_keys, escape, in_phase, longer_keys, started }
+import ./reader { Screen }
 
 const left = "\x1b[D"
 const right = "\x1b[C"
@@ -122,4 +123,14 @@ test "no key makes a move while the terminal is too small" {
   player.press(each("a", " ", "x", "\r"))
   player.resize((80, 24))
   expect player.screen() == before
+}
+
+test "the example in README.md plays as it says" {
+  var player = started(3)
+  expect player.order() == (36, "2 6 9 5 3")
+  player.play_turns(["X", " "])
+  expect Screen.new(player.frame).below("TOP ROW") == "6×6" and player.screen().contains("= 36 ✓")
+  player.expect_on_beat(23, pays: 10)
+  expect player.screen().contains("Exactly 36! The beat quickens.")
+  expect player.screen().lines()[0].contains("Score 10 ")
 }
