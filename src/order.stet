@@ -16,7 +16,7 @@ type Place = Int where 0 <= it < preview_size
 
 pub type Order {
   pub readonly numbers: Preview,
-  // The way that the requests were made from. There may be a shorter one.
+  // The way that the requests were made from. It plays all the numbers, and may not be shortest.
   pub readonly plan: Way,
   // One for each cart, in the order that they pass the flag.
   pub readonly requests: List<Int>,
